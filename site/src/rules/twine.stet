@@ -1,0 +1,107 @@
+// The ball of twine, and the loops that are tied with it. Lengths are in millimeters.
+import ./bale { Count }
+import ./body { Along, Limb }
+
+pub const given = 14_000
+
+// A bundle with this squeeze would spring out to twice its area if its loop were untied.
+pub const full_squeeze = 10_000
+pub const breaking_squeeze = 6_000
+
+// Each straw adds the same area to a bundle, and so adds this much to the square of its girth.
+const straw_bulk = 2_500
+
+pub type Length = Int where 1 <= it <= given
+
+// Loops are numbered in the order that they're tied. `held` counts the straws inside this one.
+pub data Loop { number: Int, limb: Limb, at: Along, length: Length, held: Count }
+
+pub fn girth_squared(limb: Limb, at: Along, straws: Count) -> Int {
+  limb.girth_at(at) * limb.girth_at(at) + straws * straw_bulk
+}
+
+// The length that just goes round a bundle without pressing on it.
+pub fn length_around(limb: Limb, at: Along, straws: Count) -> Length {
+  girth_squared(limb, at, straws).isqrt() + 1
+}
+
+// How much more is in the loop than it has room for. It's 0 when the loop is slack.
+pub fn Loop.squeeze(self) -> Int {
+  max(girth_squared(@limb, @at, @held) * full_squeeze / (@length * @length) - full_squeeze, 0)
+}
+
+// Losing even one straw makes a taut loop slacker, and leaves a slack one slack.
+pub proof fn each_loss_slackens(before: Loop, left: Count) {
+  require left < before.held
+
+  spec after = Loop { ..before, held: left }
+  claim if before.squeeze() > 0 { after.squeeze() < before.squeeze() } else { after.squeeze() == 0 }
+}
+
+// `spare` is still on the ball, and `snapped` was in loops that broke.
+pub type Twine {
+  pub readonly loops: List<Loop> = [],
+  pub readonly spare: Size = given,
+  pub readonly snapped: Size = 0,
+}
+  claim @loops.sum(each => each.length) + @spare + @snapped == given
+
+pub fn Twine.new() -> Twine { Twine {} }
+
+pub fn Twine.in_loops(self) -> Int {
+  claim result <= given
+
+  @loops.sum(each => each.length)
+}
+
+// Returns false if there isn't enough twine left.
+pub fn Twine.tie(edit self, tied: Loop) -> Bool {
+  claim result == (tied.length <= old @spare)
+  claim if result { @loops == old @loops + [tied] } else { identical(self, old self) }
+  claim @snapped == old @snapped
+
+  if tied.length > @spare { return false }
+  @spare -= tied.length
+  @loops.push(tied)
+  true
+}
+
+pub type Pull = tightened | snapped
+
+// Draws one millimeter out of a loop and back onto the ball. If the twine can't bear that, it
+// snaps, and the whole loop is wasted.
+pub fn Twine.pull(edit self, index: Size) -> Pull {
+  require index < @loops.size
+  spec before = (old @loops)[index]
+  claim if result is :tightened {
+    @loops[index] == Loop { ..before, length: before.length - 1 }
+      and before.squeeze() <= @loops[index].squeeze() <= breaking_squeeze
+      and @spare == old @spare + 1
+  } else {
+    @loops.size == old @loops.size - 1 and @snapped == old @snapped + before.length
+  }
+
+  length = @loops[index].length
+  if length == 1 or Loop { ..@loops[index], length: length - 1 }.squeeze() > breaking_squeeze {
+    @snapped += @loops.remove(index).length
+    return :snapped
+  }
+
+  @loops[index].length -= 1
+  @spare += 1
+  :tightened
+}
+
+pub fn Twine.untie(edit self, index: Size) {
+  require index < @loops.size
+  claim @spare == old @spare + (old @loops)[index].length
+
+  @spare += @loops.remove(index).length
+}
+
+// Records how many straws are left in a loop. Its length stays as it was knotted.
+pub fn Twine.set_held(edit self, index: Size, held: Count) {
+  require index < @loops.size
+
+  @loops[index].held = held
+}
