@@ -4,16 +4,17 @@
 pub type Along = Int where -1000 <= it <= 1000
 pub type Girth = Int where 50 <= it <= 1000
 
-// The head includes a tall, pointed hat, so it's measured from the hat's peak.
-pub table Limb | length: Along | upper_girth: Girth | lower_girth: Girth {
-  head         | 720           | 60                 | 640
-  trunk        | 560           | 900                | 780
-  left_arm     | 640           | 330                | 250
-  right_arm    | 640           | 330                | 250
-  left_thigh   | 440           | 440                | 350
-  right_thigh  | 440           | 440                | 350
-  left_shin    | 440           | 350                | 270
-  right_shin   | 440           | 350                | 270
+// The head includes a tall, pointed hat, so it's measured from the hat's peak. `load` is how many
+// straws a limb takes before the pile gets too thick to cling.
+pub table Limb | length: Along | upper_girth: Girth | lower_girth: Girth | load: Int {
+  head         | 720           | 60                 | 640                | 560
+  trunk        | 560           | 900                | 780                | 1400
+  left_arm     | 640           | 330                | 250                | 340
+  right_arm    | 640           | 330                | 250                | 340
+  left_thigh   | 440           | 440                | 350                | 300
+  right_thigh  | 440           | 440                | 350                | 300
+  left_shin    | 440           | 350                | 270                | 240
+  right_shin   | 440           | 350                | 270                | 240
 }
 
 // The distance round the bare limb. Past an end, it's the same as at that end.

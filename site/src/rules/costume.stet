@@ -1,0 +1,99 @@
+// Where every straw of the bale is, and the twine around them. Other modules can only change a
+// Costume through these methods, so its rules hold whatever they do.
+import ./bale { Count, StrawId }
+import ./body { Along, Limb }
+import ./grip { Force, Seat }
+import ./twine { Loop, Pull, Twine }
+
+// Each straw has one entry in `seats`. A straw with no seat is on the street, or falling to it.
+pub type Costume {
+  pub readonly seats: List<Seat?>,
+  pub readonly worn: Count = 0,
+  pub readonly on_street: Count = bale.size,
+  pub readonly twine: Twine,
+  loops_tied: Int = 0,
+} where seats.size == bale.size
+  claim @worn + @on_street == bale.size
+  claim @worn == @seats.count(seat => seat is not none)
+  claim @on_street == @seats.count(seat => seat is none)
+
+// The bale begins in a heap on the street.
+pub fn Costume.new() -> Costume {
+  claim result.worn == 0
+
+  Costume { seats: List.filled(bale.size, none), twine: Twine() }
+}
+
+// Picks a straw up from the street, and lays it on the figure.
+pub fn Costume.heap(edit self, id: StrawId, seat: Seat) {
+  require @seats[id] is none
+  claim @worn == old @worn + 1
+  claim every other in 0..bale.size { other == id or @seats[other] == (old @seats)[other] }
+
+  @seats[id] = Seat { ..seat, first_loop: @loops_tied }
+  @worn += 1
+  @on_street -= 1
+}
+
+// The loop that would just go round whatever is on a limb now.
+pub fn Costume.loop_around(self, limb: Limb, at: Along) -> Loop {
+  empty = Loop { number: @loops_tied, limb, at, length: 1, held: 0 }
+  held = count_inside(@seats, empty)
+  Loop { ..empty, held, length: twine.length_around(limb, at, held) }
+}
+
+// Returns false if there isn't enough twine left.
+pub fn Costume.tie(edit self, limb: Limb, at: Along) -> Bool {
+  claim @seats == old @seats
+
+  if not @twine.tie(@loop_around(limb, at)) { return false }
+  @loops_tied += 1
+  true
+}
+
+pub fn Costume.pull(edit self, index: Size) -> Pull {
+  require index < @twine.loops.size
+  claim @seats == old @seats
+
+  @twine.pull(index)
+}
+
+pub fn Costume.untie(edit self, index: Size) {
+  require index < @twine.loops.size
+  claim @seats == old @seats
+
+  @twine.untie(index)
+}
+
+// Puts a force on each straw for one step. The loops slacken afterward, so a straw's fate doesn't
+// depend on the order that they're tried in.
+pub fn Costume.shake(edit self, forces: [Force]) {
+  require forces.size == bale.size
+  claim every id in 0..bale.size {
+    match (old @seats)[id] {
+      some(seat) => (@seats[id] != some(seat)) == (forces[id] > seat.grip(old @twine.loops))
+      none => @seats[id] is none
+    }
+  }
+
+  claim every cord in @twine.loops { cord.held == count_inside(@seats, cord) }
+
+  for id in 0..bale.size {
+    seat = @seats[id] else continue
+    @seats[id] = seat.after(forces[id], @twine.loops)
+    if @seats[id] is none {
+      @worn -= 1
+      @on_street += 1
+    }
+  }
+
+  for index in 0..@twine.loops.size {
+    @twine.set_held(index, count_inside(@seats, @twine.loops[index]))
+  }
+}
+
+fn count_inside(seats: [Seat?], cord: Loop) -> Count {
+  require seats.size == bale.size
+
+  seats.count(place => place is some(seat) and seat.is_inside(cord))
+}

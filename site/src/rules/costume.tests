@@ -1,0 +1,76 @@
+// A thousand straws on the trunk, from the smoothest to the roughest.
+fn heaped() -> Costume {
+  var costume = Costume()
+  for id in 0..1000 { costume.heap(id, on_trunk(id / 10)) }
+  costume
+}
+
+fn on_trunk(roughness: grip.Roughness) -> Seat {
+  Seat { limb: :trunk, root: 0, length: 500, roughness, beneath: 0 }
+}
+
+fn belted(pulled: Int) -> Costume {
+  var costume = heaped()
+  expect costume.tie(:trunk, 60)
+  for _ in 0..pulled { expect costume.pull(0) == :tightened }
+  costume
+}
+
+fn shaken(take costume: Costume, weights: Int, steps: Int) -> Costume {
+  forces: List<Force> = List.filled(bale.size, weights * grip.straw_weight)
+  for _ in 0..steps { costume.shake(forces) }
+  costume
+}
+
+test "a straw holds a force that equals its grip, and slips under one more" {
+  cord = Loop { number: 0, limb: :trunk, at: 0, length: 1000, held: 196 }
+  seat = Seat { ..on_trunk(40), root: -100 }
+  expect cord.squeeze() == 3000
+  expect seat.grip([cord]) == 16_800 + 30_000
+  expect seat.after(46_800, [cord]) == seat
+  expect seat.after(46_801, [cord])?.slid == 1
+  expect Seat { ..seat, slid: 99 }.after(46_801, [cord]) is none
+}
+
+test "a loop grips only the straws that pass through it" {
+  cord = Loop { number: 0, limb: :trunk, at: 100, length: 1000, held: 196 }
+  for elsewhere in [
+    Loop { ..cord, limb: :head },
+    Loop { ..cord, at: 0 },
+    Loop { ..cord, at: 501 },
+  ] {
+    expect on_trunk(0).grip([elsewhere]) == 12_000
+  }
+}
+
+test "untied straw stays on a still figure, and comes off at one stamp" {
+  expect shaken(heaped(), 1, 20).worn == 1000
+  expect shaken(heaped(), 3, 1).on_street == bale.size
+}
+
+test "straw slides off a pile that's too thick" {
+  expect Seat { ..on_trunk(50), beneath: 3000 }.after(grip.straw_weight, []) is none
+}
+
+test "a tight loop holds what a loose one lets go" {
+  expect shaken(belted(370), 3, 100).worn == 1000
+  expect shaken(belted(10), 3, 100).worn == 0
+}
+
+test "losses slacken the loop, until straws that it held at first slip too" {
+  costume = belted(200)
+  held_at_first = costume.seats.count(
+    place => place is some(seat) and seat.grip(costume.twine.loops) >= 3 * grip.straw_weight
+  )
+  expect held_at_first > 800
+
+  after = shaken(costume, 3, 300)
+  expect (after.worn, after.twine.loops[0].held, after.twine.loops[0].squeeze()) == (0, 0, 0)
+}
+
+test "straw that's heaped over a loop isn't held by it" {
+  var costume = belted(370)
+  costume.heap(2000, on_trunk(100))
+  after = shaken(costume, 3, 1)
+  expect after.seats[2000] is none and after.worn == 1000
+}
