@@ -16,6 +16,9 @@ pub type Costume {
   claim @worn + @on_street == bale.size
   claim @worn == @seats.count(seat => seat is not none)
   claim @on_street == @seats.count(seat => seat is none)
+  // A loop's squeeze comes from the straws that are really inside it.
+  claim every cord in @twine.loops { cord.held == count_inside(@seats, cord) }
+  claim every cord in @twine.loops { cord.number < @loops_tied }
 
 // The bale begins in a heap on the street.
 pub fn Costume.new() -> Costume {
@@ -28,6 +31,7 @@ pub fn Costume.new() -> Costume {
 pub fn Costume.heap(edit self, id: StrawId, seat: Seat) {
   require @seats[id] is none
   claim @worn == old @worn + 1
+  claim @seats[id] == some(Seat { ..seat, first_loop: @loops_tied })
   claim every other in 0..bale.size { other == id or @seats[other] == (old @seats)[other] }
 
   @seats[id] = Seat { ..seat, first_loop: @loops_tied }
@@ -76,7 +80,12 @@ pub fn Costume.shake(edit self, forces: [Force]) {
     }
   }
 
-  claim every cord in @twine.loops { cord.held == count_inside(@seats, cord) }
+  // Dancing never puts a straw into a loop, or changes the loop in any other way.
+  claim @twine.loops.size == old @twine.loops.size
+  claim every index in 0..@twine.loops.size {
+    (before, after) = ((old @twine.loops)[index], @twine.loops[index])
+    after == Loop { ..before, held: after.held } and after.held <= before.held
+  }
 
   for id in 0..bale.size {
     seat = @seats[id] else continue
