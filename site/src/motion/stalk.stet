@@ -57,7 +57,7 @@ pub type Stalk {
   pub readonly pose: Pose,
   pub readonly is_lying: Bool = true,
   pub readonly arrival: F32 = 0,
-  on_limb: Pose,
+  pub readonly on_limb: Pose,
   picked_at: Pose,
   velocity: Vec3 = Vec3.zero(),
 }

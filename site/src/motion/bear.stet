@@ -1,0 +1,123 @@
+// The dancer in the costume. This works out the force on each straw, lets the costume's rules say
+// which ones slip, and then moves the stalks to match.
+import shading { Vec2, Vec3, mix, saturate }
+import ../rules/bale { Count, StrawId }
+import ../rules/body { Along, Limb }
+import ../rules/costume { Costume }
+import ../rules/grip { Force, Seat }
+import ../rules/twine { Pull }
+import ./bone { Bone }
+import ./bundle { Bundle }
+import ./dancer { Dancer, Stamp }
+import ./stalk { Stalk }
+import ./swing { Swing }
+
+// Straw that's farther than this from the dancer can't be picked up.
+const reach: F32 = 4
+
+// There's a stalk for each straw of the bale, and a swing and a count for each limb.
+pub type Bear {
+  pub costume: Costume,
+  pub readonly dancer: Dancer,
+  pub readonly stalks: List<Stalk>,
+  swings: List<Swing>,
+  counts: List<Count>,
+  next_pick: StrawId = 0,
+}
+
+pub fn Bear.new() -> Bear {
+  dancer = Dancer()
+  Bear {
+    costume: Costume(),
+    dancer,
+    stalks: List.filled_by(bale.size, id => Stalk(id)),
+    swings: Limb.all.map(limb => Swing(dancer.bone(limb))),
+    counts: List.filled(Limb.all.size, 0),
+  }
+}
+
+pub fn Bear.bone(self, limb: Limb) -> Bone { @swings[Int(limb)].bone }
+
+pub fn Bear.straws_on(self, limb: Limb) -> Count { @counts[Int(limb)] }
+
+pub fn Bear.bundle(self, limb: Limb) -> Bundle {
+  Bundle(limb, @straws_on(limb), @costume.twine.loops)
+}
+
+// Picks up one straw, and lays it near a place on a limb. Returns false if there's none in reach.
+pub fn Bear.heap(edit self, limb: Limb, near: Along) -> Bool {
+  id = @straw_in_reach() else return false
+  grain = @stalks[id].grain
+
+  // The straws are staggered, so that their ends don't line up.
+  aim = mix(saturate(F32(near) / F32(limb.length)), stalk.chance(id, 9), 0.55)
+  root = mix(F32(-limb.tuft), F32(limb.length + limb.skirt - grain.length), aim)
+    .to_int_clamped(-1000, 1000)
+
+  @costume.heap(id, Seat {
+    limb,
+    root,
+    length: grain.length,
+    roughness: grain.roughness,
+    beneath: @straws_on(limb),
+  })
+
+  @counts[Int(limb)] += 1
+  @stalks[id].pick_up()
+  @next_pick = id
+  true
+}
+
+fn Bear.straw_in_reach(self) -> StrawId? {
+  for offset in 0..bale.size {
+    id = (@next_pick + offset) % bale.size
+    if @stalks[id].is_lying and (@stalks[id].pose.center.x - @dancer.at.x).abs() < reach {
+      return id
+    }
+  }
+
+  none
+}
+
+// Returns the dancer's stamp, if a foot has just come down.
+pub fn Bear.step(edit self, tug: Vec2) -> Stamp? {
+  stamp = @dancer.step(tug)
+  for limb in Limb.all { @swings[Int(limb)].move_to(@dancer.bone(limb)) }
+
+  pulls = List.filled_by(bale.size, id => @pull_on(id))
+  forces: List<Force> =
+    List.filled_by(bale.size, id => swing.force_of(pulls[id], @stalks[id].grain.around))
+  @costume.shake(forces)
+  @recount()
+  @move_stalks(pulls)
+  stamp
+}
+
+// A straw that's still flying to its seat doesn't feel the limb yet.
+fn Bear.pull_on(self, id: StrawId) -> Vec3 {
+  if @costume.seats[id] is some(seat) and @stalks[id].arrival == 1 {
+    @swings[Int(seat.limb)].pull_at(@stalks[id].on_limb.center)
+  } else {
+    Vec3.zero()
+  }
+}
+
+fn Bear.recount(edit self) {
+  @counts.fill(0)
+  for place in @costume.seats {
+    if place is some(seat) { @counts[Int(seat.limb)] += 1 }
+  }
+}
+
+fn Bear.move_stalks(edit self, pulls: [Vec3]) {
+  bundles = Limb.all.map(limb => @bundle(limb))
+  for id, place in @costume.seats {
+    edit straw = @stalks[id]
+    if place is some(seat) {
+      wanted = bundles[Int(seat.limb)].pose_of(seat, straw.grain, pulls[id].xy())
+      straw.ride(@swings[Int(seat.limb)].bone, wanted)
+    } else {
+      straw.fall()
+    }
+  }
+}

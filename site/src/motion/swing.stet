@@ -1,0 +1,31 @@
+// How a limb is moving, and the force which that puts on a straw.
+import shading { Vec2, Vec3, vec3 }
+import ../rules/grip { Force }
+import ../street { step_seconds }
+import ./bone { Bone }
+
+// The springy bundle spreads a jolt over a few steps. This much of it gets through in each.
+const cushion: F32 = 0.3
+
+pub type Swing { pub readonly bone: Bone, velocity: Bone, acceleration: Bone }
+
+pub fn Swing.new(bone: Bone) -> Swing { Swing { bone, velocity: bone * 0, acceleration: bone * 0 } }
+
+pub fn Swing.move_to(edit self, bone: Bone) {
+  velocity = (bone - @bone) / step_seconds
+  @acceleration += ((velocity - @velocity) / step_seconds - @acceleration) * cushion
+  (@bone, @velocity) = (bone, velocity)
+}
+
+// The pull of gravity and inertia together at a place on the limb, in meters per second squared.
+// Both the place and the pull are in the bone's own terms.
+pub fn Swing.pull_at(self, place: Vec3) -> Vec3 {
+  pull = street.gravity - @acceleration.point(place)
+  vec3(pull.dot(@bone.side), pull.dot(@bone.front), pull.dot(@bone.axis))
+}
+
+// The part of a pull that would draw a straw out: toward its tip, or away from the limb.
+pub fn force_of(pull: Vec3, outward: Vec2) -> Force {
+  (along, away) = (max(pull.z, 0), max(pull.xy().dot(outward), 0))
+  ((along * along + away * away).sqrt() * 1000).to_int_clamped(0, 10_000_000)
+}

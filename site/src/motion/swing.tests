@@ -1,0 +1,26 @@
+import shading { direction, vec2 }
+
+fn post(height: F32, turn: F32) -> Bone {
+  Bone(street.up * height, -street.up, vec3(direction(turn).x, 0, direction(turn).y))
+}
+
+// The force on a straw that's half a meter from the post, after it has moved for a second.
+fn force_after(pose_at: fn(F32) -> Bone) -> Force {
+  var swing = Swing(pose_at(0))
+  for tick in 1..=60 { swing.move_to(pose_at(F32(tick) * step_seconds)) }
+  force_of(swing.pull_at(vec3(0.5, 0, 0)), vec2(1, 0))
+}
+
+test "a straw on a still limb feels its weight" {
+  expect force_after(_ => post(1, 0)) == grip.straw_weight
+}
+
+test "it feels nothing in free fall, and twice its weight when it's thrust up as fast" {
+  expect force_after(time => post(-4.905 * time * time, 0)) < 10
+  expect (force_after(time => post(4.905 * time * time, 0)) - 2 * grip.straw_weight).abs() < 10
+}
+
+// At 4 radians a second, that's 8 m/s² outward, and 12.66 with gravity.
+test "a spin flings it outward" {
+  expect (force_after(time => post(1, time * 4)) - 12_660).abs() < 400
+}
