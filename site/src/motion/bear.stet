@@ -121,3 +121,9 @@ fn Bear.move_stalks(edit self, pulls: [Vec3]) {
     }
   }
 }
+
+// Waits for the straws that are flying to the figure to arrive.
+pub fn Bear.settle(edit self) {
+  still = List.filled(bale.size, Vec3.zero())
+  for _ in 0..stalk.flight_steps { @move_stalks(still) }
+}

@@ -8,7 +8,7 @@ import ./bone { Bone, meters }
 
 pub const heap_at: Vec3 = vec3(-1.75, 0, -0.25)
 const heap_size: Vec3 = vec3(0.62, 0.8, 0.62)
-const flight_seconds: F32 = 0.55
+pub const flight_steps = 32
 
 // The air slows a stalk that's moving broadside much more than one that's moving end first, which
 // is what makes it glide.
@@ -88,7 +88,7 @@ pub fn Stalk.ride(edit self, bone: Bone, wanted: Pose) {
   @on_limb = if @arrival == 0 { wanted } else { @on_limb.mix(wanted, 0.22) }
   var pose = Pose { center: bone.point(@on_limb.center), heading: bone.direction(@on_limb.heading) }
   if @arrival < 1 {
-    @arrival = min(@arrival + step_seconds / flight_seconds, 1)
+    @arrival = min(@arrival + 1 / F32(flight_steps), 1)
     progress = smoothstep(0, 1, @arrival)
     pose = @picked_at.mix(pose, progress)
     pose.center += up * (sin(progress * pi) * (0.3 + @grain.ripeness * 0.4))
