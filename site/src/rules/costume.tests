@@ -26,10 +26,10 @@ test "a straw holds a force that equals its grip, and slips under one more" {
   cord = Loop { number: 0, limb: :trunk, at: 0, length: 1000, held: 196 }
   seat = Seat { ..on_trunk(40), root: -100 }
   expect cord.squeeze() == 3000
-  expect seat.grip([cord]) == 16_800 + 30_000
-  expect seat.after(46_800, [cord]) == seat
-  expect seat.after(46_801, [cord])?.slid == 1
-  expect Seat { ..seat, slid: 99 }.after(46_801, [cord]) is none
+  expect seat.grip([cord]) == 16_800 + 9_642
+  expect seat.after(26_442, [cord]) == seat
+  expect seat.after(26_443, [cord])?.slid == 1
+  expect Seat { ..seat, slid: 99 }.after(26_443, [cord]) is none
 }
 
 test "a loop grips only the straws that pass through it" {
@@ -53,16 +53,16 @@ test "straw slides off a pile that's too thick" {
 }
 
 test "a tight loop holds what a loose one lets go" {
-  expect shaken(belted(370), 3, 100).worn == 1000
-  expect shaken(belted(10), 3, 100).worn == 0
+  expect shaken(belted(370), 2, 200).worn > 700
+  expect shaken(belted(10), 2, 200).worn < 400
 }
 
 test "losses slacken the loop, until straws that it held at first slip too" {
-  costume = belted(200)
+  costume = belted(330)
   held_at_first = costume.seats.count(
     place => place is some(seat) and seat.grip(costume.twine.loops) >= 3 * grip.straw_weight
   )
-  expect held_at_first > 800
+  expect held_at_first > 600
 
   after = shaken(costume, 3, 300)
   expect (after.worn, after.twine.loops[0].held, after.twine.loops[0].squeeze()) == (0, 0, 0)

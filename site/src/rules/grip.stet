@@ -12,7 +12,7 @@ pub type Roughness = Int where 0 <= it <= 100
 
 // A slipping straw goes one millimeter farther in a step for each of these that its grip can't
 // hold.
-const force_per_millimeter = 6_000
+const force_per_millimeter = 14_000
 const fastest_slide = 20
 
 // Where a straw lies on the figure. It was laid with its cut end at `root`, on top of `beneath`
@@ -40,7 +40,7 @@ fn Seat.bed_grip(self) -> Int {
 
 // The friction where one loop presses this straw against its neighbors.
 fn Seat.loop_grip(self, cord: Loop) -> Int {
-  if @is_inside(cord) { cord.squeeze() * (20 + @roughness) / 6 } else { 0 }
+  if @is_inside(cord) { cord.squeeze() * (5 + @roughness) / 14 } else { 0 }
 }
 
 // The grip of all of a straw's contacts together.
