@@ -1,0 +1,64 @@
+import test_tabs { BrowserTab, TestColor, css, open_blank_tab, open_tab, wait }
+
+with test_tabs
+
+// While the bear parades, this window has 100 pixels to the meter, and the middle of the street is
+// 354 pixels down.
+fn open_world() -> BrowserTab {
+  tab = open_blank_tab()
+  tab.add_gpu()
+  tab.resize(800, 460)
+  tab.set_frame_rate(15)
+  tab.visit("/")
+  wait(200ms)
+  tab
+}
+
+// Drawing is slow in a test, so this only draws the last frames.
+fn pass_time(tab: BrowserTab, time: Duration) {
+  tab.set_gpu_drawing(false)
+  wait(time)
+  tab.set_gpu_drawing(true)
+  wait(150ms)
+}
+
+// Of 20 pixels on a line, how many have this kind of color.
+fn count_along(
+  tab: BrowserTab,
+  from: (Int, Int),
+  to: (Int, Int),
+  is_wanted: fn(TestColor) -> Bool,
+) -> Int {
+  var found = 0
+  for k in 0..20 {
+    (x, y) = (from.0 + (to.0 - from.0) * k / 20, from.1 + (to.1 - from.1) * k / 20)
+    if is_wanted(tab.color_at(css("canvas"), F64(x), F64(y))) { found += 1 }
+  }
+
+  found
+}
+
+fn is_golden(color: TestColor) -> Bool { color.r > color.g > color.b + 25 and color.g > 90 }
+
+fn is_red(color: TestColor) -> Bool {
+  color.r > 130 and color.r > 2 * color.g and color.r > 2 * color.b
+}
+
+test "without a GPU, the page says what it needs" {
+  expect open_tab("/").is_visible("This page needs WebGPU.")
+}
+
+test "the first screen has a bear in straw and red twine" {
+  tab = open_world()
+  expect count_along(tab, (400, 120), (400, 280), is_golden) >= 12
+  expect count_along(tab, (400, 255), (400, 275), is_red) >= 1
+  expect count_along(tab, (550, 354), (750, 354), is_golden) == 0
+}
+
+test "the dance leaves a trail behind the bear, and none ahead" {
+  set_time_limit(2m)
+  tab = open_world()
+  pass_time(tab, 12s)
+  expect count_along(tab, (100, 354), (350, 354), is_golden) >= 3
+  expect count_along(tab, (650, 354), (790, 354), is_golden) == 0
+}

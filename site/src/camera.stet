@@ -1,0 +1,32 @@
+// The part of the street that's in the window.
+import shading { Camera2d, Vec2, mix, vec2 }
+import ./street { step_seconds }
+
+// The middle of the street is this far down the window.
+const street_level: F32 = 0.77
+
+// `x` is the middle of the window, and `height` is how many meters it shows from top to bottom.
+// `aspect` is its width over its height.
+pub data Camera { x: F32 = 0, height: F32 = 4.6, aspect: F32 = 1.6 }
+
+// A narrow window shows more height, so that the bear's arms still fit.
+pub fn Camera.size(self) -> Vec2 { vec2(@aspect, 1) * (@height * max(0.7 / @aspect, 1)) }
+
+pub fn Camera.view(self) -> Camera2d {
+  Camera2d { top_left: vec2(@x, 0) - @size() * vec2(0.5, street_level), size: @size() }
+}
+
+// `uv` runs from (0, 0) to (1, 1) across the window.
+pub fn Camera.from_window(self, uv: Vec2) -> Vec2 { @view().top_left + @size() * uv }
+
+pub fn Camera.can_see(self, x: F32, margin: F32 = 0) -> Bool {
+  (x - @x).abs() < @size().x / 2 + margin
+}
+
+pub fn Camera.glide_to(edit self, x: F32, height: F32) {
+  @x = mix(@x, x, 2.5 * step_seconds)
+  @height = mix(@height, height, 2.5 * step_seconds)
+}
+
+expect Camera { x: 3, height: 4, aspect: 2 }.from_window(vec2(1, 0.77)) == vec2(7, 0)
+expect Camera { height: 4, aspect: 0.35 }.size() == vec2(2.8, 8)

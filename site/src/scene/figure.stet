@@ -1,0 +1,124 @@
+// Paints the bear from back to front: the dancer's clothes, the straw and the twine.
+import math { tau }
+import shading { Rgb, Vec3, direction, saturate, smoothstep, srgb, vec3 }
+import ../motion/bear { Bear }
+import ../motion/bone { meters }
+import ../motion/bundle
+import ../rules/body { Limb }
+import ../rules/twine { Loop }
+import ../street { project, up }
+import ./straw
+import ./stroke { Stroke }
+
+const coat = srgb(0x1f6b62)
+const trousers = srgb(0x3c3550)
+const leather = srgb(0x33211f)
+const wool = srgb(0xb8322c)
+const slack_twine = srgb(0xeee9e0)
+const taut_twine = srgb(0xe01820)
+
+// A stroke, and how near it is to the viewer.
+data Layer { depth: F32, stroke: Stroke }
+
+// The bear, and the straws that are in the air around it.
+pub fn strokes(bear: Bear) -> List<Stroke> {
+  var layers = List<Layer>()
+  depths = Limb.all.map(limb => depth_of(bear, limb))
+  for limb in Limb.all {
+    for part in clothes(bear, limb) {
+      layers.push(Layer { depth: depths[Int(limb)], stroke: part })
+    }
+  }
+
+  for cord in bear.costume.twine.loops { add_loop(edit layers, bear, cord) }
+  for id, stalk in bear.stalks {
+    if bear.costume.seats[id] is some(seat) {
+      outward = bear.bone(seat.limb).direction(Vec3.of(stalk.grain.around, 0))
+      layers.push(Layer {
+        depth: depths[Int(seat.limb)] + depth_in_bundle(outward, stalk.grain.layer),
+        stroke: straw.stroke_of(stalk, straw.light_in_bundle(stalk, outward)),
+      })
+    } else if not stalk.is_lying {
+      layers.push(Layer { depth: stalk.pose.center.z, stroke: straw.stroke_of(stalk, 1.1) })
+    }
+  }
+
+  layers.sort_by(layer => layer.depth)
+  layers.map(layer => layer.stroke)
+}
+
+// Straw overlaps like thatch, so a higher limb counts as nearer.
+fn depth_of(bear: Bear, limb: Limb) -> F32 {
+  middle = bear.bone(limb).along(meters(limb.length) / 2)
+  middle.z + min(middle.y, 1.2) * 0.9 + (if limb is :head { 0.1 } else { 0 })
+}
+
+// On the near side of a limb the outer layers cover the inner ones, and on the far side it's the
+// other way round.
+fn depth_in_bundle(outward: Vec3, layer: F32) -> F32 {
+  nearness = outward.z + outward.y * street.foreshortening
+  (nearness * 8).clamp(-1, 1) * layer * 0.1
+}
+
+fn clothes(bear: Bear, limb: Limb) -> List<Stroke> {
+  bone = bear.bone(limb)
+  end = bone.along(meters(limb.length))
+  sleeve = Stroke {
+    from: project(bone.origin),
+    to: project(end),
+    radius: bundle.bare_radius(limb, 0),
+    end_radius: bundle.bare_radius(limb, limb.length),
+    color: coat,
+    finish: :round,
+  }
+
+  match limb {
+    :head => [Stroke { ..sleeve, color: wool, to: project(end - bone.axis * 0.14) }]
+    :trunk => [sleeve]
+    :left_arm | :right_arm => [sleeve, stroke.dot(project(end), 0.058, wool, :round)]
+    :left_thigh | :right_thigh => [Stroke { ..sleeve, color: trousers }]
+    :left_shin | :right_shin => [
+      Stroke { ..sleeve, color: trousers },
+      stroke.line(project(end - bone.axis * 0.12), project(end), 0.062, leather, :round),
+      stroke.line(
+        project(end),
+        project(end + street.ground_under(bone.front) * 0.2),
+        0.066,
+        leather,
+        :round,
+      ),
+    ]
+  }
+}
+
+const pieces_in_a_loop = 24
+
+// Twine reddens as it's pulled, and turns pale and sags as it slackens.
+pub fn twine_color(cord: Loop) -> Rgb {
+  slack_twine.mix(taut_twine, smoothstep(0, 0.75, bundle.tightness(cord)).sqrt())
+}
+
+fn add_loop(edit layers: List<Layer>, bear: Bear, cord: Loop) {
+  bone = bear.bone(cord.limb)
+  filled = bundle.loose_radius(cord.limb, cord.at, cord.held)
+  radius = meters(cord.length) / tau
+  center = bone.along(meters(cord.at)) - up * max(radius - filled, 0)
+  for piece in 0..pieces_in_a_loop {
+    (from, to) = (spoke(bear, cord, piece), spoke(bear, cord, piece + 1))
+    color = twine_color(cord) * (0.45 + 0.55 * saturate(from.z))
+    layers.push(Layer {
+      depth: depth_of(bear, cord.limb) + depth_in_bundle(from.mix(to, 0.5), 1.1),
+      stroke: stroke.line(
+        project(center + from * radius),
+        project(center + to * radius),
+        0.012,
+        color,
+        :twine,
+      ),
+    })
+  }
+}
+
+fn spoke(bear: Bear, cord: Loop, piece: Int) -> Vec3 {
+  bear.bone(cord.limb).direction(Vec3.of(direction(F32(piece) * tau / pieces_in_a_loop), 0))
+}

@@ -1,0 +1,81 @@
+// The brush that paints the bear and everything else that moves: a line with round ends.
+import gpu
+import graphics { RenderPass }
+import shading { Quad, Rgb, Rgba, Vec2, abs, fract, mix, saturate, sin, smoothstep, vec2 }
+
+// `round` is shaded like a cylinder, and `ear` is a straw that still has its grain.
+pub type Finish = flat | round | straw | ear | twine | mist
+
+pub data Stroke {
+  from: Vec2,
+  to: Vec2,
+  radius: F32,
+  end_radius: F32,
+  color: Rgb,
+  finish: Finish = :flat,
+  opacity: F32 = 1,
+}
+
+pub fn line(from: Vec2, to: Vec2, radius: F32, color: Rgb, finish: Finish = :flat) -> Stroke {
+  Stroke { from, to, radius, end_radius: radius, color, finish }
+}
+
+pub fn dot(at: Vec2, radius: F32, color: Rgb, finish: Finish = :flat) -> Stroke {
+  line(at, at, radius, color, finish)
+}
+
+// Paints the strokes in order. `pixel_size` is in the camera's units.
+pub fn paint(edit pass: RenderPass, strokes: [Stroke], pixel_size: F32) {
+  pass.draw_quads(
+    gpu.Buffer.of(strokes),
+    :alpha,
+    stroke => stroke.quad(pixel_size),
+    (pixel, stroke) => stroke.color_at(pixel.position_2d(), pixel_size),
+  )
+}
+
+// A straw darkens this much around it, so that it stands out from those beneath.
+const straw_shadow: F32 = 0.007
+
+fn Stroke.heading(self) -> Vec2 { (@to - @from).normalize() else vec2(0, 1) }
+
+fn Stroke.quad(self, pixel_size: F32) -> Quad {
+  margin = max(@radius, @end_radius) + straw_shadow * 2 + pixel_size
+  Quad {
+    center: @from.mix(@to, 0.5),
+    across: (@to - @from) / 2 + @heading() * margin,
+    down: @heading().perpendicular() * margin,
+  }
+}
+
+fn Stroke.color_at(self, at: Vec2, pixel_size: F32) -> Rgba {
+  length = max((@to - @from).length(), 0.0001)
+  along = saturate((at - @from).dot(@heading()) / length)
+  offset = at - @from.mix(@to, along)
+  radius = mix(@radius, @end_radius, along)
+    + (if @finish is :ear { ear_bulge((1 - along) * length) } else { 0 })
+  outside = offset.length() - radius
+
+  // A stroke that's thinner than a pixel is fainter, so that it doesn't flicker.
+  cover = saturate(0.5 - outside / pixel_size) * saturate(2 * radius / pixel_size) * @opacity
+  lit = @color * (1 - 0.4 * offset.dot(vec2(0.5, 0.85)) / max(radius, offset.length()))
+  match @finish {
+    :flat => @color.with_alpha(cover)
+    :round => lit.with_alpha(cover)
+    :straw | :ear => {
+      shadow = smoothstep(straw_shadow, 0, outside) * 0.26 * (1 - cover)
+      lit.mix(@color * @color * 0.15, shadow / max(cover + shadow, 0.001))
+        .with_alpha(cover + shadow)
+    }
+    :twine => {
+      twist = sin((along * length + offset.cross(@heading())) * 260)
+      (lit * (0.85 + 0.3 * twist)).with_alpha(cover)
+    }
+    :mist => @color.with_alpha(smoothstep(0, -radius, outside) * @opacity)
+  }
+}
+
+fn ear_bulge(from_tip: F32) -> F32 {
+  kernels = 0.6 + 0.8 * abs(fract(from_tip * 60) - 0.5)
+  0.0075 * kernels * smoothstep(0.11, 0.085, from_tip) * smoothstep(-0.02, 0.05, from_tip)
+}
