@@ -40,6 +40,8 @@ fn count_along(
 
 fn is_golden(color: TestColor) -> Bool { color.r > color.g > color.b + 25 and color.g > 90 }
 
+fn is_brown(color: TestColor) -> Bool { 110 > color.r > color.g > color.b }
+
 fn is_red(color: TestColor) -> Bool {
   color.r > 130 and color.r > 2 * color.g and color.r > 2 * color.b
 }
@@ -48,10 +50,11 @@ test "without a GPU, the page says what it needs" {
   expect open_tab("/").is_visible("This page needs WebGPU.")
 }
 
-test "the first screen has a bear in straw and red twine" {
+test "the first screen has a masked bear in straw and red twine" {
   tab = open_world()
   expect count_along(tab, (400, 120), (400, 280), is_golden) >= 12
   expect count_along(tab, (400, 255), (400, 275), is_red) >= 1
+  expect count_along(tab, (385, 184), (415, 184), is_brown) >= 5
   expect count_along(tab, (550, 354), (750, 354), is_golden) == 0
 }
 
@@ -61,4 +64,11 @@ test "the dance leaves a trail behind the bear, and none ahead" {
   pass_time(tab, 12s)
   expect count_along(tab, (100, 354), (350, 354), is_golden) >= 3
   expect count_along(tab, (650, 354), (790, 354), is_golden) == 0
+}
+
+test "the street has snow, lit houses and a moon" {
+  tab = open_world()
+  expect count_along(tab, (0, 440), (800, 440), color => color.b > color.r > 100) == 20
+  expect count_along(tab, (0, 245), (300, 245), is_golden) >= 2
+  expect count_along(tab, (500, 48), (540, 48), color => color.g > 220) >= 2
 }

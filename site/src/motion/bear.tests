@@ -29,14 +29,14 @@ test "untied straw stays on until the bear dances" {
 }
 
 test "a tight loop keeps more than a loose one, and a gentle dance more than a wild one" {
-  (tight, loose) = (belted(290), belted(60))
-  expect kept(tight, 1) > 500
+  (tight, loose) = (belted(360), belted(75))
+  expect kept(tight, 1) > 450
   expect kept(loose, 1) < 300
   expect kept(loose, 0.3) > 500
 }
 
 test "the stalks in a loop are drawn in to fit it" {
-  bear = belted(290)
+  bear = belted(360)
   cord = bear.costume.twine.loops[0]
   expect cord.held > 500
   loop_radius = F32(cord.length) / 6283

@@ -10,8 +10,8 @@ const millimeters_per_step = 12
 const loop_places: List<(Limb, Along)> = [
   (:trunk, 450),
   (:trunk, 130),
-  (:head, 620),
-  (:head, 190),
+  (:head, 650),
+  (:head, 230),
   (:left_arm, 230),
   (:left_arm, 510),
   (:right_arm, 230),

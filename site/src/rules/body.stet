@@ -9,7 +9,7 @@ pub type Girth = Int where 50 <= it <= 1000
 // straws a limb takes before the pile gets too thick to cling. They're laid to stick out by up to
 // `tuft` above it, and `skirt` below.
 pub table Limb | length: Along | upper: Girth | lower: Girth | load: Int | tuft: Int | skirt: Int {
-  head         | 720           | 60           | 640          | 560       | 260       | 200
+  head         | 720           | 60           | 640          | 560       | 220       | 260
   trunk        | 560           | 900          | 780          | 1400      | 170       | 360
   left_arm     | 640           | 330          | 250          | 340       | 60        | 220
   right_arm    | 640           | 330          | 250          | 340       | 60        | 220

@@ -23,17 +23,17 @@ fn shaken(take costume: Costume, weights: Int, steps: Int) -> Costume {
 }
 
 test "a straw holds a force that equals its grip, and slips under one more" {
-  cord = Loop { number: 0, limb: :trunk, at: 0, length: 1000, held: 196 }
+  cord = Loop { number: 0, limb: :trunk, at: 0, length: 1000, held: 100 }
   seat = Seat { ..on_trunk(40), root: -100 }
-  expect cord.squeeze() == 3000
-  expect seat.grip([cord]) == 16_800 + 9_642
-  expect seat.after(26_442, [cord]) == seat
-  expect seat.after(26_443, [cord])?.slid == 1
-  expect Seat { ..seat, slid: 99 }.after(26_443, [cord]) is none
+  expect cord.squeeze() == 2500
+  expect seat.grip([cord]) == 16_800 + 8_035
+  expect seat.after(24_835, [cord]) == seat
+  expect seat.after(24_836, [cord])?.slid == 1
+  expect Seat { ..seat, slid: 99 }.after(24_836, [cord]) is none
 }
 
 test "a loop grips only the straws that pass through it" {
-  cord = Loop { number: 0, limb: :trunk, at: 100, length: 1000, held: 196 }
+  cord = Loop { number: 0, limb: :trunk, at: 100, length: 1000, held: 100 }
   for elsewhere in [
     Loop { ..cord, limb: :head },
     Loop { ..cord, at: 0 },
@@ -53,12 +53,12 @@ test "straw slides off a pile that's too thick" {
 }
 
 test "a tight loop holds what a loose one lets go" {
-  expect shaken(belted(370), 2, 200).worn > 700
+  expect shaken(belted(465), 2, 200).worn > 700
   expect shaken(belted(10), 2, 200).worn < 400
 }
 
 test "losses slacken the loop, until straws that it held at first slip too" {
-  costume = belted(330)
+  costume = belted(415)
   held_at_first = costume.seats.count(
     place => place is some(seat) and seat.grip(costume.twine.loops) >= 3 * grip.straw_weight
   )
@@ -69,7 +69,7 @@ test "losses slacken the loop, until straws that it held at first slip too" {
 }
 
 test "straw that's heaped over a loop isn't held by it" {
-  var costume = belted(370)
+  var costume = belted(465)
   costume.heap(2000, on_trunk(100))
   after = shaken(costume, 3, 1)
   expect after.seats[2000] is none and after.worn == 1000

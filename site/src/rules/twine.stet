@@ -2,14 +2,14 @@
 import ./bale { Count }
 import ./body { Along, Limb }
 
-pub const given = 14_000
+pub const given = 16_000
 
 // A bundle with this squeeze would spring out to twice its area if its loop were untied.
 pub const full_squeeze = 10_000
 pub const breaking_squeeze = 6_000
 
 // Each straw adds the same area to a bundle, and so adds this much to the square of its girth.
-const straw_bulk = 2_500
+const straw_bulk = 4_400
 
 pub type Length = Int where 1 <= it <= given
 

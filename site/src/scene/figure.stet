@@ -7,6 +7,7 @@ import ../motion/bundle
 import ../rules/body { Limb }
 import ../rules/twine { Loop }
 import ../street { project, up }
+import ./mask
 import ./straw
 import ./stroke { Stroke }
 
@@ -30,6 +31,9 @@ pub fn strokes(bear: Bear) -> List<Stroke> {
     }
   }
 
+  face_depth =
+    depths[Int(Limb.head)] + depth_in_bundle(bear.bone(:head).front + vec3(0, 0, 0.25), 1.2)
+  for part in mask.strokes(bear) { layers.push(Layer { depth: face_depth, stroke: part }) }
   for cord in bear.costume.twine.loops { add_loop(edit layers, bear, cord) }
   for id, stalk in bear.stalks {
     if bear.costume.seats[id] is some(seat) {

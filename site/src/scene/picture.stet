@@ -1,21 +1,44 @@
 // Draws a frame, from the farthest things to the nearest.
 import browser
-import graphics { Frame }
-import shading { srgb }
+import gpu
+import graphics { Frame, RenderPass }
+import shading
 import ../world { World }
 import ./figure
+import ./ground
+import ./houses
+import ./sky
 import ./straw
-import ./stroke { Stroke }
+import ./stroke { Stroke, paint }
+import ./view { View }
 
 pub fn draw(world: World, canvas: HTMLCanvasElement) {
   frame = Frame.new(canvas)
-  view = world.camera.view()
-  pixel_size = view.size.y / F32(frame.height)
-  frame.render_to_screen(srgb(0x6672a8), (edit pass) => {
-    pass.camera = view
-    stroke.paint(edit pass, trail(world), pixel_size)
-    stroke.paint(edit pass, figure.strokes(world.bear), pixel_size)
+  view = View {
+    x: world.camera.x,
+    pixel_size: world.camera.size().y / F32(frame.height),
+    time: F32(world.time),
+  }
+
+  frame.render_to_screen(shading.black, (edit pass) => {
+    pass.camera = world.camera.view()
+    draw_village(edit pass, view)
+    paint(edit pass, trail(world), view.pixel_size)
+    paint(edit pass, figure.strokes(world.bear), view.pixel_size)
   })
+}
+
+fn draw_village(edit pass: RenderPass, view: View) {
+  row = houses.seen_from(view)
+  pass.fill(pixel => sky.color_at(pixel.position_2d(), view))
+  paint(edit pass, houses.smoke_from(row, view.time), view.pixel_size)
+  pass.draw_quads(
+    gpu.Buffer.of(row),
+    :alpha,
+    house => house.quad(),
+    (pixel, house) => house.color_at(pixel.position_2d(), view),
+  )
+  pass.fill_with_alpha(:alpha, pixel => ground.color_at(pixel.position_2d(), view))
 }
 
 // The straws that are lying in view. The heap's outermost come first in the bale, so they go on
