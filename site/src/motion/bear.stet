@@ -5,7 +5,7 @@ import ../rules/bale { Count, StrawId }
 import ../rules/body { Along, Limb }
 import ../rules/costume { Costume }
 import ../rules/grip { Force, Seat }
-import ../rules/twine { Pull }
+import ../rules/twine { Loop }
 import ./bone { Bone }
 import ./bundle { Bundle }
 import ./dancer { Dancer, Stamp }
@@ -14,6 +14,9 @@ import ./swing { Swing }
 
 // Straw that's farther than this from the dancer can't be picked up.
 const reach: F32 = 4
+
+// Twine is drawn in by this many millimeters in a step.
+const pulling_speed = 14
 
 // There's a stalk for each straw of the bale, and a swing and a count for each limb.
 pub type Bear {
@@ -77,6 +80,20 @@ fn Bear.straw_in_reach(self) -> StrawId? {
   }
 
   none
+}
+
+pub type Tightening = pulling | done | snapped
+
+// Pulls a loop for one step, but never past the tightness that's wanted. So it can only snap if
+// that's more than 1.
+pub fn Bear.tighten(edit self, index: Size, wanted: F32) -> Tightening {
+  for _ in 0..pulling_speed {
+    cord = @costume.twine.loops[index]
+    if bundle.tightness(Loop { ..cord, length: cord.length - 1 }) > wanted { return :done }
+    if @costume.pull(index) is :snapped { return :snapped }
+  }
+
+  :pulling
 }
 
 // Returns the dancer's stamp, if a foot has just come down.

@@ -1,12 +1,13 @@
 // The shape of a bundle. Stalks are stiff, so they're pinched in at each loop, and fan out beyond
-// it as they do in a sheaf. Everything here is in the terms of the limb's bone.
+// it as they do in a sheaf.
 import math { tau }
-import shading { Vec2, Vec3, mix }
+import shading { Vec2, Vec3, direction, mix }
 import ../rules/bale { Count }
 import ../rules/body { Along, Limb }
 import ../rules/grip { Seat }
 import ../rules/twine { Loop }
-import ./bone { meters }
+import ../street { up }
+import ./bone { Bone, meters }
 import ./stalk { Grain, Pose }
 
 pub fn bare_radius(limb: Limb, at: Along) -> F32 { meters(limb.girth_at(at)) / tau }
@@ -58,7 +59,7 @@ pub fn Bundle.new(limb: Limb, straws: Count, loops: [Loop]) -> Bundle {
 
 pub fn Bundle.radius(self) -> F32 { @loose.outer }
 
-// Where a straw lies in the bundle, while `pull` is bending it to one side.
+// Where a straw lies, in the terms of the limb's bone, while `pull` is bending it to one side.
 pub fn Bundle.pose_of(self, seat: Seat, grain: Grain, pull: Vec2) -> Pose {
   (upper, lower) = @sections_holding(seat)
   (from, to) = (upper.crossing(grain), lower.crossing(grain))
@@ -88,4 +89,15 @@ fn Bundle.sections_holding(self, seat: Seat) -> (Section, Section) {
 
   bedded = Section { ..@loose, at: meters(seat.root + seat.length / 4) }
   (bedded, bedded)
+}
+
+const ring_size = 28
+
+// Places all the way round a loop. One that's too large for its bundle hangs down from it.
+pub fn ring(cord: Loop, bone: Bone) -> List<Vec3> {
+  radius = meters(cord.length) / tau
+  sag = max(radius - loose_radius(cord.limb, cord.at, cord.held), 0)
+  List.filled_by(ring_size, k => {
+    bone.point(Vec3.of(direction(F32(k) * tau / ring_size) * radius, meters(cord.at))) - up * sag
+  })
 }

@@ -1,11 +1,9 @@
 // The villagers' way of dressing the bear. They have the same straw, twine and rules as the player.
 import shading { mix, random }
 import ../motion/bear { Bear }
-import ../motion/bundle
 import ../rules/body { Along, Limb }
 
 const straws_per_step = 14
-const millimeters_per_step = 12
 
 const loop_places: List<(Limb, Along)> = [
   (:trunk, 450),
@@ -34,7 +32,7 @@ pub fn Dresser.new(seed: u32) -> Dresser {
   jobs.push_back(:pause(50))
   for index, (limb, at) in loop_places {
     jobs.push_back(:tie(limb, at))
-    jobs.push_back(:pull(mix(0.55, 0.95, random(Int(seed) * 16 + index))))
+    jobs.push_back(:pull(mix(0.58, 0.98, random(Int(seed) * 16 + index))))
   }
 
   Dresser { jobs }
@@ -57,21 +55,13 @@ fn work_on(job: Job, edit bear: Bear) -> Job? {
     }
     :pause(steps) => if steps > 1 { return :pause(steps - 1) }
     :tie(limb, at) => _ = bear.costume.tie(limb, at)
-    :pull(tightness) => if not pull_toward(tightness, edit bear) { return job }
+    :pull(tightness) => {
+      newest = bear.costume.twine.loops.size - 1
+      if bear.tighten(newest, tightness) is :pulling { return job }
+    }
   }
 
   none
-}
-
-// Pulls the newest loop for one step, and returns true once it's tight enough.
-fn pull_toward(tightness: F32, edit bear: Bear) -> Bool {
-  for _ in 0..millimeters_per_step {
-    newest = bear.costume.twine.loops.last() else return true
-    if bundle.tightness(newest) >= tightness { return true }
-    _ = bear.costume.pull(bear.costume.twine.loops.size - 1)
-  }
-
-  false
 }
 
 // A bear that the villagers have already finished.

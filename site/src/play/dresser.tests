@@ -1,4 +1,5 @@
 import shading { vec2 }
+import ../motion/bundle
 
 test "the villagers cover every limb, and snap no twine" (seed: u32) {
   bear = dressed_bear(seed)

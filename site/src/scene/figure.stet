@@ -1,5 +1,4 @@
 // Paints the bear from back to front: the dancer's clothes, the straw and the twine.
-import math { tau }
 import shading { Rgb, Vec3, direction, saturate, smoothstep, srgb, vec3 }
 import ../motion/bear { Bear }
 import ../motion/bone { meters }
@@ -95,34 +94,20 @@ fn clothes(bear: Bear, limb: Limb) -> List<Stroke> {
   }
 }
 
-const pieces_in_a_loop = 24
-
 // Twine reddens as it's pulled, and turns pale and sags as it slackens.
 pub fn twine_color(cord: Loop) -> Rgb {
   slack_twine.mix(taut_twine, smoothstep(0, 0.75, bundle.tightness(cord)).sqrt())
 }
 
 fn add_loop(edit layers: List<Layer>, bear: Bear, cord: Loop) {
-  bone = bear.bone(cord.limb)
-  filled = bundle.loose_radius(cord.limb, cord.at, cord.held)
-  radius = meters(cord.length) / tau
-  center = bone.along(meters(cord.at)) - up * max(radius - filled, 0)
-  for piece in 0..pieces_in_a_loop {
-    (from, to) = (spoke(bear, cord, piece), spoke(bear, cord, piece + 1))
-    color = twine_color(cord) * (0.45 + 0.55 * saturate(from.z))
+  ring = bundle.ring(cord, bear.bone(cord.limb))
+  for k, from in ring {
+    to = ring[(k + 1) % ring.size]
+    outward = (from.mix(to, 0.5) - ring[(k + ring.size / 2) % ring.size]).normalize_or_zero()
+    color = twine_color(cord) * (0.5 + 0.5 * saturate(outward.z))
     layers.push(Layer {
-      depth: depth_of(bear, cord.limb) + depth_in_bundle(from.mix(to, 0.5), 1.1),
-      stroke: stroke.line(
-        project(center + from * radius),
-        project(center + to * radius),
-        0.012,
-        color,
-        :twine,
-      ),
+      depth: depth_of(bear, cord.limb) + depth_in_bundle(outward, 1.1),
+      stroke: stroke.line(project(from), project(to), 0.013, color, :twine),
     })
   }
-}
-
-fn spoke(bear: Bear, cord: Loop, piece: Int) -> Vec3 {
-  bear.bone(cord.limb).direction(Vec3.of(direction(F32(piece) * tau / pieces_in_a_loop), 0))
 }

@@ -1,0 +1,96 @@
+// The player's hand, and what it does to the bear with each tool.
+import shading { Vec2 }
+import ../motion/bear { Bear }
+import ../motion/bone { meters }
+import ../motion/bundle
+import ../rules/twine { Loop }
+import ../street { project }
+import ./aim
+
+const straws_per_step = 9
+
+// Drawing the twine out this many meters takes a slack loop to its limit.
+const full_pull: F32 = 0.6
+
+// The twine strains for a while past its limit, as a warning, and gives way at this much effort.
+pub const snapping_effort: F32 = 1.9
+
+pub type Tool = heap | tie | untie | dance | watch
+
+// Something that didn't work, which the player should be told.
+pub type Mishap = no_straw | no_twine | snapped
+
+// An effort of 1 makes a loop as tight as it can be. It grows with the hand's distance from the
+// loop, and would be 0 at the distance `slack`.
+pub data Haul { index: Size, slack: F32 }
+
+pub type Grasp = open | heaping | drawing(from: Vec2) | hauling(Haul) | leading
+
+// `at` is a place in the picture.
+pub type Hand { pub at: Vec2 = Vec2.zero(), pub readonly grasp: Grasp = :open }
+
+pub fn Hand.new() -> Hand { Hand {} }
+
+pub fn Hand.press(edit self, tool: Tool, edit bear: Bear) {
+  touched = aim.loop_near(bear, @at)
+  if tool is :untie and touched is some(index) { bear.costume.untie(index) }
+  @grasp = match tool {
+    :heap => :heaping
+    :tie => if touched is some(index) { @take_hold(index, bear) } else { :drawing(@at) }
+    :dance => :leading
+    :untie | :watch => :open
+  }
+}
+
+pub fn Hand.release(edit self) { @grasp = :open }
+
+// Taking hold of a loop again goes on from the tightness that it has.
+fn Hand.take_hold(self, index: Size, bear: Bear) -> Grasp {
+  cord = bear.costume.twine.loops[index]
+  :hauling(Haul { index, slack: @distance_from(cord, bear) - bundle.tightness(cord) * full_pull })
+}
+
+fn Hand.distance_from(self, cord: Loop, bear: Bear) -> F32 {
+  (@at - project(bear.bone(cord.limb).along(meters(cord.at)))).length()
+}
+
+pub fn Hand.effort(self, haul: Haul, bear: Bear) -> F32 {
+  (@distance_from(bear.costume.twine.loops[haul.index], bear) - haul.slack) / full_pull
+}
+
+// Goes on with whatever the hand is doing, for one step.
+pub fn Hand.step(edit self, edit bear: Bear) -> Mishap? {
+  mishap = match @grasp {
+    :heaping => @heap(edit bear)
+    :drawing(from) => @draw_twine(from, edit bear)
+    :hauling(haul) => @pull_twine(haul, edit bear)
+    :open | :leading => none
+  }
+
+  if mishap is not none { @release() }
+  mishap
+}
+
+fn Hand.heap(self, edit bear: Bear) -> Mishap? {
+  spot = try aim.spot_near(bear, @at)
+  for _ in 0..straws_per_step {
+    if not bear.heap(spot.limb, spot.at) { return :no_straw }
+  }
+
+  none
+}
+
+// As soon as the twine is drawn across a limb, it's thrown round it, and drawing on pulls it tight.
+fn Hand.draw_twine(edit self, from: Vec2, edit bear: Bear) -> Mishap? {
+  spot = try aim.spot_crossed(bear, from, @at)
+  index = bear.costume.twine.loops.size
+  if not bear.costume.tie(spot.limb, spot.at) { return :no_twine }
+  @grasp = :hauling(Haul { index, slack: bear.bundle(spot.limb).radius() })
+  none
+}
+
+fn Hand.pull_twine(self, haul: Haul, edit bear: Bear) -> Mishap? {
+  effort = @effort(haul, bear)
+  wanted = if effort < snapping_effort { min(effort, 1) } else { effort }
+  if bear.tighten(haul.index, wanted) is :snapped { :snapped } else { none }
+}

@@ -1,0 +1,79 @@
+import shading { vec2 }
+import ../rules/body { Limb }
+import ../rules/twine
+
+// The figure stands at x = 0. Its trunk is from 0.9 to 1.46 meters up, and y runs down.
+const belly: Vec2 = vec2(0, -1.05)
+
+// Presses at one place, and holds at another for a second.
+fn drag(edit bear: Bear, tool: Tool, from: Vec2, to: Vec2) -> List<Mishap> {
+  var hand = Hand(), mishaps = List<Mishap>()
+  hand.at = from
+  hand.press(tool, edit bear)
+  hand.at = to
+  for _ in 0..60 {
+    if hand.step(edit bear) is some(mishap) { mishaps.push(mishap) }
+  }
+
+  mishaps
+}
+
+fn padded() -> Bear {
+  var bear = Bear()
+  expect drag(edit bear, :heap, belly, belly).is_empty()
+  bear
+}
+
+fn draw_belt(edit bear: Bear, to: F32) -> List<Mishap> {
+  drag(edit bear, :tie, belly - vec2(1, 0), belly + vec2(to, 0))
+}
+
+test "straw goes on the limb that's pointed at" {
+  var bear = Bear()
+  for limb in Limb.all {
+    middle = project(bear.bone(limb).along(meters(limb.length) * 0.6))
+    expect aim.spot_near(bear, middle)?.limb == limb
+    if limb != :right_shin { _ = drag(edit bear, :heap, middle, middle) }
+  }
+
+  expect Limb.all.map(limb => bear.straws_on(limb)) == [540, 540, 540, 540, 540, 540, 540, 0]
+}
+
+test "nothing happens far from the bear" (tool: Tool) {
+  var bear = Bear()
+  expect drag(edit bear, tool, vec2(2, -1), vec2(2, -2)).is_empty()
+  expect bear.costume.worn == 0 and bear.costume.twine.spare == twine.given
+}
+
+test "twine goes round where it's drawn, and is tighter the farther it's pulled" {
+  var loose = padded(), tight = padded()
+  expect draw_belt(edit loose, 0.4).is_empty() and draw_belt(edit tight, 1.2).is_empty()
+  [cord] = loose.costume.twine.loops else panic("there should be one loop")
+  expect cord.limb == :trunk and (cord.at - 410).abs() <= 1
+  expect 0.15 < bundle.tightness(cord) < 0.3
+  expect bundle.tightness(tight.costume.twine.loops[0]) > 0.99
+}
+
+test "a loop can be taken up again and tightened, or untied" {
+  var bear = padded()
+  _ = draw_belt(edit bear, 0.4)
+  knot = belly + vec2(0, 0.07)
+  _ = drag(edit bear, :tie, knot, knot + vec2(0.7, 0))
+  expect bear.costume.twine.loops.map(cord => bundle.tightness(cord) > 0.99) == [true]
+  _ = drag(edit bear, :untie, knot, knot)
+  expect bear.costume.twine.spare == twine.given
+}
+
+test "twine that's pulled too far snaps, once" {
+  var bear = padded()
+  expect draw_belt(edit bear, 1.5) == [:snapped]
+  expect bear.costume.twine.loops.is_empty()
+}
+
+test "the player is told when the straw or the twine runs out" {
+  var bear = Bear()
+  for _ in 0..7 { expect drag(edit bear, :heap, belly, belly).is_empty() }
+  expect drag(edit bear, :heap, belly, belly) == [:no_straw]
+  for _ in 0..3 { expect draw_belt(edit bear, 0.1).is_empty() }
+  expect draw_belt(edit bear, 0.1) == [:no_twine]
+}
