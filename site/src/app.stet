@@ -1,57 +1,76 @@
-// The page: it steps the world 60 times a second, and draws it on each frame.
+// The page: the canvas, and the words and tools that lie over it.
 import browser
-import gpu
-import graphics
-import ./scene/picture
-import ./street
-import ./world { World }
-
-const step_ms = F64(street.step_seconds) * 1000.0
-
-var has_gpu: Bool? = none
-
-// A browser may take its GPU away, as after a long sleep, and then have none for a while.
-task find_gpu {
-  loop {
-    @has_gpu = await gpu.start()
-    if @has_gpu == true {
-      await gpu.lost()
-      @has_gpu = none
-    }
-
-    await sleep(2s)
-  }
-}
-
-fn play(canvas: HTMLCanvasElement) {
-  var world = World()
-  var last_frame = await Window.next_frame(), unspent = step_ms / 4.0
-  loop {
-    now = await Window.next_frame()
-
-    // Steps are all the same length. A hidden tab gets no frames, so the gap is limited.
-    unspent = min(unspent + now - last_frame, 4.25 * step_ms)
-    last_frame = now
-    if @has_gpu != true { continue }
-
-    graphics.resize_to_display(canvas)
-    world.camera.aspect = F32(max(canvas.width, 1)) / F32(max(canvas.height, 1))
-    while unspent >= step_ms {
-      world.step()
-      unspent -= step_ms
-    }
-
-    picture.draw(world, canvas)
-  }
-}
+import shading { vec2 }
+import widgets/shortcuts
+import widgets/toasts
+import widgets/tooltips
+import ./page/session
+import ./page/toolbar { Toolbar }
+import ./report { Report }
 
 view Page() {
-  <main>
-    <canvas
-      role="img"
-      aria-label="A dancer covered in straw parades down a snowy village street."
-      on.mount={await play(element)}
-    ></canvas>
-    if @has_gpu == false { <p>"This page needs WebGPU."</p> }
+  var listener = shortcuts.Listener()
+
+  <main
+    class="dark"
+    on.keydown={if @listener.press(event, toolbar.commands) is some(input) { session.send(input) }}
+  >
+    <Stage/>
+    <header>
+      <h1>"The Straw Bear Dances"</h1>
+      if session.latest is some(report) { <Tally report={report}/> }
+      if session.has_gpu == false { <p role="alert">"This page needs WebGPU."</p> }
+    </header>
+    if session.latest is some(report) {
+      <footer>
+        <p class="hint" role="status">{report.hint}</p>
+        <Toolbar tool={report.tool}/>
+      </footer>
+    }
+    <toasts.ToastList/>
+    <tooltips.Tooltips/>
   </main>
+}
+
+// There's only one hand, so while one finger is down, any others are ignored.
+view Stage() {
+  var held: Int? = none
+
+  fn follow(event: PointerEvent) {
+    if (@held else event.id) != event.id { return }
+    session.send(
+      :point(vec2(F32(event.x / max(event.width, 1.0)), F32(event.y / max(event.height, 1.0))))
+    )
+  }
+
+  fn press(event: PointerEvent) {
+    if @held is not none or event.button != 0 { return }
+    @held = event.id
+    follow(event)
+    session.send(:press)
+  }
+
+  fn release(event: PointerEvent) {
+    if @held != event.id { return }
+    @held = none
+    session.send(:release)
+  }
+
+  <canvas
+    role="img"
+    aria-label="A dancer covered in straw parades down a snowy village street."
+    on.mount={await session.play(element)}
+    on.pointerdown={press(event)}
+    on.pointermove={follow(event)}
+    on.pointerup={release(event)}
+    on.pointercancel={release(event)}
+  ></canvas>
+}
+
+view Tally(report: Report) {
+  <dl class="tally">
+    <div><dt>"On the bear"</dt><dd>{report.worn.with_commas()}</dd></div>
+    <div><dt>"On the street"</dt><dd>{report.on_street.with_commas()}</dd></div>
+    <div><dt>"Twine left"</dt><dd>"{(F64(report.spare_twine) / 1000.0).to_fixed(1)} m"</dd></div>
+  </dl>
 }

@@ -51,6 +51,7 @@ test "without a GPU, the page says what it needs" {
 }
 
 test "the first screen has a masked bear in straw and red twine" {
+  set_time_limit(2m)
   tab = open_world()
   expect count_along(tab, (400, 120), (400, 280), is_golden) >= 12
   expect count_along(tab, (400, 255), (400, 275), is_red) >= 1
@@ -67,8 +68,50 @@ test "the dance leaves a trail behind the bear, and none ahead" {
 }
 
 test "the street has snow, lit houses and a moon" {
+  set_time_limit(2m)
   tab = open_world()
   expect count_along(tab, (0, 440), (800, 440), color => color.b > color.r > 100) == 20
   expect count_along(tab, (0, 245), (300, 245), is_golden) >= 2
   expect count_along(tab, (500, 48), (540, 48), color => color.g > 220) >= 2
+}
+
+fn tally(tab: BrowserTab) -> List<Text> { tab.texts(css(".tally dd")) }
+
+fn hold_at(tab: BrowserTab, x: Int, y: Int) {
+  tab.point_at(css("canvas"), F64(x), F64(y))
+  tab.pointer_down()
+}
+
+// For dressing, the camera comes in to 118 pixels to the meter.
+test "the player heaps straw on a bare figure, ties it, and snaps the twine" {
+  set_time_limit(3m)
+  tab = open_world()
+  tab.click("New bale")
+  pass_time(tab, 2s)
+  expect tally(tab) == ["0", "4,000", "16.0 m"]
+  expect tab.attribute("Heap", "aria-pressed") == "true"
+  expect count_along(tab, (390, 220), (410, 220), color => color.g > 2 * color.r) == 20
+  expect count_along(tab, (150, 320), (240, 320), is_golden) >= 15
+
+  hold_at(tab, 400, 220)
+  pass_time(tab, 850ms)
+  tab.pointer_up()
+  pass_time(tab, 1s)
+  expect tally(tab) == ["1,020", "2,980", "16.0 m"]
+  expect count_along(tab, (390, 220), (410, 220), is_golden) >= 15
+
+  tab.press("2")
+  hold_at(tab, 340, 230)
+  tab.point_at(css("canvas"), 520, 230)
+  pass_time(tab, 1s)
+  expect tab.is_visible("That's tight! Let go before it snaps.")
+  expect tally(tab)[2] == "14.2 m"
+  expect count_along(tab, (400, 228), (400, 248), is_red) >= 2
+  expect count_along(tab, (460, 220), (460, 240), is_red) >= 2
+
+  tab.point_at(css("canvas"), 700, 230)
+  pass_time(tab, 200ms)
+  expect tab.is_visible("The twine snapped, and that length is lost.")
+  expect tally(tab) == ["1,020", "2,980", "14.2 m"]
+  expect count_along(tab, (400, 228), (400, 248), is_red) == 0
 }

@@ -7,7 +7,7 @@ const street_level: F32 = 0.77
 
 // `x` is the middle of the window, and `height` is how many meters it shows from top to bottom.
 // `aspect` is its width over its height.
-pub data Camera { x: F32 = 0, height: F32 = 4.6, aspect: F32 = 1.6 }
+pub data Camera { x: F32 = 0, height: F32, aspect: F32 = 1.6 }
 
 // A narrow window shows more height, so that the bear's arms still fit.
 pub fn Camera.size(self) -> Vec2 { vec2(@aspect, 1) * (@height * max(0.7 / @aspect, 1)) }

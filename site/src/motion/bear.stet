@@ -41,6 +41,8 @@ pub fn Bear.new() -> Bear {
 
 pub fn Bear.bone(self, limb: Limb) -> Bone { @swings[Int(limb)].bone }
 
+pub fn Bear.waist(self) -> Vec3 { @bone(:trunk).along(0.42) }
+
 pub fn Bear.straws_on(self, limb: Limb) -> Count { @counts[Int(limb)] }
 
 pub fn Bear.bundle(self, limb: Limb) -> Bundle {

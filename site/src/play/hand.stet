@@ -7,7 +7,8 @@ import ../rules/twine { Loop }
 import ../street { project }
 import ./aim
 
-const straws_per_step = 9
+// Any limb, large or small, takes about this many steps to cover.
+const steps_to_cover = 80
 
 // Drawing the twine out this many meters takes a slack loop to its limit.
 const full_pull: F32 = 0.6
@@ -73,7 +74,7 @@ pub fn Hand.step(edit self, edit bear: Bear) -> Mishap? {
 
 fn Hand.heap(self, edit bear: Bear) -> Mishap? {
   spot = try aim.spot_near(bear, @at)
-  for _ in 0..straws_per_step {
+  for _ in 0..spot.limb.load / steps_to_cover {
     if not bear.heap(spot.limb, spot.at) { return :no_straw }
   }
 

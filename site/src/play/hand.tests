@@ -33,10 +33,10 @@ test "straw goes on the limb that's pointed at" {
   for limb in Limb.all {
     middle = project(bear.bone(limb).along(meters(limb.length) * 0.6))
     expect aim.spot_near(bear, middle)?.limb == limb
-    if limb != :right_shin { _ = drag(edit bear, :heap, middle, middle) }
+    _ = drag(edit bear, :heap, middle, middle)
   }
 
-  expect Limb.all.map(limb => bear.straws_on(limb)) == [540, 540, 540, 540, 540, 540, 540, 0]
+  expect Limb.all.map(limb => bear.straws_on(limb)) == [420, 1020, 240, 240, 180, 180, 180, 180]
 }
 
 test "nothing happens far from the bear" (tool: Tool) {
@@ -47,7 +47,7 @@ test "nothing happens far from the bear" (tool: Tool) {
 
 test "twine goes round where it's drawn, and is tighter the farther it's pulled" {
   var loose = padded(), tight = padded()
-  expect draw_belt(edit loose, 0.4).is_empty() and draw_belt(edit tight, 1.2).is_empty()
+  expect draw_belt(edit loose, 0.46).is_empty() and draw_belt(edit tight, 1.2).is_empty()
   [cord] = loose.costume.twine.loops else panic("there should be one loop")
   expect cord.limb == :trunk and (cord.at - 410).abs() <= 1
   expect 0.15 < bundle.tightness(cord) < 0.3
@@ -56,7 +56,7 @@ test "twine goes round where it's drawn, and is tighter the farther it's pulled"
 
 test "a loop can be taken up again and tightened, or untied" {
   var bear = padded()
-  _ = draw_belt(edit bear, 0.4)
+  _ = draw_belt(edit bear, 0.46)
   knot = belly + vec2(0, 0.07)
   _ = drag(edit bear, :tie, knot, knot + vec2(0.7, 0))
   expect bear.costume.twine.loops.map(cord => bundle.tightness(cord) > 0.99) == [true]
@@ -72,7 +72,7 @@ test "twine that's pulled too far snaps, once" {
 
 test "the player is told when the straw or the twine runs out" {
   var bear = Bear()
-  for _ in 0..7 { expect drag(edit bear, :heap, belly, belly).is_empty() }
+  for _ in 0..3 { expect drag(edit bear, :heap, belly, belly).is_empty() }
   expect drag(edit bear, :heap, belly, belly) == [:no_straw]
   for _ in 0..3 { expect draw_belt(edit bear, 0.1).is_empty() }
   expect draw_belt(edit bear, 0.1) == [:no_twine]

@@ -14,7 +14,7 @@ const coat = srgb(0x1f6b62)
 const trousers = srgb(0x3c3550)
 const leather = srgb(0x33211f)
 const wool = srgb(0xb8322c)
-const slack_twine = srgb(0xeee9e0)
+pub const slack_twine = srgb(0xeee9e0)
 const taut_twine = srgb(0xe01820)
 
 // A stroke, and how near it is to the viewer.

@@ -6,6 +6,7 @@ import shading
 import ../world { World }
 import ./figure
 import ./ground
+import ./held
 import ./houses
 import ./sky
 import ./straw
@@ -25,6 +26,7 @@ pub fn draw(world: World, canvas: HTMLCanvasElement) {
     draw_village(edit pass, view)
     paint(edit pass, trail(world), view.pixel_size)
     paint(edit pass, figure.strokes(world.bear), view.pixel_size)
+    paint(edit pass, held.strokes(world.hand, world.bear, view.time), view.pixel_size)
   })
 }
 

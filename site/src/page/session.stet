@@ -1,0 +1,65 @@
+// Runs the world in a canvas. The views send it input from here, and read its latest report.
+import browser
+import gpu
+import graphics
+import widgets/toasts
+import ../play/hand { Mishap }
+import ../report { Report }
+import ../scene/picture
+import ../street
+import ../world { Input, World }
+
+const step_ms = F64(street.step_seconds) * 1000.0
+
+pub var has_gpu: Bool? = none
+pub var latest: Report? = none
+var inputs: List<Input> = []
+
+pub fn send(input: Input) {
+  if @has_gpu == true { @inputs.push(input) }
+}
+
+// A browser may take its GPU away, as after a long sleep, and then have none for a while.
+task find_gpu {
+  loop {
+    @has_gpu = await gpu.start()
+    if @has_gpu == true {
+      await gpu.lost()
+      @has_gpu = none
+      @inputs.push(:release)
+    }
+
+    await sleep(2s)
+  }
+}
+
+pub fn play(canvas: HTMLCanvasElement) {
+  var world = World()
+  var last_frame = await Window.next_frame(), unspent = step_ms / 4.0
+  loop {
+    now = await Window.next_frame()
+
+    // Steps are all the same length. A hidden tab gets no frames, so the gap is limited.
+    unspent = min(unspent + now - last_frame, 4.25 * step_ms)
+    last_frame = now
+    if @has_gpu != true { continue }
+
+    graphics.resize_to_display(canvas)
+    world.camera.aspect = F32(max(canvas.width, 1)) / F32(max(canvas.height, 1))
+    for input in replace(edit @inputs, []) { world.apply(input) }
+    while unspent >= step_ms {
+      world.step()
+      unspent -= step_ms
+    }
+
+    for mishap in world.take_mishaps() { toasts.show(explain(mishap), duration: 3s) }
+    @latest = Report(world)
+    picture.draw(world, canvas)
+  }
+}
+
+table explain(mishap: Mishap) -> Str {
+  :no_straw => "There's no straw left within reach."
+  :no_twine => "There isn't enough twine for that loop."
+  :snapped  => "The twine snapped, and that length is lost."
+}

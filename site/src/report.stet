@@ -1,0 +1,32 @@
+// What the page says about the world, in words and numbers.
+import ./play/hand { Tool }
+import ./world { World }
+
+// `spare_twine` is in millimeters.
+pub data Report { tool: Tool, worn: Int, on_street: Int, spare_twine: Int, hint: Text }
+
+pub fn Report.new(world: World) -> Report {
+  costume = world.bear.costume
+  Report {
+    tool: world.tool,
+    worn: costume.worn,
+    on_street: costume.on_street,
+    spare_twine: costume.twine.spare,
+    hint: hint_for(world),
+  }
+}
+
+fn hint_for(world: World) -> Str {
+  if world.hand.grasp is :hauling(haul) {
+    is_tight = world.hand.effort(haul, world.bear) >= 1
+    return if is_tight { "That's tight! Let go before it snaps." } else { "Keep pulling…" }
+  }
+
+  match world.tool {
+    :heap => "Hold and rub over the figure to heap straw on it. Then tie it on."
+    :tie => "Draw twine across a limb and pull. Drag a pale loop to tighten it again."
+    :untie => "Touch a loop to take its twine back."
+    :dance => "Drag to lead the bear to the bonfire. Pull farther away to make it spin."
+    :watch => "Drag to lead the bear yourself, or take a new bale and dress your own."
+  }
+}

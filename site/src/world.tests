@@ -1,0 +1,54 @@
+fn World.run(edit self, seconds: Int) {
+  for _ in 0..seconds * 60 { @step() }
+}
+
+fn World.hold(edit self, x: F32, y: F32) {
+  @apply(:point(vec2(x, y)))
+  @apply(:press)
+}
+
+test "a touch takes the bear over, and it follows the pointer until it's let go" {
+  var world = World()
+  world.hold(0.7, 0.55)
+  world.run(3)
+  expect world.tool == :dance and world.bear.dancer.at.x > 2
+
+  world.apply(:release)
+  world.run(3)
+  expect world.bear.dancer.vigor < 0.01
+  expect world.camera.x.is_near(world.bear.dancer.at.x, 0.01)
+}
+
+// Most moves are close to the bear, so that they do something.
+type Move = near(i8, i8) | far(i8, i8) | drag(Tool, i8, i8) | press | release | new_bale
+
+fn inputs_for(move: Move) -> List<Input> {
+  match move {
+    :near(x, y) => [:point(vec2(F32(x) / 1500, F32(y) / 500) + 0.5)]
+    :far(x, y) => [:point(vec2(F32(x), F32(y)) / 40)]
+    :drag(tool, x, y) =>
+      [Input.choose(tool)] + inputs_for(:near(x, y)) + [:press] + inputs_for(:near(~x, y))
+    :press => [:press]
+    :release => [:release]
+    :new_bale => [:new_bale]
+  }
+}
+
+test "whatever the player does, every stalk is on the bear or bound for the street" (
+  moves: [Move; 12],
+) {
+  set_time_limit(2m)
+  var world = World()
+  for move in moves {
+    for input in inputs_for(move) { world.apply(input) }
+    for _ in 0..4 { world.step() }
+  }
+
+  for id, stalk in world.bear.stalks {
+    expect stalk.pose.center.is_finite() and stalk.pose.heading.is_finite()
+    if world.bear.costume.seats[id] is some(seat) and stalk.arrival == 1 {
+      expect not stalk.is_lying
+      expect (stalk.pose.center - world.bear.bone(seat.limb).origin).length() < 1.5
+    }
+  }
+}
