@@ -40,6 +40,10 @@ footer { bottom: 0; flex-direction: column; align-items: center; gap: 0.35rem; p
 .toolbar button { color: inherit; white-space: nowrap; }
 .toolbar button[aria-pressed="true"] { background: var(--gold); color: #2b1a08; }
 
+.outcome { position: fixed; top: 5.5rem; left: 1.4rem; padding: 0.9rem 1.3rem; border-radius: 0.9rem; background: var(--panel); pointer-events: none; }
+.outcome h2 { margin: 0 0 0.3rem; font: italic 1.5rem var(--font-heading); color: var(--gold); }
+.outcome p { margin: 0; }
+
 .toasts { --toasts-inset: 5.5rem 1rem auto auto; }
 
 @media (max-width: 40rem) {

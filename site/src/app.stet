@@ -6,6 +6,7 @@ import widgets/toasts
 import widgets/tooltips
 import ./page/session
 import ./page/toolbar { Toolbar }
+import ./play/parade { Verdict }
 import ./report { Report }
 
 view Page() {
@@ -22,6 +23,7 @@ view Page() {
       if session.has_gpu == false { <p role="alert">"This page needs WebGPU."</p> }
     </header>
     if session.latest is some(report) {
+      if report.verdict is some(verdict) { <Outcome verdict={verdict}/> }
       <footer>
         <p class="hint" role="status">{report.hint}</p>
         <Toolbar tool={report.tool}/>
@@ -73,4 +75,16 @@ view Tally(report: Report) {
     <div><dt>"On the street"</dt><dd>{report.on_street.with_commas()}</dd></div>
     <div><dt>"Twine left"</dt><dd>"{(F64(report.spare_twine) / 1000.0).to_fixed(1)} m"</dd></div>
   </dl>
+}
+
+view Outcome(verdict: Verdict) {
+  <aside class="outcome" role="status">
+    <h2>"{verdict.percent()}% survived the dance"</h2>
+    <p>
+      "{verdict.kept.with_commas()} of {verdict.dressed.with_commas()} straws reached the bonfire."
+    </p>
+    <p>
+      "{verdict.stamps.with_noun("stamp", "stamps")} and {verdict.spins.with_noun("spin", "spins")}"
+    </p>
+  </aside>
 }

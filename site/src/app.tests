@@ -63,8 +63,8 @@ test "the dance leaves a trail behind the bear, and none ahead" {
   set_time_limit(2m)
   tab = open_world()
   pass_time(tab, 12s)
-  expect count_along(tab, (100, 354), (350, 354), is_golden) >= 3
-  expect count_along(tab, (650, 354), (790, 354), is_golden) == 0
+  expect count_along(tab, (100, 334), (350, 334), is_golden) >= 3
+  expect count_along(tab, (650, 334), (790, 334), is_golden) == 0
 }
 
 test "the street has snow, lit houses and a moon" {

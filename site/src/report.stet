@@ -1,9 +1,17 @@
 // What the page says about the world, in words and numbers.
 import ./play/hand { Tool }
+import ./play/parade { Verdict }
 import ./world { World }
 
 // `spare_twine` is in millimeters.
-pub data Report { tool: Tool, worn: Int, on_street: Int, spare_twine: Int, hint: Text }
+pub data Report {
+  tool: Tool,
+  worn: Int,
+  on_street: Int,
+  spare_twine: Int,
+  hint: Text,
+  verdict: Verdict?,
+}
 
 pub fn Report.new(world: World) -> Report {
   costume = world.bear.costume
@@ -13,6 +21,7 @@ pub fn Report.new(world: World) -> Report {
     on_street: costume.on_street,
     spare_twine: costume.twine.spare,
     hint: hint_for(world),
+    verdict: world.parade.verdict,
   }
 }
 
@@ -27,6 +36,8 @@ fn hint_for(world: World) -> Str {
     :tie => "Draw twine across a limb and pull. Drag a pale loop to tighten it again."
     :untie => "Touch a loop to take its twine back."
     :dance => "Drag to lead the bear to the bonfire. Pull farther away to make it spin."
+    :watch if world.show.act is :dressing(_) => "The villagers are dressing a new bear."
+    :watch if world.show.act is :reviewing => "The trail shows where the costume gave way."
     :watch => "Drag to lead the bear yourself, or take a new bale and dress your own."
   }
 }

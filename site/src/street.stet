@@ -8,7 +8,7 @@ pub const up: Vec3 = vec3(0, 1, 0)
 pub const gravity: Vec3 = vec3(0, -9.81, 0)
 
 // The parade starts where x is 0, and ends at the bonfire.
-pub const length: F32 = 40
+pub const length: F32 = 32
 pub const half_width: F32 = 1.3
 
 // A meter across the street takes up this much of the picture's height.

@@ -2,8 +2,10 @@
 import shading { Vec2, vec2 }
 import ./camera { Camera }
 import ./motion/bear { Bear }
-import ./play/dresser
+import ./play/dresser { Dresser }
 import ./play/hand { Hand, Mishap, Tool }
+import ./play/parade { Parade }
+import ./play/show { Show }
 import ./street
 
 // The window shows this many meters from top to bottom.
@@ -14,13 +16,18 @@ const dressing_view: F32 = 3.9
 pub type Input = point(Vec2) | press | release | choose(Tool) | new_bale
 
 // `pointer` is a place in the window, so a hand that's held still moves along with the camera.
+// The show only goes on while the tool is `watch`. `darkness` fades the picture between parades.
 pub type World {
   pub readonly bear: Bear,
   pub readonly hand: Hand = Hand(),
   pub readonly tool: Tool = :watch,
+  pub readonly show: Show = Show(:dancing),
+  pub readonly parade: Parade = Parade(),
+  pub readonly darkness: F32 = 0,
   pub readonly time: F64 = 0,
   pub camera: Camera = Camera { height: parade_view },
   pointer: Vec2 = Vec2.zero(),
+  bales_opened: u32 = 1,
   mishaps: List<Mishap> = [],
 }
 
@@ -33,7 +40,10 @@ pub fn World.apply(edit self, input: Input) {
   match input {
     :point(place) => (@pointer, @hand.at) = (place, @camera.from_window(place))
     :press => {
-      if @tool is :watch { @tool = :dance }
+      if @tool is :watch {
+        @tool = if @show.act is :dressing(_) { :heap } else { :dance }
+      }
+
       @hand.press(@tool, edit @bear)
     }
     :release => {
@@ -43,22 +53,41 @@ pub fn World.apply(edit self, input: Input) {
     }
     :choose(tool) => @choose(tool)
     :new_bale => {
+      @start_over()
       @choose(:heap)
-      @bear = Bear()
     }
   }
 }
 
 fn World.choose(edit self, tool: Tool) {
   @hand.release()
+  if tool == @tool { return }
   @tool = tool
+  if tool is not :watch { return }
+  if @bear.costume.worn == 0 { @start_over() } else { @show = Show(:dancing) }
+}
+
+fn World.start_over(edit self) {
+  @bales_opened += 1
+  (@bear, @parade) = (Bear(), Parade())
+  @show = Show(:dressing(Dresser(@bales_opened)))
+  (@camera.x, @darkness) = (0, 1)
 }
 
 pub fn World.step(edit self) {
   @time += street.step_seconds
+  @darkness = max(@darkness - 2 * street.step_seconds, 0)
   @use_hand()
-  _ = @bear.step(@tug())
+  if @tool is :watch { @run_show() }
+  stamp = @bear.step(@tug())
+  @parade.note(@bear, stamp)
   @move_camera()
+}
+
+fn World.run_show(edit self) {
+  @show.step(edit @bear)
+  @darkness = max(@darkness, @show.ending())
+  if @show.ending() == 1 { @start_over() }
 }
 
 fn World.use_hand(edit self) {
@@ -68,14 +97,13 @@ fn World.use_hand(edit self) {
 
 // The hardest tug is always within the window, however narrow that is.
 fn World.tug(self) -> Vec2 {
-  if @tool is :watch { return vec2(0.7, 0) }
+  if @tool is :watch { return @show.tug(@bear) }
   if @hand.grasp is not :leading { return Vec2.zero() }
   (@hand.at - street.project(@bear.waist())) / min(@camera.size().x * 0.33, 2.2)
 }
 
 fn World.move_camera(edit self) {
-  @camera.glide_to(
-    @bear.dancer.at.x,
-    if @tool is :dance | :watch { parade_view } else { dressing_view },
-  )
+  gaze = if @tool is :watch { @show.gaze() } else { none }
+  height = if @tool is :dance | :watch { parade_view } else { dressing_view }
+  @camera.glide_to(gaze else @bear.dancer.at.x, height)
 }

@@ -19,6 +19,29 @@ test "a touch takes the bear over, and it follows the pointer until it's let go"
   expect world.camera.x.is_near(world.bear.dancer.at.x, 0.01)
 }
 
+test "left alone, the villagers parade a bear, look back along its trail, and dress another" {
+  set_time_limit(3m)
+  var world = World()
+  world.run(37)
+  verdict = world.parade.verdict else panic("the bear should have arrived")
+  expect verdict.dressed == 3720 and 20 < verdict.percent() < 60
+
+  world.run(12)
+  expect world.camera.x < 10 and world.bear.dancer.at.x > street.length
+
+  world.run(16)
+  expect world.show.act is :dancing and world.parade.verdict is none
+  expect world.bear.costume.worn > 3400
+}
+
+test "asked to take over a bare figure, the villagers dress it" {
+  var world = World()
+  world.apply(:new_bale)
+  world.apply(:choose(:watch))
+  world.run(1)
+  expect world.bear.costume.worn > 500
+}
+
 // Most moves are close to the bear, so that they do something.
 type Move = near(i8, i8) | far(i8, i8) | drag(Tool, i8, i8) | press | release | new_bale
 

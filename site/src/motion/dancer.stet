@@ -7,6 +7,7 @@ import ./bone { Bone, meters }
 
 const top_speed: F32 = 0.95
 const top_spin: F32 = 8.5
+const turning_speed: F32 = 3
 const hip_height: F32 = 0.9
 const hip_spread: F32 = 0.13
 const foot_spread: F32 = 0.24
@@ -48,6 +49,9 @@ pub type Dancer {
 
 pub fn Dancer.new() -> Dancer { Dancer {} }
 
+// Merely turning to face the viewer isn't spinning.
+pub fn Dancer.is_spinning(self) -> Bool { @spin.abs() > turning_speed }
+
 pub fn Dancer.facing(self) -> Vec3 { vec3(sin(@turn), 0, cos(@turn)) }
 
 fn Dancer.toward(self, side: Side) -> Vec3 { vec3(cos(@turn), 0, -sin(@turn)) * side.sign }
@@ -77,7 +81,8 @@ fn Dancer.travel(edit self, tug: Vec2) {
 fn Dancer.whirl(edit self, tug: Vec2) {
   wildness = smoothstep(0.6, 0.95, tug.length())
   to_rest = modulo(@velocity.x * 0.8 - @turn + pi, tau) - pi
-  wanted = mix(clamp(to_rest * 3, -3, 3), top_spin.copysign(tug.x), wildness)
+  wanted =
+    mix(clamp(to_rest * 3, -turning_speed, turning_speed), top_spin.copysign(tug.x), wildness)
   @spin = mix(@spin, wanted, 6 * step_seconds)
   @turn = modulo(@turn + @spin * step_seconds, tau)
 }

@@ -2,7 +2,7 @@
 import browser
 import gpu
 import graphics { Frame, RenderPass }
-import shading
+import shading { mix, smoothstep, srgb }
 import ../world { World }
 import ./figure
 import ./ground
@@ -12,6 +12,8 @@ import ./sky
 import ./straw
 import ./stroke { Stroke, paint }
 import ./view { View }
+
+const night = srgb(0x0c0e2c)
 
 pub fn draw(world: World, canvas: HTMLCanvasElement) {
   frame = Frame.new(canvas)
@@ -27,6 +29,7 @@ pub fn draw(world: World, canvas: HTMLCanvasElement) {
     paint(edit pass, trail(world), view.pixel_size)
     paint(edit pass, figure.strokes(world.bear), view.pixel_size)
     paint(edit pass, held.strokes(world.hand, world.bear, view.time), view.pixel_size)
+    draw_vignette(edit pass, world.darkness)
   })
 }
 
@@ -41,6 +44,13 @@ fn draw_village(edit pass: RenderPass, view: View) {
     (pixel, house) => house.color_at(pixel.position_2d(), view),
   )
   pass.fill_with_alpha(:alpha, pixel => ground.color_at(pixel.position_2d(), view))
+}
+
+fn draw_vignette(edit pass: RenderPass, darkness: F32) {
+  pass.fill_with_alpha(:alpha, pixel => {
+    edge = smoothstep(0.3, 0.85, (pixel.uv - 0.5).length()) * 0.75
+    night.with_alpha(mix(edge, 1, darkness))
+  })
 }
 
 // The straws that are lying in view. The heap's outermost come first in the bale, so they go on

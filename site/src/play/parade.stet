@@ -1,0 +1,42 @@
+// The record of one parade.
+import math { tau }
+import ../motion/bear { Bear }
+import ../motion/dancer { Stamp }
+import ../street
+
+const most_footprints = 400
+
+// How things stood when the bear reached the bonfire. `dressed` is the most that it ever wore.
+pub data Verdict { kept: Int, dressed: Int, stamps: Int, spins: Int }
+
+pub fn Verdict.percent(self) -> Int { @kept * 100 / max(@dressed, 1) }
+
+pub type Parade {
+  pub readonly footprints: List<Stamp> = [],
+  pub readonly verdict: Verdict? = none,
+  dressed: Int = 0,
+  stamps: Int = 0,
+  spins: F32 = 0,
+}
+
+pub fn Parade.new() -> Parade { Parade {} }
+
+// Notes one step of the dance.
+pub fn Parade.note(edit self, bear: Bear, stamp: Stamp?) {
+  @dressed = max(@dressed, bear.costume.worn)
+  if bear.dancer.is_spinning() { @spins += bear.dancer.spin.abs() * street.step_seconds / tau }
+  if stamp is some(footprint) {
+    @stamps += 1
+    @footprints.push(footprint)
+    if @footprints.size > most_footprints { _ = @footprints.remove(0) }
+  }
+
+  if @verdict is none and bear.dancer.at.x >= street.length {
+    @verdict = Verdict {
+      kept: bear.costume.worn,
+      dressed: @dressed,
+      stamps: @stamps,
+      spins: @spins.to_int_clamped(),
+    }
+  }
+}

@@ -1,0 +1,21 @@
+import shading { vec2 }
+
+test "the verdict comes at the bonfire, and later dancing doesn't change it" {
+  set_time_limit(2m)
+  var bear = Bear(), parade = Parade()
+  for _ in 0..200 { expect bear.heap(:trunk, 280) }
+  while bear.dancer.at.x < street.length {
+    expect parade.verdict is none
+    stamp = bear.step(vec2(1, 0))
+    parade.note(bear, stamp)
+  }
+
+  // That takes 34 seconds, at 2.2 stamps and 1.35 spins a second.
+  expected = Verdict { kept: 0, dressed: 200, stamps: 72, spins: 45 }
+  expect parade.verdict == expected
+  for _ in 0..500 { parade.note(bear, Stamp { at: bear.dancer.at, strength: 1 }) }
+  expect parade.verdict == expected and parade.footprints.size == most_footprints
+}
+
+expect Verdict { kept: 999, dressed: 1000, stamps: 0, spins: 0 }.percent() == 99
+expect Verdict { kept: 0, dressed: 0, stamps: 0, spins: 0 }.percent() == 0
