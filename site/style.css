@@ -28,6 +28,12 @@ header {
 
 h1 { margin: 0; font: italic 1.6rem var(--font-heading); color: var(--gold); }
 
+.trail-map { display: flex; flex: 1 1 14rem; max-width: 34rem; align-items: center; gap: 0.4rem; color: #ff9a4a; }
+.trail-map [role="img"] { flex: 1; min-width: 0; overflow: visible; pointer-events: auto; touch-action: none; cursor: ew-resize; }
+.trail-map line { stroke: #8d8fd0; stroke-width: 0.2; }
+.trail-map rect { fill: var(--gold); }
+.trail-map circle { fill: #e01820; stroke: white; stroke-width: 0.25; }
+
 .tally { display: flex; gap: 1.4rem; margin: 0; }
 .tally div { display: block; }
 .tally dt { font-size: 0.75rem; color: #c9c6ee; }

@@ -6,6 +6,7 @@ import widgets/toasts
 import widgets/tooltips
 import ./page/session
 import ./page/toolbar { Toolbar }
+import ./page/trail_map { TrailMap }
 import ./play/parade { Verdict }
 import ./report { Report }
 
@@ -19,7 +20,10 @@ view Page() {
     <Stage/>
     <header>
       <h1>"The Straw Bear Dances"</h1>
-      if session.latest is some(report) { <Tally report={report}/> }
+      if session.latest is some(report) {
+        <TrailMap trail={report.trail} progress={report.progress}/>
+        <Tally report={report}/>
+      }
       if session.has_gpu == false { <p role="alert">"This page needs WebGPU."</p> }
     </header>
     if session.latest is some(report) {

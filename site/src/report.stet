@@ -1,14 +1,17 @@
 // What the page says about the world, in words and numbers.
 import ./play/hand { Tool }
 import ./play/parade { Verdict }
+import ./street
 import ./world { World }
 
-// `spare_twine` is in millimeters.
+// `spare_twine` is in millimeters, and `progress` runs from 0 to 1 along the street.
 pub data Report {
   tool: Tool,
   worn: Int,
   on_street: Int,
   spare_twine: Int,
+  trail: List<Int>,
+  progress: F32,
   hint: Text,
   verdict: Verdict?,
 }
@@ -20,6 +23,8 @@ pub fn Report.new(world: World) -> Report {
     worn: costume.worn,
     on_street: costume.on_street,
     spare_twine: costume.twine.spare,
+    trail: parade.trail(world.bear),
+    progress: (world.bear.dancer.at.x / street.length).clamp(0, 1),
     hint: hint_for(world),
     verdict: world.parade.verdict,
   }

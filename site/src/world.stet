@@ -13,7 +13,7 @@ const parade_view: F32 = 4.6
 const dressing_view: F32 = 3.9
 
 // A place runs from (0, 0) to (1, 1) across the window.
-pub type Input = point(Vec2) | press | release | choose(Tool) | new_bale
+pub type Input = point(Vec2) | press | release | choose(Tool) | new_bale | look_at(F32?)
 
 // `pointer` is a place in the window, so a hand that's held still moves along with the camera.
 // The show only goes on while the tool is `watch`. `darkness` fades the picture between parades.
@@ -27,6 +27,7 @@ pub type World {
   pub readonly time: F64 = 0,
   pub camera: Camera = Camera { height: parade_view },
   pointer: Vec2 = Vec2.zero(),
+  gaze: F32? = none,
   bales_opened: u32 = 1,
   mishaps: List<Mishap> = [],
 }
@@ -51,6 +52,7 @@ pub fn World.apply(edit self, input: Input) {
       @use_hand()
       @hand.release()
     }
+    :look_at(x) => @gaze = x
     :choose(tool) => @choose(tool)
     :new_bale => {
       @start_over()
@@ -103,7 +105,7 @@ fn World.tug(self) -> Vec2 {
 }
 
 fn World.move_camera(edit self) {
-  gaze = if @tool is :watch { @show.gaze() } else { none }
+  shown = if @tool is :watch { @show.gaze() } else { none }
   height = if @tool is :dance | :watch { parade_view } else { dressing_view }
-  @camera.glide_to(gaze else @bear.dancer.at.x, height)
+  @camera.glide_to(@gaze else shown else @bear.dancer.at.x, height)
 }

@@ -42,6 +42,17 @@ test "asked to take over a bare figure, the villagers dress it" {
   expect world.bear.costume.worn > 500
 }
 
+test "the camera goes where the map is pointed at, and then back to the bear" {
+  var world = World()
+  world.apply(:new_bale)
+  world.apply(:look_at(20))
+  world.run(3)
+  expect world.camera.x.is_near(20, 0.1)
+  world.apply(:look_at(none))
+  world.run(3)
+  expect world.camera.x.is_near(0, 0.1)
+}
+
 // Most moves are close to the bear, so that they do something.
 type Move = near(i8, i8) | far(i8, i8) | drag(Tool, i8, i8) | press | release | new_bale
 

@@ -40,3 +40,17 @@ pub fn Parade.note(edit self, bear: Bear, stamp: Stamp?) {
     }
   }
 }
+
+pub const stretches = 80
+
+// How many straws are lying on each stretch of the street, from the start to the bonfire.
+pub fn trail(bear: Bear) -> List<Int> {
+  var counts = List.filled(stretches, 0)
+  for stalk in bear.stalks {
+    if not stalk.is_lying { continue }
+    stretch = (stalk.pose.center.x / street.length * stretches).floor()
+    counts[stretch.to_int(0, stretches - 1) else continue] += 1
+  }
+
+  counts
+}

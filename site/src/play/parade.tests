@@ -19,3 +19,14 @@ test "the verdict comes at the bonfire, and later dancing doesn't change it" {
 
 expect Verdict { kept: 999, dressed: 1000, stamps: 0, spins: 0 }.percent() == 99
 expect Verdict { kept: 0, dressed: 0, stamps: 0, spins: 0 }.percent() == 0
+
+test "the trail has each fallen straw where it fell, and none from the heap" {
+  var bear = Bear()
+  for _ in 0..150 { _ = bear.step(vec2(0.5, 0)) }
+  for _ in 0..120 { _ = bear.step(vec2(0, 0)) }
+  for _ in 0..200 { expect bear.heap(:trunk, 280) }
+  expect trail(bear).sum() == 0
+
+  for _ in 0..240 { _ = bear.step(vec2(0, -1)) }
+  expect bear.costume.worn == 0 and trail(bear)[1..11].sum() == 200
+}
