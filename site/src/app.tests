@@ -67,12 +67,13 @@ test "the dance leaves a trail behind the bear, and none ahead" {
   expect count_along(tab, (650, 334), (790, 334), is_golden) == 0
 }
 
-test "the street has snow, lit houses and a moon" {
+test "the street has snow, lit houses, lamps and a moon" {
   set_time_limit(2m)
   tab = open_world()
   expect count_along(tab, (0, 440), (800, 440), color => color.b > color.r > 100) == 20
   expect count_along(tab, (0, 245), (300, 245), is_golden) >= 2
-  expect count_along(tab, (500, 48), (540, 48), color => color.g > 220) >= 2
+  expect count_along(tab, (640, 98), (680, 98), color => color.g > 200) >= 4
+  expect count_along(tab, (295, 61), (335, 61), color => color.g > 220) >= 2
 }
 
 fn tally(tab: BrowserTab) -> List<Text> { tab.texts(css(".tally dd")) }
@@ -114,4 +115,12 @@ test "the player heaps straw on a bare figure, ties it, and snaps the twine" {
   expect tab.is_visible("The twine snapped, and that length is lost.")
   expect tally(tab) == ["1,020", "2,980", "14.2 m"]
   expect count_along(tab, (400, 228), (400, 248), is_red) == 0
+}
+
+test "pointing at the end of the map shows the bonfire" {
+  set_time_limit(2m)
+  tab = open_world()
+  tab.point_at(css(".trail-map [role=img]"), 79.8, 0)
+  pass_time(tab, 2s)
+  expect count_along(tab, (600, 275), (700, 275), color => color.r > 220 and color.b < 180) >= 10
 }

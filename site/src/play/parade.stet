@@ -14,6 +14,7 @@ pub fn Verdict.percent(self) -> Int { @kept * 100 / max(@dressed, 1) }
 pub type Parade {
   pub readonly footprints: List<Stamp> = [],
   pub readonly verdict: Verdict? = none,
+  pub readonly since_stamp: F32 = 0,
   dressed: Int = 0,
   stamps: Int = 0,
   spins: F32 = 0,
@@ -25,7 +26,9 @@ pub fn Parade.new() -> Parade { Parade {} }
 pub fn Parade.note(edit self, bear: Bear, stamp: Stamp?) {
   @dressed = max(@dressed, bear.costume.worn)
   if bear.dancer.is_spinning() { @spins += bear.dancer.spin.abs() * street.step_seconds / tau }
+  @since_stamp += street.step_seconds
   if stamp is some(footprint) {
+    @since_stamp = 0
     @stamps += 1
     @footprints.push(footprint)
     if @footprints.size > most_footprints { _ = @footprints.remove(0) }

@@ -2,11 +2,14 @@
 import shading { Rgb, Rgba, Vec2, abs, floor, fract, noise, sin, smoothstep, srgb, vec2 }
 import ../street
 import ./view { View, speckle }
+import ./lamps
+import ./bonfire
 
 const fresh_snow = srgb(0xa9b0e6)
 const snow_shadow = srgb(0x767dc0)
 const trodden = srgb(0x4e5594)
 const cobble = srgb(0x363a6e)
+const warm_light: Rgb = shading.rgb(1.7, 0.65, -0.2)
 
 pub fn color_at(at: Vec2, view: View) -> Rgba {
   crest = -0.76 - noise(vec2(at.x * 0.9, 0)) * 0.1
@@ -15,9 +18,14 @@ pub fn color_at(at: Vec2, view: View) -> Rgba {
   place = vec2(at.x, at.y / street.foreshortening)
   verge =
     abs(place.y) - street.half_width + noise(place * 1.6) * 0.35 + noise(place * 7) * 0.1 - 0.45
-  road(place)
-    .mix(bank(place, view), smoothstep(-0.08, 0.04, verge))
-    .with_alpha(view.cover(crest - at.y))
+  color = road(place).mix(bank(place, view), smoothstep(-0.08, 0.04, verge))
+  light = lamps.light_on(place) + bonfire.light_on(place, view.time)
+  (color + color * warm_light * light).with_alpha(view.cover(crest - at.y))
+}
+
+// The bear's shadow on the street.
+pub fn shadow_at(uv: Vec2) -> Rgba {
+  (cobble * 0.25).with_alpha(0.7 * smoothstep(0.5, 0.1, (uv - 0.5).length()))
 }
 
 fn road(place: Vec2) -> Rgb {

@@ -106,7 +106,10 @@ fn House.wall_color(self, at: Vec2, view: View) -> Rgb {
   glow = candlelight * (lit * 0.13 * smoothstep(0.16, 0.04, (inside * vec2(1.2, 0.8)).length()))
   (wall + glow)
     .mix(timber, view.cover(pane - 0.014))
-    .mix(dark_glass.mix(candlelight * (1 - inside.y * 3), lit), view.cover(pane))
+    .mix(
+      dark_glass.mix(candlelight * shading.rgb(1.1, 1 - inside.y * 3, 1 - inside.y * 7), lit),
+      view.cover(pane),
+    )
 }
 
 // Each puff rises from a chimney, swells and fades, and then starts again.

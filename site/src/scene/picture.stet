@@ -2,13 +2,17 @@
 import browser
 import gpu
 import graphics { Frame, RenderPass }
-import shading { mix, smoothstep, srgb }
+import shading { Quad, mix, smoothstep, srgb, vec2 }
+import ../street
 import ../world { World }
+import ./bonfire
 import ./figure
 import ./ground
 import ./held
 import ./houses
+import ./lamps
 import ./sky
+import ./snow
 import ./straw
 import ./stroke { Stroke, paint }
 import ./view { View }
@@ -26,8 +30,10 @@ pub fn draw(world: World, canvas: HTMLCanvasElement) {
   frame.render_to_screen(shading.black, (edit pass) => {
     pass.camera = world.camera.view()
     draw_village(edit pass, view)
-    paint(edit pass, trail(world), view.pixel_size)
-    paint(edit pass, figure.strokes(world.bear), view.pixel_size)
+    paint(edit pass, snow.footprints(world.parade) + trail(world), view.pixel_size)
+    draw_lights(edit pass, view)
+    draw_bear(edit pass, world, view)
+    paint(edit pass, snow.flakes(world.camera.view(), view.time), view.pixel_size)
     paint(edit pass, held.strokes(world.hand, world.bear, view.time), view.pixel_size)
     draw_vignette(edit pass, world.darkness)
   })
@@ -44,6 +50,30 @@ fn draw_village(edit pass: RenderPass, view: View) {
     (pixel, house) => house.color_at(pixel.position_2d(), view),
   )
   pass.fill_with_alpha(:alpha, pixel => ground.color_at(pixel.position_2d(), view))
+  paint(edit pass, lamps.strokes(view.time), view.pixel_size)
+}
+
+fn draw_bear(edit pass: RenderPass, world: World, view: View) {
+  shadow = Quad.rectangle(street.project(world.bear.dancer.at), vec2(1.9, 0.55), 0)
+  pass.draw_quads(
+    gpu.Buffer.of([shadow]),
+    :alpha,
+    quad => quad,
+    (pixel, _) => ground.shadow_at(pixel.uv),
+  )
+  paint(edit pass, snow.powder(world.parade), view.pixel_size)
+  paint(edit pass, figure.strokes(world.bear), view.pixel_size)
+}
+
+fn draw_lights(edit pass: RenderPass, view: View) {
+  paint(edit pass, lamps.glows() + bonfire.glows(view.time), view.pixel_size, blend: :add)
+  pass.draw_quads(
+    gpu.Buffer.of([bonfire.flames]),
+    :alpha,
+    quad => quad,
+    (pixel, _) => bonfire.color_at(pixel.position_2d(), view.time),
+  )
+  paint(edit pass, bonfire.logs(), view.pixel_size)
 }
 
 fn draw_vignette(edit pass: RenderPass, darkness: F32) {

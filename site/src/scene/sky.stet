@@ -34,7 +34,7 @@ fn stars(at: Vec2, view: View) -> F32 {
 }
 
 fn moon(at: Vec2, view: View) -> F32 {
-  offset = at - vec2(1.25, -3.08)
+  offset = at - vec2(-0.85, -2.95)
   crescent = max(offset.length() - 0.13, 0.12 - (offset - vec2(0.055, -0.035)).length())
   view.cover(crescent) + 0.08 * exp(offset.length() * -4)
 }
@@ -53,7 +53,7 @@ fn ridge(x: F32) -> F32 {
 
 fn mountain_color(at: Vec2) -> Rgb {
   below = at.y - peaks(at.x)
-  spur = at.x + (noise(at * vec2(3, 7)) * 1.4 + noise(at * 19) * 0.4 - 0.7) * below
+  spur = at.x + (zigzag(at.y * 4.3) * 0.5 + zigzag(at.y * 11 + at.x) * 0.2 - 0.5) * below
   faces_west = smoothstep(0, 0.002, peaks(spur - 0.01) - peaks(spur + 0.01))
   slope.mix(peak, smoothstep(-1.75, -2.5, at.y) * (0.15 + 0.8 * faces_west))
 }

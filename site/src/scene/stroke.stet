@@ -1,10 +1,11 @@
 // The brush that paints the bear and everything else that moves: a line with round ends.
 import gpu
-import graphics { RenderPass }
+import graphics { Blend, RenderPass }
 import shading { Quad, Rgb, Rgba, Vec2, abs, fract, mix, saturate, sin, smoothstep, vec2 }
 
-// `round` is shaded like a cylinder, and `ear` is a straw that still has its grain.
-pub type Finish = flat | round | straw | ear | twine | mist
+// `round` is shaded like a cylinder, and `ear` is a straw that still has its grain. A `flag` has a
+// straight top. `mist` and `glow` fade toward their edges.
+pub type Finish = flat | round | straw | ear | twine | flag | mist | glow
 
 pub data Stroke {
   from: Vec2,
@@ -25,10 +26,10 @@ pub fn dot(at: Vec2, radius: F32, color: Rgb, finish: Finish = :flat) -> Stroke 
 }
 
 // Paints the strokes in order. `pixel_size` is in the camera's units.
-pub fn paint(edit pass: RenderPass, strokes: [Stroke], pixel_size: F32) {
+pub fn paint(edit pass: RenderPass, strokes: [Stroke], pixel_size: F32, blend: Blend = :alpha) {
   pass.draw_quads(
     gpu.Buffer.of(strokes),
-    :alpha,
+    blend,
     stroke => stroke.quad(pixel_size),
     (pixel, stroke) => stroke.color_at(pixel.position_2d(), pixel_size),
   )
@@ -71,6 +72,8 @@ fn Stroke.color_at(self, at: Vec2, pixel_size: F32) -> Rgba {
       twist = sin((along * length + offset.cross(@heading())) * 260)
       (lit * (0.85 + 0.3 * twist)).with_alpha(cover)
     }
+    :flag => @color.with_alpha(cover * saturate((at - @from).dot(@heading()) / pixel_size))
+    :glow => @color.with_alpha(saturate(-outside / radius).powi(3) * @opacity)
     :mist => @color.with_alpha(smoothstep(0, -radius, outside) * @opacity)
   }
 }
