@@ -21,17 +21,17 @@ header {
   flex-wrap: wrap;
   align-items: center;
   justify-content: space-between;
-  gap: 0.4rem 2.5rem;
+  gap: 0.4rem 1.5rem;
   padding: 0.8rem 1.4rem 2rem;
   background: linear-gradient(rgb(12 14 44 / 0.75), transparent);
 }
 
 h1 { margin: 0; font: italic 1.6rem var(--font-heading); color: var(--gold); }
 
-.trail-map { display: flex; flex: 1 1 14rem; max-width: 34rem; align-items: center; gap: 0.4rem; color: #ff9a4a; }
+.trail-map { display: flex; flex: 1 1 6rem; max-width: 34rem; align-items: center; gap: 0.4rem; color: #ff9a4a; }
 .trail-map [role="img"] { flex: 1; min-width: 0; overflow: visible; pointer-events: auto; touch-action: none; cursor: ew-resize; }
 .trail-map line { stroke: #8d8fd0; stroke-width: 0.2; }
-.trail-map rect { fill: var(--gold); }
+.trail-map [role="img"] path { stroke: var(--gold); stroke-width: 0.6; stroke-linecap: round; }
 .trail-map circle { fill: #e01820; stroke: white; stroke-width: 0.25; }
 
 .tally { display: flex; gap: 1.4rem; margin: 0; }
@@ -52,8 +52,10 @@ footer { bottom: 0; flex-direction: column; align-items: center; gap: 0.35rem; p
 
 .toasts { --toasts-inset: 5.5rem 1rem auto auto; }
 
-@media (max-width: 40rem) {
+@media (max-width: 48rem) {
   header { justify-content: center; }
   h1 { font-size: 1.3rem; }
+  .trail-map { flex-basis: 100%; }
+  .outcome { top: 8.5rem; right: 1.4rem; text-align: center; }
   .toolbar button { flex-direction: column; gap: 0.15rem; height: auto; padding: 0.4rem 0.55rem; font-size: 0.75rem; }
 }

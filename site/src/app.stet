@@ -7,6 +7,7 @@ import widgets/tooltips
 import ./page/session
 import ./page/toolbar { Toolbar }
 import ./page/trail_map { TrailMap }
+import ./play/crowd
 import ./play/parade { Verdict }
 import ./report { Report }
 
@@ -78,6 +79,7 @@ view Tally(report: Report) {
     <div><dt>"On the bear"</dt><dd>{report.worn.with_commas()}</dd></div>
     <div><dt>"On the street"</dt><dd>{report.on_street.with_commas()}</dd></div>
     <div><dt>"Twine left"</dt><dd>"{(F64(report.spare_twine) / 1000.0).to_fixed(1)} m"</dd></div>
+    <div><dt>"Lanterns lit"</dt><dd>"{report.lanterns} of {crowd.size}"</dd></div>
   </dl>
 }
 

@@ -59,20 +59,24 @@ test "the first screen has a masked bear in straw and red twine" {
   expect count_along(tab, (550, 354), (750, 354), is_golden) == 0
 }
 
-test "the dance leaves a trail behind the bear, and none ahead" {
+test "the dance leaves a trail and a line of lanterns behind the bear" {
   set_time_limit(2m)
   tab = open_world()
   pass_time(tab, 12s)
   expect count_along(tab, (100, 334), (350, 334), is_golden) >= 3
   expect count_along(tab, (650, 334), (790, 334), is_golden) == 0
+  expect count_along(tab, (128, 185), (148, 185), color => color.r > 225 and is_golden(color)) >= 6
+  expect tally(tab)[3] == "13 of 40"
 }
 
-test "the street has snow, lit houses, lamps and a moon" {
+test "the street has snow, lit houses, lamps, villagers, a drum and a moon" {
   set_time_limit(2m)
   tab = open_world()
   expect count_along(tab, (0, 440), (800, 440), color => color.b > color.r > 100) == 20
-  expect count_along(tab, (0, 245), (300, 245), is_golden) >= 2
+  expect count_along(tab, (220, 208), (240, 208), is_golden) >= 8
   expect count_along(tab, (640, 98), (680, 98), color => color.g > 200) >= 4
+  expect count_along(tab, (540, 260), (565, 260), color => color.r > 2 * color.g) >= 10
+  expect count_along(tab, (262, 258), (312, 258), is_red) >= 1
   expect count_along(tab, (295, 61), (335, 61), color => color.g > 220) >= 2
 }
 
@@ -89,7 +93,7 @@ test "the player heaps straw on a bare figure, ties it, and snaps the twine" {
   tab = open_world()
   tab.click("New bale")
   pass_time(tab, 2s)
-  expect tally(tab) == ["0", "4,000", "16.0 m"]
+  expect tally(tab) == ["0", "4,000", "16.0 m", "0 of 40"]
   expect tab.attribute("Heap", "aria-pressed") == "true"
   expect count_along(tab, (390, 220), (410, 220), color => color.g > 2 * color.r) == 20
   expect count_along(tab, (150, 320), (240, 320), is_golden) >= 15
@@ -98,7 +102,7 @@ test "the player heaps straw on a bare figure, ties it, and snaps the twine" {
   pass_time(tab, 850ms)
   tab.pointer_up()
   pass_time(tab, 1s)
-  expect tally(tab) == ["1,020", "2,980", "16.0 m"]
+  expect tally(tab) == ["1,020", "2,980", "16.0 m", "0 of 40"]
   expect count_along(tab, (390, 220), (410, 220), is_golden) >= 15
 
   tab.press("2")
@@ -113,7 +117,7 @@ test "the player heaps straw on a bare figure, ties it, and snaps the twine" {
   tab.point_at(css("canvas"), 700, 230)
   pass_time(tab, 200ms)
   expect tab.is_visible("The twine snapped, and that length is lost.")
-  expect tally(tab) == ["1,020", "2,980", "14.2 m"]
+  expect tally(tab) == ["1,020", "2,980", "14.2 m", "0 of 40"]
   expect count_along(tab, (400, 228), (400, 248), is_red) == 0
 }
 

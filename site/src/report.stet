@@ -10,6 +10,7 @@ pub data Report {
   worn: Int,
   on_street: Int,
   spare_twine: Int,
+  lanterns: Int,
   trail: List<Int>,
   progress: F32,
   hint: Text,
@@ -23,6 +24,7 @@ pub fn Report.new(world: World) -> Report {
     worn: costume.worn,
     on_street: costume.on_street,
     spare_twine: costume.twine.spare,
+    lanterns: world.crowd.following,
     trail: parade.trail(world.bear),
     progress: (world.bear.dancer.at.x / street.length).clamp(0, 1),
     hint: hint_for(world),
@@ -40,7 +42,7 @@ fn hint_for(world: World) -> Str {
     :heap => "Hold and rub over the figure to heap straw on it. Then tie it on."
     :tie => "Draw twine across a limb and pull. Drag a pale loop to tighten it again."
     :untie => "Touch a loop to take its twine back."
-    :dance => "Drag to lead the bear to the bonfire. Pull farther away to make it spin."
+    :dance => "Drag to lead the bear to the bonfire. Pull harder to spin, and win lanterns."
     :watch if world.show.act is :dressing(_) => "The villagers are dressing a new bear."
     :watch if world.show.act is :reviewing => "The trail shows where the costume gave way."
     :watch => "Drag to lead the bear yourself, or take a new bale and dress your own."

@@ -2,6 +2,7 @@
 import shading { Vec2, vec2 }
 import ./camera { Camera }
 import ./motion/bear { Bear }
+import ./play/crowd { Crowd }
 import ./play/dresser { Dresser }
 import ./play/hand { Hand, Mishap, Tool }
 import ./play/parade { Parade }
@@ -23,6 +24,7 @@ pub type World {
   pub readonly tool: Tool = :watch,
   pub readonly show: Show = Show(:dancing),
   pub readonly parade: Parade = Parade(),
+  pub readonly crowd: Crowd = Crowd(),
   pub readonly darkness: F32 = 0,
   pub readonly time: F64 = 0,
   pub camera: Camera = Camera { height: parade_view },
@@ -71,7 +73,7 @@ fn World.choose(edit self, tool: Tool) {
 
 fn World.start_over(edit self) {
   @bales_opened += 1
-  (@bear, @parade) = (Bear(), Parade())
+  (@bear, @parade, @crowd) = (Bear(), Parade(), Crowd())
   @show = Show(:dressing(Dresser(@bales_opened)))
   (@camera.x, @darkness) = (0, 1)
 }
@@ -83,6 +85,7 @@ pub fn World.step(edit self) {
   if @tool is :watch { @run_show() }
   stamp = @bear.step(@tug())
   @parade.note(@bear, stamp)
+  @crowd.step(@bear)
   @move_camera()
 }
 

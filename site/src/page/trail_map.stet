@@ -21,12 +21,22 @@ pub view TrailMap(trail: [Int], progress: F32) {
       on.pointerleave={session.send(:look_at(none))}
     >
       <line x1="0" x2={stretches} y1="0" y2="0"/>
-      for stretch, straws in trail key stretch {
-        thickness = min(F64(straws).sqrt() * 0.5, 6.0)
-        <rect x={stretch} y={-thickness / 2.0} width="0.6" height={thickness} rx="0.3"/>
-      }
+      <path d={bars(trail)}/>
       <circle cx={F64(progress * stretches)} cy="0" r="1"/>
     </svg>
     <Icon name={icons.flame}/>
   </div>
 }
+
+// One upright line for each stretch that has straw on it.
+fn bars(trail: [Int]) -> Text {
+  var path = ""
+  for stretch, straws in trail {
+    reach = min(F64(straws).sqrt() / 4.0, 3.0).to_fixed(1)
+    if straws > 0 { path.add("M{stretch}.5 -{reach}V{reach}") }
+  }
+
+  path
+}
+
+expect bars([0, 16, 4000]) == "M1.5 -1.0V1.0M2.5 -3.0V3.0"

@@ -6,6 +6,7 @@ import ../motion/bundle
 import ../rules/body { Limb }
 import ../rules/twine { Loop }
 import ../street { project, up }
+import ./layers { Layers }
 import ./mask
 import ./straw
 import ./stroke { Stroke }
@@ -17,43 +18,41 @@ const wool = srgb(0xb8322c)
 pub const slack_twine = srgb(0xeee9e0)
 const taut_twine = srgb(0xe01820)
 
-// A stroke, and how near it is to the viewer.
-data Layer { depth: F32, stroke: Stroke }
-
 // The bear, and the straws that are in the air around it.
 pub fn strokes(bear: Bear) -> List<Stroke> {
-  var layers = List<Layer>()
-  depths = Limb.all.map(limb => depth_of(bear, limb))
+  var layers = Layers(bear.dancer.at.z + 0.7)
   for limb in Limb.all {
-    for part in clothes(bear, limb) {
-      layers.push(Layer { depth: depths[Int(limb)], stroke: part })
-    }
+    for part in clothes(bear, limb) { layers.add(depth_of(bear, limb), part) }
   }
 
+  // The mask stands proud of the straw, so it's still in front when the head is side on.
   face_depth =
-    depths[Int(Limb.head)] + depth_in_bundle(bear.bone(:head).front + vec3(0, 0, 0.25), 1.2)
-  for part in mask.strokes(bear) { layers.push(Layer { depth: face_depth, stroke: part }) }
+    depth_of(bear, :head) + depth_in_bundle(bear.bone(:head).front + vec3(0, 0, 0.25), 1.2)
+  for part in mask.strokes(bear) { layers.add(face_depth, part) }
   for cord in bear.costume.twine.loops { add_loop(edit layers, bear, cord) }
-  for id, stalk in bear.stalks {
-    if bear.costume.seats[id] is some(seat) {
-      outward = bear.bone(seat.limb).direction(Vec3.of(stalk.grain.around, 0))
-      layers.push(Layer {
-        depth: depths[Int(seat.limb)] + depth_in_bundle(outward, stalk.grain.layer),
-        stroke: straw.stroke_of(stalk, straw.light_in_bundle(stalk, outward)),
-      })
-    } else if not stalk.is_lying {
-      layers.push(Layer { depth: stalk.pose.center.z, stroke: straw.stroke_of(stalk, 1.1) })
-    }
-  }
-
-  layers.sort_by(layer => layer.depth)
-  layers.map(layer => layer.stroke)
+  add_straws(edit layers, bear)
+  layers.far_to_near()
 }
 
-// Straw overlaps like thatch, so a higher limb counts as nearer.
+fn add_straws(edit layers: Layers, bear: Bear) {
+  bones = Limb.all.map(limb => bear.bone(limb))
+  depths = Limb.all.map(limb => depth_of(bear, limb))
+  for id, stalk in bear.stalks {
+    if bear.costume.seats[id] is some(seat) {
+      outward = bones[Int(seat.limb)].direction(Vec3.of(stalk.grain.around, 0))
+      depth = depths[Int(seat.limb)] + depth_in_bundle(outward, stalk.grain.layer)
+      layers.add(depth, straw.stroke_of(stalk, straw.light_in_bundle(stalk, outward)))
+    } else if not stalk.is_lying {
+      layers.add(depth_at(stalk.pose.center), straw.stroke_of(stalk, 1.1))
+    }
+  }
+}
+
+// Straw overlaps like thatch, so up to the chest, a higher place counts as nearer.
+fn depth_at(place: Vec3) -> F32 { place.z + min(place.y, 1.2) * 0.9 }
+
 fn depth_of(bear: Bear, limb: Limb) -> F32 {
-  middle = bear.bone(limb).along(meters(limb.length) / 2)
-  middle.z + min(middle.y, 1.2) * 0.9 + (if limb is :head { 0.1 } else { 0 })
+  depth_at(bear.bone(limb).along(meters(limb.length) / 2)) + (if limb is :head { 0.1 } else { 0 })
 }
 
 // On the near side of a limb the outer layers cover the inner ones, and on the far side it's the
@@ -99,15 +98,13 @@ pub fn twine_color(cord: Loop) -> Rgb {
   slack_twine.mix(taut_twine, smoothstep(0, 0.75, bundle.tightness(cord)).sqrt())
 }
 
-fn add_loop(edit layers: List<Layer>, bear: Bear, cord: Loop) {
+fn add_loop(edit layers: Layers, bear: Bear, cord: Loop) {
   ring = bundle.ring(cord, bear.bone(cord.limb))
   for k, from in ring {
     to = ring[(k + 1) % ring.size]
     outward = (from.mix(to, 0.5) - ring[(k + ring.size / 2) % ring.size]).normalize_or_zero()
     color = twine_color(cord) * (0.5 + 0.5 * saturate(outward.z))
-    layers.push(Layer {
-      depth: depth_of(bear, cord.limb) + depth_in_bundle(outward, 1.1),
-      stroke: stroke.line(project(from), project(to), 0.013, color, :twine),
-    })
+    depth = depth_of(bear, cord.limb) + depth_in_bundle(outward, 1.1)
+    layers.add(depth, stroke.line(project(from), project(to), 0.013, color, :twine))
   }
 }

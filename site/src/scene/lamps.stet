@@ -11,7 +11,7 @@ const height: F32 = 1.85
 const flags_in_a_span = 26
 
 const iron = srgb(0x1b1a38)
-const glass = srgb(0xf0dcb0)
+const glass = srgb(0xf0c8a8)
 const flame = srgb(0xffb45c)
 const flag_colors: List<Rgb> = [srgb(0xc8404c), srgb(0xd8d0e8), srgb(0x2f9488), srgb(0x4a68c0)]
 
@@ -54,7 +54,7 @@ fn bunting(foot: Vec2, time: F32) -> List<Stroke> {
     top = from.mix(to, 0.5)
     tip = top + (to - from).perpendicular() * 0.7 + vec2(sin(time * 2.3 + top.x * 2) * 0.02, 0)
     cloth.push(Stroke {
-      ..line(top, tip, 0.06, flag_colors[flag % flag_colors.size], :flag),
+      ..line(top, tip, 0.06, flag_colors[flag % flag_colors.size], :blunt),
       end_radius: 0.003,
     })
 

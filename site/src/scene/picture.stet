@@ -11,6 +11,7 @@ import ./ground
 import ./held
 import ./houses
 import ./lamps
+import ./people
 import ./sky
 import ./snow
 import ./straw
@@ -30,6 +31,7 @@ pub fn draw(world: World, canvas: HTMLCanvasElement) {
   frame.render_to_screen(shading.black, (edit pass) => {
     pass.camera = world.camera.view()
     draw_village(edit pass, view)
+    draw_crowd(edit pass, world, view)
     paint(edit pass, snow.footprints(world.parade) + trail(world), view.pixel_size)
     draw_lights(edit pass, view)
     draw_bear(edit pass, world, view)
@@ -51,6 +53,15 @@ fn draw_village(edit pass: RenderPass, view: View) {
   )
   pass.fill_with_alpha(:alpha, pixel => ground.color_at(pixel.position_2d(), view))
   paint(edit pass, lamps.strokes(view.time), view.pixel_size)
+}
+
+fn draw_crowd(edit pass: RenderPass, world: World, view: View) {
+  paint(
+    edit pass,
+    people.strokes(world.crowd, view.time, world.parade.since_stamp),
+    view.pixel_size,
+  )
+  paint(edit pass, people.glows(world.crowd, view.time), view.pixel_size, blend: :add)
 }
 
 fn draw_bear(edit pass: RenderPass, world: World, view: View) {

@@ -3,9 +3,9 @@ import gpu
 import graphics { Blend, RenderPass }
 import shading { Quad, Rgb, Rgba, Vec2, abs, fract, mix, saturate, sin, smoothstep, vec2 }
 
-// `round` is shaded like a cylinder, and `ear` is a straw that still has its grain. A `flag` has a
-// straight top. `mist` and `glow` fade toward their edges.
-pub type Finish = flat | round | straw | ear | twine | flag | mist | glow
+// `round` is shaded like a cylinder, and `ear` is a straw that still has its grain. A `blunt`
+// stroke starts with a straight edge. `mist` and `glow` fade toward their edges.
+pub type Finish = flat | round | straw | ear | twine | blunt | mist | glow
 
 pub data Stroke {
   from: Vec2,
@@ -72,7 +72,7 @@ fn Stroke.color_at(self, at: Vec2, pixel_size: F32) -> Rgba {
       twist = sin((along * length + offset.cross(@heading())) * 260)
       (lit * (0.85 + 0.3 * twist)).with_alpha(cover)
     }
-    :flag => @color.with_alpha(cover * saturate((at - @from).dot(@heading()) / pixel_size))
+    :blunt => @color.with_alpha(cover * saturate((at - @from).dot(@heading()) / pixel_size))
     :glow => @color.with_alpha(saturate(-outside / radius).powi(3) * @opacity)
     :mist => @color.with_alpha(smoothstep(0, -radius, outside) * @opacity)
   }
