@@ -1,6 +1,7 @@
 // The page: the canvas, and the words and tools that lie over it.
 import browser
 import shading { vec2 }
+import site
 import widgets/shortcuts
 import widgets/toasts
 import widgets/tooltips
@@ -10,6 +11,8 @@ import ./page/trail_map { TrailMap }
 import ./play/crowd
 import ./play/parade { Verdict }
 import ./report { Report }
+
+const config = site.Config { wasm: ["site/src/engine"] }
 
 view Page() {
   var listener = shortcuts.Listener()

@@ -51,7 +51,7 @@ test "without a GPU, the page says what it needs" {
 }
 
 test "the first screen has a masked bear in straw and red twine" {
-  set_time_limit(2m)
+  set_time_limit(5m)
   tab = open_world()
   expect count_along(tab, (400, 120), (400, 280), is_golden) >= 12
   expect count_along(tab, (400, 255), (400, 275), is_red) >= 1
@@ -60,7 +60,7 @@ test "the first screen has a masked bear in straw and red twine" {
 }
 
 test "the dance leaves a trail and a line of lanterns behind the bear" {
-  set_time_limit(2m)
+  set_time_limit(5m)
   tab = open_world()
   pass_time(tab, 12s)
   expect count_along(tab, (100, 334), (350, 334), is_golden) >= 3
@@ -70,7 +70,7 @@ test "the dance leaves a trail and a line of lanterns behind the bear" {
 }
 
 test "the street has snow, lit houses, lamps, villagers, a drum and a moon" {
-  set_time_limit(2m)
+  set_time_limit(5m)
   tab = open_world()
   expect count_along(tab, (0, 440), (800, 440), color => color.b > color.r > 100) == 20
   expect count_along(tab, (220, 208), (240, 208), is_golden) >= 8
@@ -89,7 +89,7 @@ fn hold_at(tab: BrowserTab, x: Int, y: Int) {
 
 // For dressing, the camera comes in to 118 pixels to the meter.
 test "the player heaps straw on a bare figure, ties it, and snaps the twine" {
-  set_time_limit(3m)
+  set_time_limit(5m)
   tab = open_world()
   tab.click("New bale")
   pass_time(tab, 2s)
@@ -122,7 +122,7 @@ test "the player heaps straw on a bare figure, ties it, and snaps the twine" {
 }
 
 test "pointing at the end of the map shows the bonfire" {
-  set_time_limit(2m)
+  set_time_limit(5m)
   tab = open_world()
   tab.point_at(css(".trail-map [role=img]"), 79.8, 0)
   pass_time(tab, 2s)

@@ -3,11 +3,12 @@ import browser
 import gpu
 import graphics
 import widgets/toasts
+import ../engine { Engine }
 import ../play/hand { Mishap }
 import ../report { Report }
 import ../scene/picture
 import ../street
-import ../world { Input, World }
+import ../world { Input }
 
 const step_ms = F64(street.step_seconds) * 1000.0
 
@@ -34,7 +35,7 @@ task find_gpu {
 }
 
 pub fn play(canvas: HTMLCanvasElement) {
-  var world = World()
+  var engine = Engine()
   var last_frame = await Window.next_frame(), unspent = step_ms / 4.0
   loop {
     now = await Window.next_frame()
@@ -44,17 +45,15 @@ pub fn play(canvas: HTMLCanvasElement) {
     last_frame = now
     if @has_gpu != true { continue }
 
-    graphics.resize_to_display(canvas)
-    world.camera.aspect = F32(max(canvas.width, 1)) / F32(max(canvas.height, 1))
-    for input in replace(edit @inputs, []) { world.apply(input) }
-    while unspent >= step_ms {
-      world.step()
-      unspent -= step_ms
-    }
+    graphics.resize_to_display(canvas, most_pixels: 3_000_000)
+    aspect = F32(max(canvas.width, 1)) / F32(max(canvas.height, 1))
+    steps = (unspent / step_ms).to_int_clamped(0, 4)
+    unspent -= F64(steps) * step_ms
+    update = engine.advance(aspect, replace(edit @inputs, []), steps)
 
-    for mishap in world.take_mishaps() { toasts.show(explain(mishap), duration: 3s) }
-    @latest = Report(world)
-    picture.draw(world, canvas)
+    for mishap in update.mishaps { toasts.show(explain(mishap), duration: 3s) }
+    @latest = update.report
+    picture.draw(update.scene, canvas)
   }
 }
 

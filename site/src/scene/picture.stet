@@ -1,50 +1,47 @@
 // Draws a frame, from the farthest things to the nearest.
 import browser
 import gpu
-import graphics { Frame, RenderPass }
+import graphics { Blend, Frame, RenderPass }
 import shading { Quad, mix, smoothstep, srgb, vec2 }
-import ../street
-import ../world { World }
 import ./bonfire
-import ./figure
 import ./ground
-import ./held
 import ./houses
-import ./lamps
-import ./people
+import ./scene { Scene }
 import ./sky
-import ./snow
-import ./straw
-import ./stroke { Stroke, paint }
+import ./stroke { Stroke }
 import ./view { View }
 
 const night = srgb(0x0c0e2c)
 
-pub fn draw(world: World, canvas: HTMLCanvasElement) {
+pub fn draw(scene: Scene, canvas: HTMLCanvasElement) {
   frame = Frame.new(canvas)
-  view = View {
-    x: world.camera.x,
-    pixel_size: world.camera.size().y / F32(frame.height),
-    time: F32(world.time),
-  }
-
-  frame.render_to_screen(shading.black, (edit pass) => {
-    pass.camera = world.camera.view()
+  camera = scene.camera
+  view = View { x: camera.x, pixel_size: camera.size().y / F32(frame.height), time: scene.time }
+  frame.render_to_screen(night, (edit pass) => {
+    pass.camera = camera.view()
     draw_village(edit pass, view)
-    draw_crowd(edit pass, world, view)
-    paint(edit pass, snow.footprints(world.parade) + trail(world), view.pixel_size)
-    draw_lights(edit pass, view)
-    draw_bear(edit pass, world, view)
-    paint(edit pass, snow.flakes(world.camera.view(), view.time), view.pixel_size)
-    paint(edit pass, held.strokes(world.hand, world.bear, view.time), view.pixel_size)
-    draw_vignette(edit pass, world.darkness)
+    paint(edit pass, scene.behind, :alpha, view)
+    draw_shadow(edit pass, Quad.rectangle(scene.bear_at, vec2(1.9, 0.55), 0))
+    paint(edit pass, scene.glows, :add, view)
+    draw_flames(edit pass, view)
+    paint(edit pass, scene.in_front, :alpha, view)
+    draw_vignette(edit pass, scene.darkness)
   })
+}
+
+fn paint(edit pass: RenderPass, strokes: [Stroke], blend: Blend, view: View) {
+  pass.draw_quads(
+    gpu.Buffer.of(strokes),
+    blend,
+    stroke => stroke.quad(view.pixel_size),
+    (pixel, stroke) => stroke.color_at(pixel.position_2d(), view.pixel_size),
+  )
 }
 
 fn draw_village(edit pass: RenderPass, view: View) {
   row = houses.seen_from(view)
   pass.fill(pixel => sky.color_at(pixel.position_2d(), view))
-  paint(edit pass, houses.smoke_from(row, view.time), view.pixel_size)
+  paint(edit pass, houses.smoke_from(row, view.time), :alpha, view)
   pass.draw_quads(
     gpu.Buffer.of(row),
     :alpha,
@@ -52,39 +49,24 @@ fn draw_village(edit pass: RenderPass, view: View) {
     (pixel, house) => house.color_at(pixel.position_2d(), view),
   )
   pass.fill_with_alpha(:alpha, pixel => ground.color_at(pixel.position_2d(), view))
-  paint(edit pass, lamps.strokes(view.time), view.pixel_size)
 }
 
-fn draw_crowd(edit pass: RenderPass, world: World, view: View) {
-  paint(
-    edit pass,
-    people.strokes(world.crowd, view.time, world.parade.since_stamp),
-    view.pixel_size,
-  )
-  paint(edit pass, people.glows(world.crowd, view.time), view.pixel_size, blend: :add)
-}
-
-fn draw_bear(edit pass: RenderPass, world: World, view: View) {
-  shadow = Quad.rectangle(street.project(world.bear.dancer.at), vec2(1.9, 0.55), 0)
+fn draw_shadow(edit pass: RenderPass, shadow: Quad) {
   pass.draw_quads(
     gpu.Buffer.of([shadow]),
     :alpha,
     quad => quad,
     (pixel, _) => ground.shadow_at(pixel.uv),
   )
-  paint(edit pass, snow.powder(world.parade), view.pixel_size)
-  paint(edit pass, figure.strokes(world.bear), view.pixel_size)
 }
 
-fn draw_lights(edit pass: RenderPass, view: View) {
-  paint(edit pass, lamps.glows() + bonfire.glows(view.time), view.pixel_size, blend: :add)
+fn draw_flames(edit pass: RenderPass, view: View) {
   pass.draw_quads(
     gpu.Buffer.of([bonfire.flames]),
     :alpha,
     quad => quad,
     (pixel, _) => bonfire.color_at(pixel.position_2d(), view.time),
   )
-  paint(edit pass, bonfire.logs(), view.pixel_size)
 }
 
 fn draw_vignette(edit pass: RenderPass, darkness: F32) {
@@ -92,17 +74,4 @@ fn draw_vignette(edit pass: RenderPass, darkness: F32) {
     edge = smoothstep(0.3, 0.85, (pixel.uv - 0.5).length()) * 0.75
     night.with_alpha(mix(edge, 1, darkness))
   })
-}
-
-// The straws that are lying in view. The heap's outermost come first in the bale, so they go on
-// last.
-fn trail(world: World) -> List<Stroke> {
-  var strokes = List<Stroke>()
-  for stalk in reverse world.bear.stalks {
-    if stalk.is_lying and world.camera.can_see(stalk.pose.center.x, margin: 0.3) {
-      strokes.push(straw.stroke_of(stalk, 0.55 + 0.45 * stalk.grain.layer))
-    }
-  }
-
-  strokes
 }

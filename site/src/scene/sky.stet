@@ -9,8 +9,12 @@ const moonlight = srgb(0xfff2d6)
 const peak = srgb(0xb79cc9)
 const slope = srgb(0x5b5799)
 const forest = srgb(0x2b3268)
+const treeline: F32 = -1.55
 
 pub fn color_at(at: Vec2, view: View) -> Rgb {
+  // Half of the picture is below the lowest treetop, and needs no more work.
+  if at.y > treeline + view.pixel_size { return forest }
+
   heavens(view.distant(at, 0.01), view)
     .mix(mountain_color(view.distant(at, 0.08)), view.cover(ridge(view.distant(at, 0.08).x) - at.y))
     .mix(forest, view.cover(treetops(view.distant(at, 0.25).x) - at.y))
@@ -60,5 +64,5 @@ fn mountain_color(at: Vec2) -> Rgb {
 
 fn treetops(x: F32) -> F32 {
   fir = zigzag(x * 9) * (0.1 + 0.14 * speckle(vec2(floor(x * 9), 0)))
-  -1.55 - noise(vec2(x * 0.5, 5)) * 0.45 - fir
+  treeline - noise(vec2(x * 0.5, 5)) * 0.45 - fir
 }

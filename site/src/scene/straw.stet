@@ -29,3 +29,15 @@ pub fn light_in_bundle(stalk: Stalk, outward: Vec3) -> F32 {
   facing = saturate(0.62 + 0.55 * outward.dot(toward_light))
   mix(1, facing * mix(0.15, 1.1, stalk.grain.layer * stalk.grain.layer), stalk.arrival)
 }
+
+// The heap and the trail. The heap's outermost straws come first in the bale, so they go on last.
+pub fn lying(stalks: [Stalk]) -> List<Stroke> {
+  var strokes = List<Stroke>()
+  for stalk in reverse stalks {
+    if stalk.is_lying {
+      strokes.push(stroke_of(stalk, 0.6 + 0.45 * stalk.grain.layer))
+    }
+  }
+
+  strokes
+}

@@ -1,6 +1,4 @@
 // The brush that paints the bear and everything else that moves: a line with round ends.
-import gpu
-import graphics { Blend, RenderPass }
 import shading { Quad, Rgb, Rgba, Vec2, abs, fract, mix, saturate, sin, smoothstep, vec2 }
 
 // `round` is shaded like a cylinder, and `ear` is a straw that still has its grain. A `blunt`
@@ -25,22 +23,12 @@ pub fn dot(at: Vec2, radius: F32, color: Rgb, finish: Finish = :flat) -> Stroke 
   line(at, at, radius, color, finish)
 }
 
-// Paints the strokes in order. `pixel_size` is in the camera's units.
-pub fn paint(edit pass: RenderPass, strokes: [Stroke], pixel_size: F32, blend: Blend = :alpha) {
-  pass.draw_quads(
-    gpu.Buffer.of(strokes),
-    blend,
-    stroke => stroke.quad(pixel_size),
-    (pixel, stroke) => stroke.color_at(pixel.position_2d(), pixel_size),
-  )
-}
-
 // A straw darkens this much around it, so that it stands out from those beneath.
 const straw_shadow: F32 = 0.007
 
 fn Stroke.heading(self) -> Vec2 { (@to - @from).normalize() else vec2(0, 1) }
 
-fn Stroke.quad(self, pixel_size: F32) -> Quad {
+pub fn Stroke.quad(self, pixel_size: F32) -> Quad {
   margin = max(@radius, @end_radius) + straw_shadow * 2 + pixel_size
   Quad {
     center: @from.mix(@to, 0.5),
@@ -49,7 +37,7 @@ fn Stroke.quad(self, pixel_size: F32) -> Quad {
   }
 }
 
-fn Stroke.color_at(self, at: Vec2, pixel_size: F32) -> Rgba {
+pub fn Stroke.color_at(self, at: Vec2, pixel_size: F32) -> Rgba {
   length = max((@to - @from).length(), 0.0001)
   along = saturate((at - @from).dot(@heading()) / length)
   offset = at - @from.mix(@to, along)

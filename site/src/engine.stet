@@ -1,0 +1,22 @@
+// The page's one way in to the world. This module and all that it imports run as WebAssembly, where
+// thousands of small vectors cost much less than they do in JavaScript.
+import ./play/hand { Mishap }
+import ./report { Report }
+import ./scene/scene { Scene }
+import ./world { Input, World }
+
+// Being unique keeps the world in WebAssembly's memory, so that it isn't copied at each call.
+pub unique type Engine { world: World }
+
+pub data Update { scene: Scene, report: Report, mishaps: List<Mishap> }
+
+export fn Engine.new() -> Engine { Engine { world: World() } }
+
+// `aspect` is the window's width over its height.
+export fn Engine.advance(edit self, aspect: F32, inputs: [Input], steps: Size) -> Update {
+  @world.camera.aspect = aspect
+  for input in inputs { @world.apply(input) }
+  for _ in 0..steps { @world.step() }
+  mishaps = @world.take_mishaps()
+  Update { scene: Scene(@world), report: Report(@world), mishaps }
+}
