@@ -11,6 +11,9 @@ pub const gravity: Vec3 = vec3(0, -9.81, 0)
 pub const length: F32 = 32
 pub const half_width: F32 = 1.3
 
+// Beyond the road there are banks of snow, which reach this far from its middle.
+pub const bank_top: F32 = 2.1
+
 // A meter across the street takes up this much of the picture's height.
 pub const foreshortening: F32 = 0.34
 

@@ -106,11 +106,19 @@ pub fn Stalk.fall(edit self) {
   drag = (@velocity - endwise) * broadside_drag + endwise * endwise_drag
   eddy = vec3(@grain.around.y, 0, @grain.around.x) * (4 * @grain.ripeness)
   @velocity += (street.gravity + eddy - drag) * step_seconds
+  @slow_at_banks()
   @pose.center += @velocity * step_seconds
 
   tumble = vec3(@grain.around.x, @grain.skew * 2, @grain.around.y) * (1.5 + 4 * @grain.ripeness)
   @pose.heading = (@pose.heading + tumble.cross(@pose.heading) * step_seconds).normalize_or_zero()
   @topple()
+}
+
+// A stalk that went over the far bank would seem to be lying on the houses. It slows as it gets
+// near, since a hard stop would leave the straws in a line.
+fn Stalk.slow_at_banks(edit self) {
+  room = max(street.bank_top - @pose.center.z * @velocity.z.sign(), 0)
+  @velocity.z = clamp(@velocity.z, -2.5 * room, 2.5 * room)
 }
 
 // Once one end touches the snow, the stalk leans over until it's flat.

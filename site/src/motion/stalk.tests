@@ -33,3 +33,8 @@ test "a straw that's dropped lands flat, keeps its length, and stays there" (id:
 test "a straw is flung the way that its limb was moving" (id: StrawId) {
   expect dropped(carried(id, 5)).pose.center.x > dropped(carried(id, 0)).pose.center.x + 0.4
 }
+
+test "however hard it's flung, a straw lands between the banks" (id: StrawId, speed: i8) {
+  landed = dropped(Stalk { ..carried(id, 0), velocity: vec3(0, 0, F32(speed)) })
+  expect landed.pose.center.z.abs() <= 2.1
+}
