@@ -119,6 +119,10 @@ test "the player heaps straw on a bare figure, ties it, and snaps the twine" {
   expect tab.is_visible("The twine snapped, and that length is lost.")
   expect tally(tab) == ["1,020", "2,980", "14.2 m", "0 of 40"]
   expect count_along(tab, (400, 228), (400, 248), is_red) == 0
+
+  tab.press("4")
+  wait(100ms)
+  expect tab.is_visible("Nothing is tied on, so the first stamps will shake it all off.")
 }
 
 test "pointing at the end of the map shows the bonfire" {
@@ -127,4 +131,49 @@ test "pointing at the end of the map shows the bonfire" {
   tab.point_at(css(".trail-map [role=img]"), 79.8, 0)
   pass_time(tab, 2s)
   expect count_along(tab, (600, 275), (700, 275), color => color.r > 220 and color.b < 180) >= 10
+}
+
+test "the player spins the bear all the way to the bonfire, and is told what survived" {
+  set_time_limit(10m)
+  tab = open_world()
+  hold_at(tab, 700, 200)
+  pass_time(tab, 2s)
+  expect count_along(tab, (620, 205), (620, 225), color => color.g > 170 and color.g > color.r + 60)
+    >= 1
+  expect tab.count(css(".outcome")) == 0
+
+  pass_time(tab, 33s)
+  tab.pointer_up()
+  pass_time(tab, 3s)
+  expect tab.texts(css(".outcome > *")) == [
+    "10% survived the dance",
+    "407 of 3,720 straws reached the bonfire.",
+    "72 stamps and 45 spins",
+  ]
+  expect tab.attribute(css(".trail-map circle"), "cx") == "80"
+
+  // The belt has lost so much that it's slack, and so pale.
+  expect count_along(tab, (400, 220), (400, 240), color => color.b > 170 and color.r > 170) >= 1
+  expect count_along(tab, (400, 220), (400, 240), is_red) == 0
+}
+
+test "the world outlives a GPU that's lost" {
+  set_time_limit(5m)
+  tab = open_world()
+  tab.click("New bale")
+  wait(100ms)
+  tab.lose_gpu(missing_for: 1s)
+  pass_time(tab, 4s)
+  expect tally(tab)[..2] == ["0", "4,000"]
+  expect count_along(tab, (150, 320), (240, 320), is_golden) >= 15
+}
+
+test "the tools and the tally fit a phone" {
+  set_time_limit(5m)
+  tab = open_world()
+  tab.resize(360, 740)
+  for part in [css(".toolbar"), css(".tally"), css(".trail-map")] {
+    box = tab.bounding_box(part)
+    expect box.x >= 0 and box.x + box.width <= 360
+  }
 }

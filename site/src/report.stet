@@ -42,6 +42,10 @@ fn hint_for(world: World) -> Str {
     :heap => "Hold and rub over the figure to heap straw on it. Then tie it on."
     :tie => "Draw twine across a limb and pull. Drag a pale loop to tighten it again."
     :untie => "Touch a loop to take its twine back."
+    :dance if world.parade.verdict is not none =>
+      "Dance on, or take a new bale and try to do better."
+    :dance if world.bear.costume.twine.loops.is_empty() =>
+      "Nothing is tied on, so the first stamps will shake it all off."
     :dance => "Drag to lead the bear to the bonfire. Pull harder to spin, and win lanterns."
     :watch if world.show.act is :dressing(_) => "The villagers are dressing a new bear."
     :watch if world.show.act is :reviewing => "The trail shows where the costume gave way."
