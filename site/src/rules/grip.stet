@@ -68,3 +68,9 @@ pub fn Seat.after(self, force: Force, loops: [Loop]) -> Seat? {
   moved = Seat { ..self, slid }
   if loops.any(cord => moved.is_inside(cord)) { moved } else { none }
 }
+
+// When a loop loses straws, it never grips those that are left any harder.
+pub proof fn loss_weakens_grip(seat: Seat, before: Loop, left: Count) {
+  require left <= before.held
+  claim seat.loop_grip(Loop { ..before, held: left }) <= seat.loop_grip(before)
+}
