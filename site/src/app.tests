@@ -80,6 +80,15 @@ test "the street has snow, lit houses, lamps, villagers, a drum and a moon" {
   expect count_along(tab, (295, 61), (335, 61), color => color.g > 220) >= 2
 }
 
+test "the bear casts a shadow, a lamp has a halo, and there's bunting overhead" {
+  set_time_limit(5m)
+  tab = open_world()
+  canvas = css("canvas")
+  expect tab.color_at(canvas, 403, 360).b < tab.color_at(canvas, 403, 395).b - 30
+  expect tab.color_at(canvas, 672, 85).r > tab.color_at(canvas, 600, 85).r + 20
+  expect count_along(tab, (355, 158), (380, 158), is_red) >= 3
+}
+
 fn tally(tab: BrowserTab) -> List<Text> { tab.texts(css(".tally dd")) }
 
 fn hold_at(tab: BrowserTab, x: Int, y: Int) {
