@@ -5,9 +5,8 @@ pub type Along = Int where -1000 <= it <= 1000
 pub type Girth = Int where 50 <= it <= 1000
 
 // The head includes a tall, pointed hat, so it's measured from the hat's peak. `upper` and `lower`
-// are the girths at a limb's ends. `load` is how many
-// straws a limb takes before the pile gets too thick to cling. They're laid to stick out by up to
-// `tuft` above it, and `skirt` below.
+// are the girths at a limb's ends. `load` is how many straws a limb takes before the pile gets too
+// thick to cling. They're laid to stick out by up to `tuft` above it, and `skirt` below.
 pub table Limb | length: Along | upper: Girth | lower: Girth | load: Int | tuft: Int | skirt: Int {
   head         | 720           | 60           | 640          | 560       | 220       | 260
   trunk        | 560           | 900          | 780          | 1400      | 170       | 360
