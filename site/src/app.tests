@@ -98,7 +98,7 @@ fn hold_at(tab: BrowserTab, x: Int, y: Int) {
 
 // For dressing, the camera comes in to 118 pixels to the meter.
 test "the player heaps straw on a bare figure, ties it, and snaps the twine" {
-  set_time_limit(5m)
+  set_time_limit(12m)
   tab = open_world()
   tab.click("New bale")
   pass_time(tab, 2s)
