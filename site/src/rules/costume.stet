@@ -19,10 +19,15 @@ pub type Costume {
   // A loop's squeeze comes from the straws that are really inside it.
   claim every cord in @twine.loops { cord.held == count_inside(@seats, cord) }
   claim every cord in @twine.loops { cord.number < @loops_tied }
+  claim every place in @seats {
+    if place is some(seat) { seat.first_loop <= @loops_tied }
+  }
+  // Twine can't be saved by making a loop smaller than its bundle could be squeezed.
+  claim every cord in @twine.loops { cord.squeeze() <= twine.breaking_squeeze }
 
 // The bale begins in a heap on the street.
 pub fn Costume.new() -> Costume {
-  claim result.worn == 0
+  claim result.worn == 0 and result.twine.spare == twine.given
 
   Costume { seats: List.filled(bale.size, none), twine: Twine() }
 }
@@ -33,6 +38,7 @@ pub fn Costume.heap(edit self, id: StrawId, seat: Seat) {
   claim @worn == old @worn + 1
   claim @seats[id] == some(Seat { ..seat, first_loop: @loops_tied })
   claim every other in 0..bale.size { other == id or @seats[other] == (old @seats)[other] }
+  claim @twine == old @twine
 
   @seats[id] = Seat { ..seat, first_loop: @loops_tied }
   @worn += 1
@@ -46,9 +52,25 @@ pub fn Costume.loop_around(self, limb: Limb, at: Along) -> Loop {
   Loop { ..empty, held, length: twine.length_around(limb, at, held) }
 }
 
+spec fn lies_across(seat: Seat, limb: Limb, at: Along) -> Bool {
+  cut_end = seat.root + seat.slid
+  seat.limb == limb and at > cut_end and at - cut_end <= seat.length - seat.slid
+}
+
 // Returns false if there isn't enough twine left.
 pub fn Costume.tie(edit self, limb: Limb, at: Along) -> Bool {
   claim @seats == old @seats
+
+  // The new loop goes round every straw that's at that place, and takes just the twine for that.
+  spec held = (old @seats).count(place => place is some(seat) and lies_across(seat, limb, at))
+  spec length = twine.length_around(limb, at, held)
+  claim result == (length <= old @twine.spare)
+  claim if result {
+    @twine.loops == old @twine.loops + [Loop { number: old @loops_tied, limb, at, length, held }]
+      and @twine.spare == old @twine.spare - length
+  } else {
+    identical(self, old self)
+  }
 
   if not @twine.tie(@loop_around(limb, at)) { return false }
   @loops_tied += 1
@@ -58,6 +80,7 @@ pub fn Costume.tie(edit self, limb: Limb, at: Along) -> Bool {
 pub fn Costume.pull(edit self, index: Size) -> Pull {
   require index < @twine.loops.size
   claim @seats == old @seats
+  claim twine.was_pulled(old @twine, @twine, index, result)
 
   @twine.pull(index)
 }
@@ -65,6 +88,7 @@ pub fn Costume.pull(edit self, index: Size) -> Pull {
 pub fn Costume.untie(edit self, index: Size) {
   require index < @twine.loops.size
   claim @seats == old @seats
+  claim twine.was_untied(old @twine, @twine, index)
 
   @twine.untie(index)
 }
@@ -81,7 +105,7 @@ pub fn Costume.shake(edit self, forces: [Force]) {
   }
 
   // Dancing never puts a straw into a loop, or changes the loop in any other way.
-  claim @twine.loops.size == old @twine.loops.size
+  claim @twine.loops.size == old @twine.loops.size and @twine.spare == old @twine.spare
   claim every index in 0..@twine.loops.size {
     (before, after) = ((old @twine.loops)[index], @twine.loops[index])
     after == Loop { ..before, held: after.held } and after.held <= before.held
@@ -98,6 +122,12 @@ pub fn Costume.shake(edit self, forces: [Force]) {
 
   for index in 0..@twine.loops.size {
     @twine.set_held(index, count_inside(@seats, @twine.loops[index]))
+  }
+
+  prove every index, cord in @twine.loops {
+    cord.squeeze() <= (old @twine.loops)[index].squeeze()
+  } by {
+    twine.squeeze_is_ordered(cord, (old @twine.loops)[index])
   }
 }
 

@@ -74,3 +74,16 @@ test "straw that's heaped over a loop isn't held by it" {
   after = shaken(costume, 3, 1)
   expect after.seats[2000] is none and after.worn == 1000
 }
+
+test "untying or pulling the middle one of three loops leaves the others as they were" {
+  var costume = heaped()
+  for at in [60, 250, 440] { expect costume.tie(:trunk, at) }
+  [top, middle, bottom] = costume.twine.loops else panic("there should be three loops")
+
+  expect costume.pull(1) == :tightened
+  expect costume.twine.loops == [top, Loop { ..middle, length: middle.length - 1 }, bottom]
+
+  costume.untie(1)
+  expect costume.twine.loops == [top, bottom]
+  expect costume.twine.spare == 16_000 - top.length - bottom.length
+}

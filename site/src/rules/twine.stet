@@ -22,6 +22,8 @@ pub fn girth_squared(limb: Limb, at: Along, straws: Count) -> Int {
 
 // The length that just goes round a bundle without pressing on it.
 pub fn length_around(limb: Limb, at: Along, straws: Count) -> Length {
+  claim (result - 1) * (result - 1) <= girth_squared(limb, at, straws) < result * result
+
   girth_squared(limb, at, straws).isqrt() + 1
 }
 
@@ -38,6 +40,13 @@ pub proof fn each_loss_slackens(before: Loop, left: Count) {
   claim if before.squeeze() > 0 { after.squeeze() < before.squeeze() } else { after.squeeze() == 0 }
 }
 
+// A loop is never tighter for holding fewer straws, or for being longer.
+pub proof fn squeeze_is_ordered(looser: Loop, tighter: Loop) {
+  require looser.limb == tighter.limb and looser.at == tighter.at
+  require looser.held <= tighter.held and looser.length >= tighter.length
+  claim looser.squeeze() <= tighter.squeeze()
+}
+
 // `spare` is still on the ball, and `snapped` was in loops that broke.
 pub type Twine {
   pub readonly loops: List<Loop> = [],
@@ -46,7 +55,11 @@ pub type Twine {
 }
   claim @loops.sum(each => each.length) + @spare + @snapped == given
 
-pub fn Twine.new() -> Twine { Twine {} }
+pub fn Twine.new() -> Twine {
+  claim result.spare == given
+
+  Twine {}
+}
 
 pub fn Twine.in_loops(self) -> Int {
   claim result <= given
@@ -68,17 +81,28 @@ pub fn Twine.tie(edit self, tied: Loop) -> Bool {
 
 pub type Pull = tightened | snapped
 
+// All that a pull does. It snaps just when the loop couldn't bear to be any shorter, and either way
+// the other loops stay as they were.
+pub spec fn was_pulled(before: Twine, after: Twine, index: Size, outcome: Pull) -> Bool {
+  cord = before.loops[index]
+  if cord.length > 1 and Loop { ..cord, length: cord.length - 1 }.squeeze() <= breaking_squeeze {
+    outcome is :tightened
+      and after.loops == before.loops.with_item_at(index, Loop { ..cord, length: cord.length - 1 })
+      and (after.spare, after.snapped) == (before.spare + 1, before.snapped)
+  } else {
+    outcome is :snapped
+      and after.loops == before.loops.without(index)
+      and (after.spare, after.snapped) == (before.spare, before.snapped + cord.length)
+  }
+}
+
 // Draws one millimeter out of a loop and back onto the ball. If the twine can't bear that, it
 // snaps, and the whole loop is wasted.
 pub fn Twine.pull(edit self, index: Size) -> Pull {
   require index < @loops.size
-  spec before = (old @loops)[index]
+  claim was_pulled(old self, self, index, result)
   claim if result is :tightened {
-    @loops[index] == Loop { ..before, length: before.length - 1 }
-      and before.squeeze() <= @loops[index].squeeze() <= breaking_squeeze
-      and @spare == old @spare + 1
-  } else {
-    @loops.size == old @loops.size - 1 and @snapped == old @snapped + before.length
+    (old @loops)[index].squeeze() <= @loops[index].squeeze() <= breaking_squeeze
   }
 
   length = @loops[index].length
@@ -92,9 +116,16 @@ pub fn Twine.pull(edit self, index: Size) -> Pull {
   :tightened
 }
 
+// That loop and no other has gone, and all of its twine is back on the ball.
+pub spec fn was_untied(before: Twine, after: Twine, index: Size) -> Bool {
+  after.loops == before.loops.without(index)
+    and after.spare == before.spare + before.loops[index].length
+    and after.snapped == before.snapped
+}
+
 pub fn Twine.untie(edit self, index: Size) {
   require index < @loops.size
-  claim @spare == old @spare + (old @loops)[index].length
+  claim was_untied(old self, self, index)
 
   @spare += @loops.remove(index).length
 }
