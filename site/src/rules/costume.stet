@@ -52,17 +52,12 @@ pub fn Costume.loop_around(self, limb: Limb, at: Along) -> Loop {
   Loop { ..empty, held, length: twine.length_around(limb, at, held) }
 }
 
-spec fn lies_across(seat: Seat, limb: Limb, at: Along) -> Bool {
-  cut_end = seat.root + seat.slid
-  seat.limb == limb and at > cut_end and at - cut_end <= seat.length - seat.slid
-}
-
 // Returns false if there isn't enough twine left.
 pub fn Costume.tie(edit self, limb: Limb, at: Along) -> Bool {
   claim @seats == old @seats
 
   // The new loop goes round every straw that's at that place, and takes just the twine for that.
-  spec held = (old @seats).count(place => place is some(seat) and lies_across(seat, limb, at))
+  spec held = (old @seats).count(place => place is some(seat) and grip.lies_across(seat, limb, at))
   spec length = twine.length_around(limb, at, held)
   claim result == (length <= old @twine.spare)
   claim if result {

@@ -43,6 +43,24 @@ test "a loop grips only the straws that pass through it" {
   }
 }
 
+test "a straw's grip is that of its bed and of both its loops" {
+  tight = Loop { number: 0, limb: :trunk, at: 0, length: 1000, held: 100 }
+  loose = Loop { ..tight, number: 1, held: 50 }
+  seat = Seat { ..on_trunk(40), root: -100 }
+  expect loose.squeeze() == 300
+  expect seat.grip([tight, loose]) == 16_800 + 8_035 + 964
+  expect Seat { ..seat, first_loop: 1 }.grip([tight, loose]) == 16_800 + 964
+  expect Seat { ..seat, beneath: 2800 }.grip([tight, loose]) == 8_400 + 8_035 + 964
+}
+
+test "a harder force slides a straw farther, up to 20 millimeters in a step" {
+  cord = Loop { number: 0, limb: :trunk, at: 0, length: 1000, held: 100 }
+  seat = Seat { ..on_trunk(40), root: -100 }
+  expect seat.after(24_835 + 13_999, [cord])?.slid == 1
+  expect seat.after(24_835 + 14_000, [cord])?.slid == 2
+  expect seat.after(10_000_000, [cord])?.slid == 20
+}
+
 test "untied straw stays on a still figure, and comes off at one stamp" {
   expect shaken(heaped(), 1, 20).worn == 1000
   expect shaken(heaped(), 3, 1).on_street == bale.size

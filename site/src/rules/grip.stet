@@ -28,8 +28,22 @@ pub data Seat {
   slid: StrawLength = 0,
 }
 
+// The claims' own account of where a straw is. They don't call `is_inside` or `loop_grip`, so that
+// a slip in those can't change the claims too.
+pub spec fn lies_across(seat: Seat, limb: Limb, at: Along) -> Bool {
+  cut_end = seat.root + seat.slid
+  seat.limb == limb and at > cut_end and at - cut_end <= seat.length - seat.slid
+}
+
+pub spec fn goes_round(cord: Loop, seat: Seat) -> Bool {
+  was_tied_first = cord.number < seat.first_loop
+  lies_across(seat, cord.limb, cord.at) and not was_tied_first
+}
+
 // A tip that has worked its way out rides over any loop that's farther down.
 pub fn Seat.is_inside(self, cord: Loop) -> Bool {
+  claim result == goes_round(cord, self)
+
   cord.limb == @limb and cord.number >= @first_loop and @root + @slid < cord.at <= @root + @length
 }
 
@@ -50,6 +64,12 @@ pub fn Seat.grip(self, loops: [Loop]) -> Int {
   // A straw that isn't piled too high never falls off by its weight alone.
   claim if @beneath <= @limb.load { result > straw_weight }
 
+  // Without twine, no straw bears two and a half times its weight, and none stays on a pile that's
+  // two and a half times the limb's load.
+  claim if every cord in loops { cord.squeeze() == 0 or not goes_round(cord, self) } {
+    2 * result < 5 * straw_weight and (2 * @beneath < 5 * @limb.load or result < straw_weight)
+  }
+
   @bed_grip() + loops.sum(cord => @loop_grip(cord))
 }
 
@@ -58,6 +78,18 @@ pub fn Seat.after(self, force: Force, loops: [Loop]) -> Seat? {
   claim (result != some(self)) == (force > @grip(loops))
   claim if result is some(moved) {
     moved == Seat { ..self, slid: moved.slid } and moved.slid >= @slid
+  }
+
+  // A slipping straw stays on only while twine is round it, and one that's well inside a loop takes
+  // more than a step to work out.
+  claim if result is some(moved) and moved != self {
+    moved.slid <= @slid + fastest_slide and any cord in loops { goes_round(cord, moved) }
+  }
+
+  claim if any cord in loops {
+    goes_round(cord, self) and cord.at > @root + @slid + fastest_slide
+  } {
+    result is not none
   }
 
   excess = force - @grip(loops)
@@ -73,4 +105,49 @@ pub fn Seat.after(self, force: Force, loops: [Loop]) -> Seat? {
 pub proof fn loss_weakens_grip(seat: Seat, before: Loop, left: Count) {
   require left <= before.held
   claim seat.loop_grip(Loop { ..before, held: left }) <= seat.loop_grip(before)
+}
+
+// Every loop round a straw adds to its grip, by more the harder it squeezes, whatever other loops
+// there are. Any other loop adds nothing.
+pub proof fn each_loop_adds_grip(seat: Seat, loops: [Loop], index: Size) {
+  require index < loops.size
+
+  spec cord = loops[index]
+  spec added = seat.grip(loops) - seat.grip(loops.without(index))
+  claim added == seat.grip([cord]) - seat.grip([])
+  claim if goes_round(cord, seat) {
+    cord.squeeze() / 3 <= added <= cord.squeeze() * 8
+  } else {
+    added == 0
+  }
+}
+
+// These are the same loop, but the first may have been looser.
+pub spec fn is_no_tighter(first: Loop, second: Loop) -> Bool {
+  (first.number, first.limb, first.at) == (second.number, second.limb, second.at)
+    and first.squeeze() <= second.squeeze()
+}
+
+// Tighter loops never grip less, and sliding never wins a straw more grip.
+pub proof fn tighter_grips_no_less(seat: Seat, slid: StrawLength, looser: [Loop], tighter: [Loop]) {
+  require slid >= seat.slid and looser.size == tighter.size
+  require every index, cord in looser { is_no_tighter(cord, tighter[index]) }
+  claim Seat { ..seat, slid }.grip(looser) <= seat.grip(tighter)
+
+  if looser.size > 0 {
+    prove Seat { ..seat, slid }.loop_grip(looser[0]) <= seat.loop_grip(tighter[0])
+    tighter_grips_no_less(seat, slid, looser[1..], tighter[1..])
+  }
+}
+
+// A rougher straw, or one that's lower in the pile, never has less grip.
+pub proof fn rough_and_low_grips_no_less(seat: Seat, other: Seat, loops: [Loop]) {
+  require other == Seat { ..seat, roughness: other.roughness, beneath: other.beneath }
+  require other.roughness >= seat.roughness and other.beneath <= seat.beneath
+  claim other.grip(loops) >= seat.grip(loops)
+
+  prove seat.bed_grip() <= other.bed_grip()
+  prove every cord in loops { seat.loop_grip(cord) <= other.loop_grip(cord) }
+
+  sum_le(loops, cord => seat.loop_grip(cord), cord => other.loop_grip(cord))
 }

@@ -29,6 +29,14 @@ pub fn length_around(limb: Limb, at: Along, straws: Count) -> Length {
 
 // How much more is in the loop than it has room for. It's 0 when the loop is slack.
 pub fn Loop.squeeze(self) -> Int {
+  spec bundle = girth_squared(@limb, @at, @held)
+  spec room = @length * @length
+  claim if bundle <= room {
+    result == 0
+  } else {
+    result * room <= (bundle - room) * full_squeeze < (result + 1) * room
+  }
+
   max(girth_squared(@limb, @at, @held) * full_squeeze / (@length * @length) - full_squeeze, 0)
 }
 
