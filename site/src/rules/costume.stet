@@ -17,7 +17,7 @@ pub type Costume {
   claim @worn == @seats.count(seat => seat is not none)
   claim @on_street == @seats.count(seat => seat is none)
   // A loop's squeeze comes from the straws that are really inside it.
-  claim every cord in @twine.loops { cord.held == count_inside(@seats, cord) }
+  claim every cord in @twine.loops { cord.held == @seats.count(place => is_in(cord, place)) }
   claim every cord in @twine.loops { cord.number < @loops_tied }
   claim every place in @seats {
     if place is some(seat) { seat.first_loop <= @loops_tied }
@@ -77,6 +77,11 @@ pub fn Costume.pull(edit self, index: Size) -> Pull {
   claim @seats == old @seats
   claim twine.was_pulled(old @twine, @twine, index, result)
 
+  // Pulling a loop tighter never costs any straw its grip.
+  claim if result is :tightened {
+    every seat: Seat { seat.grip(@twine.loops) >= seat.grip(old @twine.loops) }
+  }
+
   @twine.pull(index)
 }
 
@@ -99,11 +104,32 @@ pub fn Costume.shake(edit self, forces: [Force]) {
     }
   }
 
+  claim every id, place in old @seats {
+    if place is some(seat) { @seats[id] == seat.after(forces[id], old @twine.loops) }
+  }
+
   // Dancing never puts a straw into a loop, or changes the loop in any other way.
   claim @twine.loops.size == old @twine.loops.size and @twine.spare == old @twine.spare
   claim every index in 0..@twine.loops.size {
     (before, after) = ((old @twine.loops)[index], @twine.loops[index])
     after == Loop { ..before, held: after.held } and after.held <= before.held
+  }
+
+  // Each loss slackens the rest: a taut loop that a straw has left is slacker for it.
+  claim every index, before in old @twine.loops {
+    if has_lost(before, old @seats, @seats) and before.squeeze() > 0 {
+      @twine.loops[index].squeeze() < before.squeeze()
+    }
+  }
+
+  // A straw that's still on has at most slid along, and its whole grip is no stronger.
+  claim every id in 0..bale.size {
+    if @seats[id] is some(after) {
+      (old @seats)[id] is some(before)
+        and after == Seat { ..before, slid: after.slid }
+        and after.slid >= before.slid
+        and after.grip(@twine.loops) <= before.grip(old @twine.loops)
+    }
   }
 
   for id in 0..bale.size {
@@ -119,15 +145,53 @@ pub fn Costume.shake(edit self, forces: [Force]) {
     @twine.set_held(index, count_inside(@seats, @twine.loops[index]))
   }
 
-  prove every index, cord in @twine.loops {
-    cord.squeeze() <= (old @twine.loops)[index].squeeze()
+  prove every index, before in old @twine.loops {
+    grip.is_no_tighter(@twine.loops[index], before)
+      and if has_lost(before, old @seats, @seats) and before.squeeze() > 0 {
+        @twine.loops[index].squeeze() < before.squeeze()
+      }
   } by {
-    twine.squeeze_is_ordered(cord, (old @twine.loops)[index])
+    spec after = @twine.loops[index]
+    loss_is_counted(before, old @seats, @seats)
+    prove after == Loop { ..before, held: after.held }
+    prove after.held + Int(has_lost(before, old @seats, @seats)) <= before.held
+    if after.held < before.held { twine.each_loss_slackens(before, after.held) }
   }
+
+  prove every id in 0..bale.size {
+    if (old @seats)[id] is some(before) and @seats[id] is some(after) {
+      after.grip(@twine.loops) <= before.grip(old @twine.loops)
+    }
+  } by {
+    if (old @seats)[id] is some(before) and @seats[id] is some(after) {
+      grip.tighter_grips_no_less(before, after.slid, @twine.loops, old @twine.loops)
+    }
+  }
+}
+
+// Whether any straw has left the loop.
+spec fn has_lost(cord: Loop, before: [Seat?], after: [Seat?]) -> Bool {
+  any id in 0..before.size { is_in(cord, before[id]) and not is_in(cord, after[id]) }
+}
+
+proof fn loss_is_counted(cord: Loop, before: [Seat?], after: [Seat?]) {
+  require before.size == after.size
+  require every id in 0..before.size { not is_in(cord, after[id]) or is_in(cord, before[id]) }
+  claim after.count(place => is_in(cord, place)) + Int(has_lost(cord, before, after))
+    <= before.count(place => is_in(cord, place))
+
+  if before.size > 0 {
+    loss_is_counted(cord, before[..before.size - 1], after[..after.size - 1])
+  }
+}
+
+spec fn is_in(cord: Loop, place: Seat?) -> Bool {
+  place is some(seat) and grip.goes_round(cord, seat)
 }
 
 fn count_inside(seats: [Seat?], cord: Loop) -> Count {
   require seats.size == bale.size
+  claim result == seats.count(place => is_in(cord, place))
 
   seats.count(place => place is some(seat) and seat.is_inside(cord))
 }
