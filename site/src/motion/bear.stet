@@ -20,15 +20,25 @@ const pulling_speed = 14
 
 // There's a stalk for each straw of the bale, and a swing and a count for each limb.
 pub type Bear {
-  pub costume: Costume,
+  pub readonly costume: Costume,
   pub readonly dancer: Dancer,
   pub readonly stalks: List<Stalk>,
   swings: List<Swing>,
   counts: List<Count>,
   next_pick: StrawId = 0,
 }
+  claim @stalks.size == bale.size and @counts.size == Limb.all.size
+  claim every limb: Limb { @counts[Int(limb)] == count_on(@costume.seats, limb) }
+  // A stalk that's lying in the street isn't being worn too.
+  claim every id in 0..bale.size { not @stalks[id].is_lying or @costume.seats[id] is none }
+
+spec fn count_on(seats: [Seat?], limb: Limb) -> Int {
+  seats.count(place => place is some(seat) and seat.limb == limb)
+}
 
 pub fn Bear.new() -> Bear {
+  claim result.costume.worn == 0 and result.costume.twine.spare == twine.given
+
   dancer = Dancer()
   Bear {
     costume: Costume(),
@@ -43,7 +53,11 @@ pub fn Bear.bone(self, limb: Limb) -> Bone { @swings[Int(limb)].bone }
 
 pub fn Bear.waist(self) -> Vec3 { @bone(:trunk).along(0.42) }
 
-pub fn Bear.straws_on(self, limb: Limb) -> Count { @counts[Int(limb)] }
+pub fn Bear.straws_on(self, limb: Limb) -> Count {
+  claim result == count_on(@costume.seats, limb)
+
+  @counts[Int(limb)]
+}
 
 pub fn Bear.bundle(self, limb: Limb) -> Bundle {
   Bundle(limb, @straws_on(limb), @costume.twine.loops)
@@ -51,6 +65,20 @@ pub fn Bear.bundle(self, limb: Limb) -> Bundle {
 
 // Picks up one straw, and lays it near a place on a limb. Returns false if there's none in reach.
 pub fn Bear.heap(edit self, limb: Limb, near: Along) -> Bool {
+  claim if not result { identical(self, old self) }
+  claim @costume.twine == old @costume.twine
+  claim @costume.worn == old @costume.worn + Int(result)
+
+  // The one straw that moves was lying in the street, and goes on top of all that the limb has.
+  claim every id, before in old @costume.seats {
+    @costume.seats[id] == before or {
+      (old @stalks)[id].is_lying
+        and @costume.seats[id] is some(seat)
+        and (seat.limb, seat.beneath, seat.slid) == (limb, count_on(old @costume.seats, limb), 0)
+        and (seat.length, seat.roughness) == (@stalks[id].grain.length, @stalks[id].grain.roughness)
+    }
+  }
+
   id = @straw_in_reach() else return false
   grain = @stalks[id].grain
 
@@ -84,6 +112,17 @@ fn Bear.straw_in_reach(self) -> StrawId? {
   none
 }
 
+// Returns false if there isn't enough twine left.
+pub fn Bear.tie(edit self, limb: Limb, at: Along) -> Bool { @costume.tie(limb, at) }
+
+pub fn Bear.untie(edit self, index: Size) {
+  require index < @costume.twine.loops.size
+  claim @costume.seats == old @costume.seats
+  claim twine.was_untied(old @costume.twine, @costume.twine, index)
+
+  @costume.untie(index)
+}
+
 pub type Tightening = pulling | done | snapped
 
 // Pulls a loop for one step, but never past the tightness that's wanted. So it can only snap if
@@ -107,7 +146,7 @@ pub fn Bear.step(edit self, tug: Vec2) -> Stamp? {
   forces: List<Force> =
     List.filled_by(bale.size, id => swing.force_of(pulls[id], @stalks[id].grain.around))
   @costume.shake(forces)
-  @recount()
+  recount(edit @counts, @costume.seats)
   @move_stalks(pulls)
   stamp
 }
@@ -121,10 +160,13 @@ fn Bear.pull_on(self, id: StrawId) -> Vec3 {
   }
 }
 
-fn Bear.recount(edit self) {
-  @counts.fill(0)
-  for place in @costume.seats {
-    if place is some(seat) { @counts[Int(seat.limb)] += 1 }
+fn recount(edit counts: [Count], seats: [Seat?]) {
+  require counts.size == Limb.all.size
+  claim every limb: Limb { counts[Int(limb)] == count_on(seats, limb) }
+
+  counts.fill(0)
+  for place in seats {
+    if place is some(seat) { counts[Int(seat.limb)] += 1 }
   }
 }
 

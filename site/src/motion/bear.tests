@@ -55,3 +55,27 @@ test "fallen straw can be heaped again, until the bear has left it behind" {
   dance(edit bear, 1, 12)
   expect not bear.heap(:head, 300)
 }
+
+test "each straw is laid on top of those that its own limb has now" {
+  var bear = Bear()
+  for _ in 0..3 { expect bear.heap(:head, 300) and bear.heap(:trunk, 280) }
+  expect bear.costume.seats.filter_map(place => place?.beneath) == [0, 0, 1, 1, 2, 2]
+
+  dance(edit bear, 1, 2)
+  expect bear.costume.worn == 0
+  expect bear.heap(:head, 300)
+  expect bear.costume.seats.filter_map(place => place?.beneath) == [0]
+}
+
+// The smoothest straw stops clinging at 1.22 times a limb's load, and the roughest at 2.45 times.
+test "straw that's piled on a full limb slides off, though the bear stands still" {
+  var bear = Bear()
+  for _ in 0..2000 { expect bear.heap(:head, 300) }
+  expect bear.straws_on(:head) == 2000
+
+  dance(edit bear, 0, 3)
+  expect bear.costume.seats[..680].all(place => place is not none)
+  expect bear.costume.seats[1400..].all(place => place is none)
+  expect bear.stalks[1400..].all(straw => straw.is_lying)
+  expect 950 < bear.straws_on(:head) < 1100
+}

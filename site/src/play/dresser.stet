@@ -54,7 +54,7 @@ fn work_on(job: Job, edit bear: Bear) -> Job? {
       if rest > 0 { return :heap(limb, rest) }
     }
     :pause(steps) => if steps > 1 { return :pause(steps - 1) }
-    :tie(limb, at) => _ = bear.costume.tie(limb, at)
+    :tie(limb, at) => _ = bear.tie(limb, at)
     :pull(tightness) => {
       newest = bear.costume.twine.loops.size - 1
       if bear.tighten(newest, tightness) is :pulling { return job }

@@ -34,7 +34,7 @@ pub fn Hand.new() -> Hand { Hand {} }
 
 pub fn Hand.press(edit self, tool: Tool, edit bear: Bear) {
   touched = aim.loop_near(bear, @at)
-  if tool is :untie and touched is some(index) { bear.costume.untie(index) }
+  if tool is :untie and touched is some(index) { bear.untie(index) }
   @grasp = match tool {
     :heap => :heaping
     :tie => if touched is some(index) { @take_hold(index, bear) } else { :drawing(@at) }
@@ -85,7 +85,7 @@ fn Hand.heap(self, edit bear: Bear) -> Mishap? {
 fn Hand.draw_twine(edit self, from: Vec2, edit bear: Bear) -> Mishap? {
   spot = try aim.spot_crossed(bear, from, @at)
   index = bear.costume.twine.loops.size
-  if not bear.costume.tie(spot.limb, spot.at) { return :no_twine }
+  if not bear.tie(spot.limb, spot.at) { return :no_twine }
   @grasp = :hauling(Haul { index, slack: bear.bundle(spot.limb).radius() })
   none
 }
