@@ -5,7 +5,7 @@ import ../rules/bale { Count, StrawId }
 import ../rules/body { Along, Limb }
 import ../rules/costume { Costume }
 import ../rules/grip { Force, Seat }
-import ../rules/twine { Loop }
+import ../rules/twine { Loop, Twine }
 import ./bone { Bone }
 import ./bundle { Bundle }
 import ./dancer { Dancer, Stamp }
@@ -65,14 +65,15 @@ pub fn Bear.bundle(self, limb: Limb) -> Bundle {
 
 // Picks up one straw, and lays it near a place on a limb. Returns false if there's none in reach.
 pub fn Bear.heap(edit self, limb: Limb, near: Along) -> Bool {
+  claim result == any straw in old @stalks { is_in_reach(straw, @dancer) }
   claim if not result { identical(self, old self) }
   claim @costume.twine == old @costume.twine
   claim @costume.worn == old @costume.worn + Int(result)
 
-  // The one straw that moves was lying in the street, and goes on top of all that the limb has.
+  // The one straw that moves was lying within reach, and goes on top of all that the limb has.
   claim every id, before in old @costume.seats {
     @costume.seats[id] == before or {
-      (old @stalks)[id].is_lying
+      is_in_reach((old @stalks)[id], @dancer)
         and @costume.seats[id] is some(seat)
         and (seat.limb, seat.beneath, seat.slid) == (limb, count_on(old @costume.seats, limb), 0)
         and (seat.length, seat.roughness) == (@stalks[id].grain.length, @stalks[id].grain.roughness)
@@ -101,8 +102,23 @@ pub fn Bear.heap(edit self, limb: Limb, near: Along) -> Bool {
   true
 }
 
+spec fn is_in_reach(straw: Stalk, dancer: Dancer) -> Bool {
+  straw.is_lying and (straw.pose.center.x - dancer.at.x).abs() < reach
+}
+
 fn Bear.straw_in_reach(self) -> StrawId? {
+  claim match result {
+    some(id) => is_in_reach(@stalks[id], @dancer)
+    none => every straw in @stalks { not is_in_reach(straw, @dancer) }
+  }
+
   for offset in 0..bale.size {
+    invariant every tried in 0..bale.size {
+      is_tried =
+        @next_pick <= tried < @next_pick + offset or tried + bale.size < @next_pick + offset
+      not (is_tried and is_in_reach(@stalks[tried], @dancer))
+    }
+
     id = (@next_pick + offset) % bale.size
     if @stalks[id].is_lying and (@stalks[id].pose.center.x - @dancer.at.x).abs() < reach {
       return id
@@ -125,9 +141,24 @@ pub fn Bear.untie(edit self, index: Size) {
 
 pub type Tightening = pulling | done | snapped
 
+// Only this loop has changed: it's no longer than it was, or else it has snapped and gone.
+pub spec fn only_shortened(before: Twine, after: Twine, index: Size, has_snapped: Bool) -> Bool {
+  if has_snapped { return after.loops == before.loops.without(index) }
+
+  (cord, length) = (before.loops[index], after.loops[index].length)
+  after.loops == before.loops.with_item_at(index, Loop { ..cord, length })
+    and length <= cord.length
+    and after.snapped == before.snapped
+}
+
 // Pulls a loop for one step, but never past the tightness that's wanted. So it can only snap if
 // that's more than 1.
 pub fn Bear.tighten(edit self, index: Size, wanted: F32) -> Tightening {
+  require index < @costume.twine.loops.size
+  claim @costume.seats == old @costume.seats
+  claim only_shortened(old @costume.twine, @costume.twine, index, result is :snapped)
+  claim if wanted <= 1 { result is not :snapped }
+
   for _ in 0..pulling_speed {
     cord = @costume.twine.loops[index]
     if bundle.tightness(Loop { ..cord, length: cord.length - 1 }) > wanted { return :done }
@@ -139,6 +170,20 @@ pub fn Bear.tighten(edit self, index: Size, wanted: F32) -> Tightening {
 
 // Returns the dancer's stamp, if a foot has just come down.
 pub fn Bear.step(edit self, tug: Vec2) -> Stamp? {
+  // Each straw is tried once, under the force of its own limb and against the loops that it has.
+  claim every id, before in old @costume.seats {
+    match before {
+      some(seat) => {
+        force = force_on((old @stalks)[id], @swings[Int(seat.limb)])
+        @costume.seats[id] == seat.after(force, old @costume.twine.loops)
+      }
+      none => @costume.seats[id] is none
+    }
+  }
+
+  claim @costume.twine.loops.size == old @costume.twine.loops.size
+  claim @costume.twine.spare == old @costume.twine.spare
+
   stamp = @dancer.step(tug)
   for limb in Limb.all { @swings[Int(limb)].move_to(@dancer.bone(limb)) }
 
@@ -149,6 +194,11 @@ pub fn Bear.step(edit self, tug: Vec2) -> Stamp? {
   recount(edit @counts, @costume.seats)
   @move_stalks(pulls)
   stamp
+}
+
+spec fn force_on(straw: Stalk, limb: Swing) -> Force {
+  pull = if straw.arrival == 1 { limb.pull_at(straw.on_limb.center) } else { Vec3.zero() }
+  swing.force_of(pull, straw.grain.around)
 }
 
 // A straw that's still flying to its seat doesn't feel the limb yet.
