@@ -33,6 +33,9 @@ pub type World {
   bales_opened: u32 = 1,
   mishaps: List<Mishap> = [],
 }
+  claim hand.holds_real_loop(@hand, @bear)
+  // The villagers and the player never have their hands on the bear at once.
+  claim @tool is not :watch or @hand.grasp is :open
 
 pub fn World.new() -> World { World { bear: dresser.dressed_bear(1) } }
 
@@ -40,6 +43,9 @@ pub fn World.new() -> World { World { bear: dresser.dressed_bear(1) } }
 pub fn World.take_mishaps(edit self) -> List<Mishap> { replace(edit @mishaps, []) }
 
 pub fn World.apply(edit self, input: Input) {
+  // Short of taking a new bale, nothing that the player does takes a straw off the bear.
+  claim input is :new_bale or hand.keeps_straws_on(old @bear, @bear)
+
   match input {
     :point(place) => (@pointer, @hand.at) = (place, @camera.from_window(place))
     :press => {
@@ -72,6 +78,7 @@ fn World.choose(edit self, tool: Tool) {
 }
 
 fn World.start_over(edit self) {
+  @hand.release()
   @bales_opened += 1
   (@bear, @parade, @crowd) = (Bear(), Parade(), Crowd())
   @show = Show(:dressing(Dresser(@bales_opened)))
@@ -90,6 +97,8 @@ pub fn World.step(edit self) {
 }
 
 fn World.run_show(edit self) {
+  proved require @tool is :watch
+
   @show.step(edit @bear)
   @darkness = max(@darkness, @show.ending())
   if @show.ending() == 1 { @start_over() }

@@ -53,6 +53,19 @@ test "the camera goes where the map is pointed at, and then back to the bear" {
   expect world.camera.x.is_near(0, 0.1)
 }
 
+test "a new bale or another tool takes the twine out of the player's hand" {
+  var world = World()
+  world.apply(:choose(:tie))
+  world.hold(0.5, 0.55)
+  world.apply(:point(vec2(0.52, 0.55)))
+  world.step()
+  expect world.hand.grasp is :hauling(_)
+
+  world.apply(each(Input.new_bale, Input.choose(:untie), Input.choose(:watch)))
+  world.step()
+  expect world.hand.grasp is :open
+}
+
 // Most moves are close to the bear, so that they do something.
 type Move = near(i8, i8) | far(i8, i8) | drag(Tool, i8, i8) | press | release | new_bale
 

@@ -57,6 +57,8 @@ pub fn spot_crossed(bear: Bear, from: Vec2, to: Vec2) -> Spot? {
 
 // The position in the twine's list of the loop that's under the point.
 pub fn loop_near(bear: Bear, point: Vec2) -> Size? {
+  claim if result is some(index) { index < bear.costume.twine.loops.size }
+
   var nearest: Size? = none, least_gap = loop_margin
   for index, cord in bear.costume.twine.loops {
     for place in bundle.ring(cord, bear.bone(cord.limb)) {

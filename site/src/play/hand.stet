@@ -1,6 +1,6 @@
 // The player's hand, and what it does to the bear with each tool.
 import shading { Vec2 }
-import ../motion/bear { Bear }
+import ../motion/bear { Bear, only_shortened }
 import ../motion/bone { meters }
 import ../motion/bundle
 import ../rules/twine { Loop }
@@ -32,7 +32,24 @@ pub type Hand { pub at: Vec2 = Vec2.zero(), pub readonly grasp: Grasp = :open }
 
 pub fn Hand.new() -> Hand { Hand {} }
 
+// A hand that's hauling has hold of a loop that's still there.
+pub spec fn holds_real_loop(hand: Hand, bear: Bear) -> Bool {
+  if hand.grasp is :hauling(haul) { haul.index < bear.costume.twine.loops.size } else { true }
+}
+
 pub fn Hand.press(edit self, tool: Tool, edit bear: Bear) {
+  // Only the loop that's touched is untied or taken hold of.
+  spec pointed_at = aim.loop_near(old bear, old @at)
+  claim if tool is :untie and pointed_at is some(index) {
+    twine.was_untied(old bear.costume.twine, bear.costume.twine, index)
+  } else {
+    bear.costume.twine == old bear.costume.twine
+  }
+
+  claim if @grasp is :hauling(haul) { tool is :tie and pointed_at == haul.index }
+  claim holds_real_loop(self, bear)
+  claim bear.costume.seats == old bear.costume.seats
+
   touched = aim.loop_near(bear, @at)
   if tool is :untie and touched is some(index) { bear.untie(index) }
   @grasp = match tool {
@@ -59,8 +76,20 @@ pub fn Hand.effort(self, haul: Haul, bear: Bear) -> F32 {
   (@distance_from(bear.costume.twine.loops[haul.index], bear) - haul.slack) / full_pull
 }
 
+// Every straw that was worn is still just where it was.
+pub spec fn keeps_straws_on(before: Bear, after: Bear) -> Bool {
+  every id, place in before.costume.seats { place is none or after.costume.seats[id] == place }
+}
+
 // Goes on with whatever the hand is doing, for one step.
 pub fn Hand.step(edit self, edit bear: Bear) -> Mishap? {
+  proved require holds_real_loop(self, bear)
+  claim holds_real_loop(self, bear)
+  claim keeps_straws_on(old bear, bear)
+  claim if old @grasp is :hauling(haul) {
+    only_shortened(old bear.costume.twine, bear.costume.twine, haul.index, result == :snapped)
+  }
+
   mishap = match @grasp {
     :heaping => @heap(edit bear)
     :drawing(from) => @draw_twine(from, edit bear)

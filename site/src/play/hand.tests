@@ -64,6 +64,52 @@ test "a loop can be taken up again and tightened, or untied" {
   expect bear.costume.twine.spare == twine.given
 }
 
+// Three loose loops on the trunk, from the top down, and a place on the front of each.
+fn thrice_belted() -> (Bear, List<Vec2>) {
+  var bear = padded()
+  for at in [80, 280, 480] { expect bear.tie(:trunk, at) }
+  knots = bear.costume.twine.loops.map(cord => {
+    front = bundle.ring(cord, bear.bone(:trunk)).max_by(place => place.z) else panic("it's empty")
+    project(front)
+  })
+
+  (bear, knots)
+}
+
+test "of several loops, only the one that's touched is untied" {
+  var (bear, knots) = thrice_belted()
+  before = bear.costume.twine
+  index = each(0..3)
+  _ = drag(edit bear, :untie, knots[index], knots[index])
+  expect bear.costume.twine.loops.map(cord => cord.at) == [[280, 480], [80, 480], [80, 280]][index]
+  expect bear.costume.twine.spare == before.spare + before.loops[index].length
+}
+
+test "of several loops, only the one that's touched is pulled" {
+  var (bear, knots) = thrice_belted()
+  index = each(0..3)
+  expect drag(edit bear, :tie, knots[index], knots[index] + vec2(0.9, 0)).is_empty()
+  expect bear.costume.twine.loops.size == 3
+  for other, cord in bear.costume.twine.loops {
+    expect if other == index { bundle.tightness(cord) > 0.99 } else { cord.squeeze() == 0 }
+  }
+}
+
+test "twine that's drawn across a bear with loops makes a new one, and pulls only that" {
+  var (bear, _) = thrice_belted()
+  before = bear.costume.twine.loops
+  expect draw_belt(edit bear, 1.2).is_empty()
+  expect bear.costume.twine.loops[..3] == before
+  expect bundle.tightness(bear.costume.twine.loops[3]) > 0.99
+}
+
+test "a touch that misses every loop unties nothing" {
+  var (bear, knots) = thrice_belted()
+  before = bear.costume.twine
+  _ = drag(edit bear, :untie, knots[2] + vec2(0, 0.07), belly)
+  expect bear.costume.twine == before
+}
+
 test "twine that's pulled too far snaps, once" {
   var bear = padded()
   expect draw_belt(edit bear, 1.5) == [:snapped]
