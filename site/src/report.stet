@@ -1,6 +1,8 @@
 // What the page says about the world, in words and numbers.
 import ./play/hand { Tool }
 import ./play/parade { Verdict }
+import ./rules/bale
+import ./rules/twine
 import ./street
 import ./world { World }
 
@@ -18,6 +20,12 @@ pub data Report {
 }
 
 pub fn Report.new(world: World) -> Report {
+  spec worn = world.bear.costume.seats.count(seat => seat is not none)
+  claim result.worn == worn and result.on_street == bale.size - worn
+  claim result.spare_twine
+    == twine.given - world.bear.costume.twine.in_loops() - world.bear.costume.twine.snapped
+  claim result.verdict == world.parade.verdict
+
   costume = world.bear.costume
   Report {
     tool: world.tool,

@@ -34,6 +34,70 @@ test "left alone, the villagers parade a bear, look back along its trail, and dr
   expect world.bear.costume.worn > 3400
 }
 
+// Holds the heaping tool over the trunk.
+fn World.heap_by_hand(edit self, steps: Int) {
+  view = @camera.view()
+  place = (street.project(@bear.waist()) - view.top_left) / view.size
+  @apply(:choose(:heap))
+  @hold(place.x, place.y)
+  for _ in 0..steps { @step() }
+  @apply(:release)
+}
+
+// Where to hold the pointer, across the window.
+const walking: F32 = 0.68
+const spinning: F32 = 0.9
+
+fn World.lead_to(edit self, x: F32, pointer: F32) {
+  @apply(:choose(:dance))
+  @hold(pointer, 0.52)
+  while @bear.dancer.at.x < x { @step() }
+  @apply(:release)
+}
+
+fn World.belt(edit self) {
+  index = @bear.costume.twine.loops.size
+  expect @bear.tie(:trunk, 330)
+  while @bear.tighten(index, 0.95) is :pulling {}
+}
+
+test "a bear that's heaped by hand is scored out of all that was put on it" {
+  set_time_limit(3m)
+
+  // The villagers' larger bear comes first, and mustn't count toward the next one's score.
+  var world = World()
+  world.step()
+  world.apply(:new_bale)
+  world.heap_by_hand(39)
+  expect world.bear.costume.worn == 40 * 17
+  world.belt()
+
+  world.lead_to(street.length, spinning)
+  verdict = world.parade.verdict else panic("the bear should have arrived")
+  expect (verdict.kept, verdict.dressed) == (world.bear.costume.worn, 680)
+  expect 0 < verdict.kept < 680
+
+  world.apply(:new_bale)
+  expect world.parade.verdict is none
+}
+
+test "a bear that's mended on the way is scored out of the most that it wore at once" {
+  set_time_limit(3m)
+  var world = World()
+  world.apply(:new_bale)
+  world.heap_by_hand(9)
+  world.lead_to(1.5, spinning)
+  world.run(2)
+  expect world.bear.costume.worn == 0
+
+  // That's 170 straws at first, and 510 now.
+  world.heap_by_hand(29)
+  world.belt()
+  world.lead_to(street.length, walking)
+  verdict = world.parade.verdict else panic("the bear should have arrived")
+  expect verdict.dressed == 510 and 170 < verdict.kept == world.bear.costume.worn
+}
+
 test "asked to take over a bare figure, the villagers dress it" {
   var world = World()
   world.apply(:new_bale)

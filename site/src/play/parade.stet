@@ -7,9 +7,18 @@ import ../street
 const most_footprints = 400
 
 // How things stood when the bear reached the bonfire. `dressed` is the most that it ever wore.
-pub data Verdict { kept: Int, dressed: Int, stamps: Int, spins: Int }
+pub data Verdict { kept: Int, dressed: Int, stamps: Int, spins: Int } where 0 <= kept <= dressed
 
-pub fn Verdict.percent(self) -> Int { @kept * 100 / max(@dressed, 1) }
+pub fn Verdict.percent(self) -> Int {
+  claim if @dressed > 0 { result * @dressed <= @kept * 100 < (result + 1) * @dressed }
+
+  // Only a bear that has all of its straw gets full marks, and a bare one gets none.
+  claim 0 <= result <= 100
+  claim (result == 100) == (0 < @kept == @dressed)
+  claim if @kept == 0 { result == 0 }
+
+  @kept * 100 / max(@dressed, 1)
+}
 
 pub type Parade {
   pub readonly footprints: List<Stamp> = [],
@@ -20,10 +29,25 @@ pub type Parade {
   spins: F32 = 0,
 }
 
-pub fn Parade.new() -> Parade { Parade {} }
+pub fn Parade.new() -> Parade {
+  claim result.dressed == 0 and result.verdict is none
+
+  Parade {}
+}
 
 // Notes one step of the dance.
 pub fn Parade.note(edit self, bear: Bear, stamp: Stamp?) {
+  spec worn = bear.costume.worn
+  claim @dressed >= worn and @dressed >= old @dressed
+  claim @dressed == worn or @dressed == old @dressed
+
+  // The verdict is given once, on reaching the bonfire.
+  claim if old @verdict is none and bear.dancer.at.x >= street.length {
+    @verdict is some(given) and (given.kept, given.dressed) == (worn, @dressed)
+  } else {
+    @verdict == old @verdict
+  }
+
   @dressed = max(@dressed, bear.costume.worn)
   if bear.dancer.is_spinning() { @spins += bear.dancer.spin.abs() * street.step_seconds / tau }
   @since_stamp += street.step_seconds
