@@ -134,6 +134,65 @@ test "the player heaps straw on a bare figure, ties it, and snaps the twine" {
   expect tab.is_visible("Nothing is tied on, so the first stamps will shake it all off.")
 }
 
+// A bare figure with the heaping tool, on a touch screen that draws nothing.
+fn open_bare_figure() -> BrowserTab {
+  tab = open_blank_tab()
+  tab.add_gpu()
+  tab.add_touch_screen()
+  tab.resize(800, 460)
+  tab.set_frame_rate(15)
+  tab.set_gpu_drawing(false)
+  tab.visit("/")
+  wait(200ms)
+  tab.click("New bale")
+  wait(2s)
+  tab
+}
+
+// Whether straw goes onto the figure in the next moment.
+fn is_heaping(tab: BrowserTab) -> Bool {
+  wait(100ms)
+  before = tally(tab)[0]
+  wait(150ms)
+  tally(tab)[0] != before
+}
+
+test "while one finger is down, a second can't press, move or let go" {
+  set_time_limit(5m)
+  (tab, canvas) = (open_bare_figure(), css("canvas"))
+  tab.finger_down(canvas, 700, 220)
+  tab.finger_down(canvas, 400, 220, finger: 2)
+  expect not is_heaping(tab)
+  tab.finger_move(canvas, 400, 230, finger: 2)
+  expect not is_heaping(tab)
+  tab.finger_up(finger: 2)
+  expect tally(tab)[0] == "0"
+
+  tab.finger_move(canvas, 400, 220)
+  expect is_heaping(tab)
+  tab.finger_down(canvas, 700, 220, finger: 2)
+  expect is_heaping(tab)
+
+  // The second finger doesn't take over when the first lifts, but it can start afresh.
+  tab.finger_up()
+  tab.finger_move(canvas, 400, 220, finger: 2)
+  expect not is_heaping(tab)
+  tab.finger_up(finger: 2)
+  tab.finger_down(canvas, 400, 220, finger: 2)
+  expect is_heaping(tab)
+}
+
+test "a touch that's interrupted lets go, and the next one works" {
+  set_time_limit(5m)
+  (tab, canvas) = (open_bare_figure(), css("canvas"))
+  tab.finger_down(canvas, 400, 220)
+  expect is_heaping(tab)
+  tab.cancel_touch()
+  expect not is_heaping(tab)
+  tab.finger_down(canvas, 400, 220)
+  expect is_heaping(tab)
+}
+
 test "pointing at the end of the map shows the bonfire" {
   set_time_limit(5m)
   tab = open_world()
