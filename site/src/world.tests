@@ -1,3 +1,5 @@
+import ./report { Report }
+
 fn World.run(edit self, seconds: Int) {
   for _ in 0..seconds * 60 { @step() }
 }
@@ -51,7 +53,12 @@ const spinning: F32 = 0.9
 fn World.lead_to(edit self, x: F32, pointer: F32) {
   @apply(:choose(:dance))
   @hold(pointer, 0.52)
-  while @bear.dancer.at.x < x { @step() }
+  for _ in 0..90 * 60 {
+    if @bear.dancer.at.x >= x { break }
+    @step()
+  }
+
+  expect @bear.dancer.at.x >= x
   @apply(:release)
 }
 
@@ -104,6 +111,72 @@ test "asked to take over a bare figure, the villagers dress it" {
   world.apply(:choose(:watch))
   world.run(1)
   expect world.bear.costume.worn > 500
+}
+
+test "a touch while the villagers are dressing a bear takes over the heaping" {
+  var world = World()
+  world.apply(:new_bale)
+  world.apply(:choose(:watch))
+  world.run(1)
+  worn = world.bear.costume.worn
+  expect Report(world).hint == "The villagers are dressing a new bear."
+
+  // Choosing to watch again changes nothing.
+  world.apply(:choose(:watch))
+  expect world.show.act is :dressing(_)
+
+  world.hold(0.9, 0.1)
+  world.run(1)
+  expect world.tool == :heap and world.bear.costume.worn == worn
+}
+
+test "handed a bear that the player dressed, the villagers dance it as it is" {
+  var world = World()
+  world.apply(:new_bale)
+  world.heap_by_hand(9)
+  world.belt()
+  world.apply(:choose(:watch))
+  world.run(2)
+  expect world.bear.dancer.at.x > 1
+  expect 0 < world.bear.costume.worn <= 170 and world.bear.costume.twine.loops.size == 1
+}
+
+test "a new bale brings back all of the straw and twine, and a fresh crowd" {
+  var world = World()
+  world.run(7)
+  expect Report(world).lanterns == world.crowd.following > 0
+
+  world.apply(:new_bale)
+  report = Report(world)
+  expect (report.worn, report.on_street, report.spare_twine) == (0, 4000, 16_000)
+  expect (report.lanterns, report.trail.sum(), report.progress) == (0, 0, 0)
+}
+
+test "the villagers tie each bear differently" {
+  var world = World(), shows = List<Show>()
+  for _ in 0..2 {
+    world.apply(:new_bale)
+    shows.push(world.show)
+  }
+
+  expect shows[0] != shows[1]
+}
+
+test "heaping far from any straw is reported, once" {
+  var world = World()
+  world.apply(:new_bale)
+  world.lead_to(4, walking)
+  world.heap_by_hand(10)
+  expect world.take_mishaps() == [:no_straw]
+  expect world.take_mishaps().is_empty()
+}
+
+test "the bear can be made to spin in a phone's narrow window" {
+  var world = World()
+  world.camera.aspect = 0.45
+  world.hold(0.98, 0.6)
+  world.run(3)
+  expect world.bear.dancer.spin > 8
 }
 
 test "the camera goes where the map is pointed at, and then back to the bear" {

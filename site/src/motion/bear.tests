@@ -79,3 +79,45 @@ test "straw that's piled on a full limb slides off, though the bear stands still
   expect bear.stalks[1400..].all(straw => straw.is_lying)
   expect 950 < bear.straws_on(:head) < 1100
 }
+
+test "a straw is shown on the limb that it was laid on" {
+  var bear = Bear()
+  for limb in Limb.all {
+    for _ in 0..50 { expect bear.heap(limb, limb.length / 2) }
+  }
+
+  bear.settle()
+  for id, place in bear.costume.seats[..400] {
+    seat = place else panic("the first straws should have been picked up")
+    bone = bear.dancer.bone(seat.limb)
+    offset = bear.stalks[id].pose.center - bone.origin
+    down = offset.dot(bone.axis)
+    expect down.is_near(F32(seat.root + seat.length / 2) / 1000, 0.04)
+    expect (offset - bone.axis * down).length() < 0.25
+  }
+}
+
+test "a straw that has slid is shown that much farther out" {
+  bear = belted(360)
+  seat = Seat { limb: :trunk, root: 100, length: 500, roughness: 50, beneath: 0 }
+  (shape, grain) = (bear.bundle(:trunk), bear.stalks[0].grain)
+  before = shape.pose_of(seat, grain, Vec2.zero())
+  after = shape.pose_of(Seat { ..seat, slid: 100 }, grain, Vec2.zero())
+  expect (after.center - before.center - before.heading * 0.1).length() < 0.001
+}
+
+test "a loop that has lost its straws hangs down" {
+  full = belted(0).costume.twine.loops[0]
+  empty = Loop { ..full, held: 0 }
+  upright = Dancer().bone(:trunk)
+  expect 0.12 < bundle.ring(full, upright)[0].y - bundle.ring(empty, upright)[0].y < 0.18
+}
+
+test "the heap is in reach for four meters" {
+  var near = Bear(), far = Bear()
+  dance(edit near, 0.3, 5)
+  dance(edit far, 0.3, 6)
+  edge = Bear().stalks.map(straw => straw.pose.center.x).max_by(x => x) else panic("it's empty")
+  expect 3.6 < near.dancer.at.x - edge < 4 < far.dancer.at.x - edge < 4.4
+  expect near.heap(:head, 300) and not far.heap(:head, 300)
+}

@@ -46,3 +46,9 @@ test "however it's tugged, it stays in one piece and on the street" (tugs: [(i8,
     expect lower_end(dancer, :right_shin).y > ankle_height - 0.001
   }
 }
+
+test "it can't be led past the bonfire" {
+  var dancer = Dancer()
+  _ = dance(edit dancer, vec2(1, 0), 60)
+  expect dancer.at.x.is_near(street.length + 0.5, 0.01)
+}

@@ -24,3 +24,11 @@ test "it feels nothing in free fall, and twice its weight when it's thrust up as
 test "a spin flings it outward" {
   expect (force_after(time => post(1, time * 4)) - 12_660).abs() < 400
 }
+
+test "only a pull toward the tip or away from the limb draws a straw out" {
+  outward = vec2(0, 1)
+  expect force_of(vec3(0, 3, 4), outward) == 5000
+  expect force_of(vec3(0, 3, -4), outward) == 3000
+  expect force_of(vec3(0, -3, 4), outward) == 4000
+  expect force_of(vec3(7, 0, 0), outward) == 0
+}

@@ -110,6 +110,25 @@ test "a touch that misses every loop unties nothing" {
   expect bear.costume.twine == before
 }
 
+test "taking hold of a loop goes on from the tightness that it has" {
+  var bear = padded()
+  _ = draw_belt(edit bear, 0.46)
+  before = bundle.tightness(bear.costume.twine.loops[0])
+  knot = belly + vec2(0, 0.07)
+  center = project(bear.bone(:trunk).along(0.41))
+
+  // Drawing out 12 centimeters is a fifth of a full pull.
+  farther = knot + (knot - center).normalize_or_zero() * 0.12
+  _ = drag(edit bear, :tie, knot, farther)
+  expect bundle.tightness(bear.costume.twine.loops[0]).is_near(before + 0.2, 0.01)
+}
+
+test "twine that's drawn across both legs goes round the first" {
+  (left, right) = (vec2(1, -0.3), vec2(-1, -0.3))
+  expect aim.spot_crossed(Bear(), left, right)?.limb == :left_shin
+  expect aim.spot_crossed(Bear(), right, left)?.limb == :right_shin
+}
+
 test "twine that's pulled too far snaps, once" {
   var bear = padded()
   expect draw_belt(edit bear, 1.5) == [:snapped]

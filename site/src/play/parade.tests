@@ -30,3 +30,35 @@ test "the trail has each fallen straw where it fell, and none from the heap" {
   for _ in 0..240 { _ = bear.step(vec2(0, -1)) }
   expect bear.costume.worn == 0 and trail(bear)[1..11].sum() == 200
 }
+
+test "the trail counts each stalk in the 40 centimeters where it lies, once it has landed" {
+  var bear = Bear()
+  for _ in 0..150 { _ = bear.step(vec2(0.5, 0)) }
+  for _ in 0..200 { expect bear.heap(:trunk, 280) }
+  for _ in 0..80 { _ = bear.step(vec2(0.5, 0)) }
+  landed = bear.stalks.filter(stalk => stalk.is_lying).map(stalk => stalk.pose.center.x)
+  expect bear.costume.worn + landed.size < 4000 and landed.any(x => x > 0)
+
+  expect trail(bear)
+    == List.filled_by(80, k => landed.count(x => F32(k) * 0.4 <= x < F32(k + 1) * 0.4))
+}
+
+test "spins count whichever way they go" {
+  var bear = Bear(), parade = Parade()
+  for _ in 0..300 {
+    stamp = bear.step(vec2(-1, 0))
+    parade.note(bear, stamp)
+  }
+
+  expect bear.dancer.spin < -8 and 6 < parade.spins < 7
+}
+
+test "the oldest footprints are the ones that go" {
+  var parade = Parade()
+  bear = Bear()
+  for k in 0..403 {
+    parade.note(bear, Stamp { at: street.up * F32(k), strength: 1 })
+  }
+
+  expect parade.footprints.map(each => each.at.y) == List.filled_by(400, k => F32(k + 3))
+}
