@@ -67,6 +67,11 @@ test "the dance leaves a trail and a line of lanterns behind the bear" {
   expect count_along(tab, (650, 334), (790, 334), is_golden) == 0
   expect count_along(tab, (128, 185), (148, 185), color => color.r > 225 and is_golden(color)) >= 6
   expect tally(tab)[3] == "13 of 40"
+
+  // The map has straw near the start, and none on the half of the street that's still ahead.
+  bars = tab.attribute(css(".trail-map [role=img] path"), "d") else ""
+  stretches = bars.split('M').list().filter_map(bar => bar.cut('.').0.to_int())
+  expect stretches.has(10) and stretches.all(stretch => stretch < 40)
 }
 
 test "the street has snow, lit houses, lamps, villagers, a drum and a moon" {
@@ -191,6 +196,51 @@ test "a touch that's interrupted lets go, and the next one works" {
   expect not is_heaping(tab)
   tab.finger_down(canvas, 400, 220)
   expect is_heaping(tab)
+}
+
+test "the hand lets go when the button is released over the toolbar" {
+  set_time_limit(5m)
+  tab = open_bare_figure()
+  hold_at(tab, 400, 220)
+  expect is_heaping(tab)
+  tab.point_at("Watch", 5, 5)
+  tab.pointer_up()
+  tab.point_at(css("canvas"), 400, 220)
+  expect not is_heaping(tab)
+}
+
+test "a hand that's lifted while the GPU is lost doesn't go on heaping" {
+  set_time_limit(5m)
+  tab = open_bare_figure()
+  hold_at(tab, 400, 220)
+  expect is_heaping(tab)
+  tab.lose_gpu(missing_for: 1s)
+  wait(200ms)
+  tab.pointer_up()
+  wait(4s)
+  expect not is_heaping(tab)
+  hold_at(tab, 400, 220)
+  expect is_heaping(tab)
+}
+
+// Round the bare trunk, the upper loop takes about 0.7 meters when it's tight, and the lower 0.6.
+test "the player ties two loops, and gets back the twine of the one that's untied" {
+  set_time_limit(5m)
+  tab = open_bare_figure()
+  tab.click("Tie")
+  for y in [205, 240] {
+    hold_at(tab, 380, y)
+    tab.point_at(css("canvas"), 500, F64(y))
+    wait(500ms)
+    tab.pointer_up()
+  }
+
+  expect tally(tab)[2] == "14.7 m"
+  tab.press("3")
+  hold_at(tab, 400, 245)
+  tab.pointer_up()
+  wait(200ms)
+  expect tally(tab)[2] == "15.3 m"
 }
 
 test "pointing at the end of the map shows the bonfire" {
