@@ -129,7 +129,20 @@ fn Bear.straw_in_reach(self) -> StrawId? {
 }
 
 // Returns false if there isn't enough twine left.
-pub fn Bear.tie(edit self, limb: Limb, at: Along) -> Bool { @costume.tie(limb, at) }
+pub fn Bear.tie(edit self, limb: Limb, at: Along) -> Bool {
+  spec cord = (old @costume).loop_around(limb, at)
+  claim result == (cord.length <= old @costume.twine.spare)
+  claim if result {
+    @costume.twine.loops == old @costume.twine.loops + [cord]
+      and @costume.twine.snapped == old @costume.twine.snapped
+  } else {
+    @costume.twine == old @costume.twine
+  }
+
+  claim @costume.seats == old @costume.seats
+
+  @costume.tie(limb, at)
+}
 
 pub fn Bear.untie(edit self, index: Size) {
   require index < @costume.twine.loops.size
@@ -235,6 +248,8 @@ fn Bear.move_stalks(edit self, pulls: [Vec3]) {
 
 // Waits for the straws that are flying to the figure to arrive.
 pub fn Bear.settle(edit self) {
+  claim @costume == old @costume
+
   still = List.filled(bale.size, Vec3.zero())
   for _ in 0..stalk.flight_steps { @move_stalks(still) }
 }
