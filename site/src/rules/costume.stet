@@ -142,20 +142,20 @@ pub fn Costume.shake(edit self, forces: [Force]) {
   }
 
   for index in 0..@twine.loops.size {
+    invariant @twine.loops.size == old @twine.loops.size
+    invariant every other, before in old @twine.loops {
+      held = if other < index { @seats.count(place => is_in(before, place)) } else { before.held }
+      @twine.loops[other].held == held
+        and @twine.loops[other] == Loop { ..before, held: @twine.loops[other].held }
+    }
+
     @twine.set_held(index, count_inside(@seats, @twine.loops[index]))
   }
 
   prove every index, before in old @twine.loops {
-    grip.is_no_tighter(@twine.loops[index], before)
-      and if has_lost(before, old @seats, @seats) and before.squeeze() > 0 {
-        @twine.loops[index].squeeze() < before.squeeze()
-      }
+    has_slackened(before, @twine.loops[index], has_lost(before, old @seats, @seats))
   } by {
-    spec after = @twine.loops[index]
-    loss_is_counted(before, old @seats, @seats)
-    prove after == Loop { ..before, held: after.held }
-    prove after.held + Int(has_lost(before, old @seats, @seats)) <= before.held
-    if after.held < before.held { twine.each_loss_slackens(before, after.held) }
+    losses_slacken(before, @twine.loops[index], old @seats, @seats)
   }
 
   prove every id in 0..bale.size {
@@ -172,6 +172,22 @@ pub fn Costume.shake(edit self, forces: [Force]) {
 // Whether any straw has left the loop.
 spec fn has_lost(cord: Loop, before: [Seat?], after: [Seat?]) -> Bool {
   any id in 0..before.size { is_in(cord, before[id]) and not is_in(cord, after[id]) }
+}
+
+spec fn has_slackened(before: Loop, after: Loop, has_lost_straw: Bool) -> Bool {
+  grip.is_no_tighter(after, before)
+    and if has_lost_straw and before.squeeze() > 0 { after.squeeze() < before.squeeze() }
+}
+
+proof fn losses_slacken(before: Loop, after: Loop, was: [Seat?], now: [Seat?]) {
+  require was.size == now.size and after == Loop { ..before, held: after.held }
+  require every id in 0..was.size { not is_in(before, now[id]) or is_in(before, was[id]) }
+  require before.held == was.count(place => is_in(before, place))
+  require after.held == now.count(place => is_in(before, place))
+  claim has_slackened(before, after, has_lost(before, was, now))
+
+  loss_is_counted(before, was, now)
+  if after.held < before.held { twine.each_loss_slackens(before, after.held) }
 }
 
 proof fn loss_is_counted(cord: Loop, before: [Seat?], after: [Seat?]) {
