@@ -185,20 +185,6 @@ proof fn losses_slacken(before: Loop, after: Loop, was: [Seat?], now: [Seat?]) {
   require before.held == was.count(place => is_in(before, place))
   require after.held == now.count(place => is_in(before, place))
   claim has_slackened(before, after, has_lost(before, was, now))
-
-  loss_is_counted(before, was, now)
-  if after.held < before.held { twine.each_loss_slackens(before, after.held) }
-}
-
-proof fn loss_is_counted(cord: Loop, before: [Seat?], after: [Seat?]) {
-  require before.size == after.size
-  require every id in 0..before.size { not is_in(cord, after[id]) or is_in(cord, before[id]) }
-  claim after.count(place => is_in(cord, place)) + Int(has_lost(cord, before, after))
-    <= before.count(place => is_in(cord, place))
-
-  if before.size > 0 {
-    loss_is_counted(cord, before[..before.size - 1], after[..after.size - 1])
-  }
 }
 
 spec fn is_in(cord: Loop, place: Seat?) -> Bool {

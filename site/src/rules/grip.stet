@@ -148,6 +148,4 @@ pub proof fn rough_and_low_grips_no_less(seat: Seat, other: Seat, loops: [Loop])
 
   prove seat.bed_grip() <= other.bed_grip()
   prove every cord in loops { seat.loop_grip(cord) <= other.loop_grip(cord) }
-
-  sum_le(loops, cord => seat.loop_grip(cord), cord => other.loop_grip(cord))
 }
