@@ -141,6 +141,20 @@ test "handed a bear that the player dressed, the villagers dance it as it is" {
   expect 0 < world.bear.costume.worn <= 170 and world.bear.costume.twine.loops.size == 1
 }
 
+test "handed a bear that has lost all of its straw, the villagers keep its trail" {
+  var world = World()
+  world.apply(:new_bale)
+  world.heap_by_hand(9)
+  world.lead_to(3, spinning)
+  world.run(2)
+  before = Report(world)
+  expect before.worn == 0 and before.trail.sum() > 100
+
+  world.apply(:choose(:watch))
+  world.run(1)
+  expect Report(world).trail == before.trail and Report(world).progress > before.progress
+}
+
 test "a new bale brings back all of the straw and twine, and a fresh crowd" {
   var world = World()
   world.run(7)
