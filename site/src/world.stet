@@ -46,6 +46,13 @@ pub fn World.apply(edit self, input: Input) {
   // Short of taking a new bale, nothing that the player does takes a straw off the bear.
   claim input is :new_bale or hand.keeps_straws_on(old @bear, @bear)
 
+  // Nor does it wipe the trail, the score or the lanterns, once any straw has left the heap.
+  claim if input is not :new_bale and any straw in old @bear.stalks { not straw.is_in_heap() } {
+    hand.keeps_trail(old @bear, @bear)
+      and identical(@parade, old @parade)
+      and identical(@crowd, old @crowd)
+  }
+
   match input {
     :point(place) => (@pointer, @hand.at) = (place, @camera.from_window(place))
     :press => {

@@ -81,6 +81,9 @@ pub fn Stalk.new(id: StrawId) -> Stalk {
 
 pub fn Stalk.half_length(self) -> F32 { meters(@grain.length) / 2 }
 
+// A straw that has never been picked up. Any other that's lying in the street is part of the trail.
+pub fn Stalk.is_in_heap(self) -> Bool { @is_lying and @arrival == 0 }
+
 pub fn Stalk.pick_up(edit self) { (@picked_at, @arrival, @is_lying) = (@pose, 0, false) }
 
 // Moves with a limb for one step, and eases into the pose that the bundle has for it.

@@ -3,6 +3,7 @@ import shading { Vec2 }
 import ../motion/bear { Bear, only_shortened }
 import ../motion/bone { meters }
 import ../motion/bundle
+import ../rules/bale
 import ../rules/twine { Loop }
 import ../street { project }
 import ./aim
@@ -81,11 +82,18 @@ pub spec fn keeps_straws_on(before: Bear, after: Bear) -> Bool {
   every id, place in before.costume.seats { place is none or after.costume.seats[id] == place }
 }
 
+// No stalk has moved, unless it's on the bear now.
+pub spec fn keeps_trail(before: Bear, after: Bear) -> Bool {
+  every id in 0..bale.size {
+    identical(after.stalks[id], before.stalks[id]) or after.costume.seats[id] is not none
+  }
+}
+
 // Goes on with whatever the hand is doing, for one step.
 pub fn Hand.step(edit self, edit bear: Bear) -> Mishap? {
   proved require holds_real_loop(self, bear)
   claim holds_real_loop(self, bear)
-  claim keeps_straws_on(old bear, bear)
+  claim keeps_straws_on(old bear, bear) and keeps_trail(old bear, bear)
   claim if old @grasp is :hauling(haul) {
     only_shortened(old bear.costume.twine, bear.costume.twine, haul.index, result == :snapped)
   }
