@@ -81,7 +81,10 @@ fn World.choose(edit self, tool: Tool) {
   if tool == @tool { return }
   @tool = tool
   if tool is not :watch { return }
-  if @bear.costume.worn == 0 { @start_over() } else { @show = Show(:dancing) }
+
+  // A bear that has lost all of its straw still has a parade to finish, and a trail to show.
+  is_bale_unused = @bear.stalks.all(straw => straw.is_in_heap())
+  if is_bale_unused { @start_over() } else { @show = Show(:dancing) }
 }
 
 fn World.start_over(edit self) {
