@@ -187,6 +187,15 @@ test "while one finger is down, a second can't press, move or let go" {
   expect is_heaping(tab)
 }
 
+test "a second finger on the map doesn't carry the hand away" {
+  set_time_limit(5m)
+  tab = open_bare_figure()
+  tab.finger_down(css("canvas"), 400, 220)
+  tab.finger_down(css(".trail-map [role=img]"), 60, 0, finger: 2)
+  wait(200ms)
+  expect is_heaping(tab)
+}
+
 test "a touch that's interrupted lets go, and the next one works" {
   set_time_limit(5m)
   (tab, canvas) = (open_bare_figure(), css("canvas"))

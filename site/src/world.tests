@@ -204,6 +204,43 @@ test "the camera goes where the map is pointed at, and then back to the bear" {
   expect world.camera.x.is_near(0, 0.1)
 }
 
+// A padded trunk, with the tying tool, once the camera has come to rest.
+fn ready_to_tie() -> World {
+  var world = World()
+  world.apply(:new_bale)
+  world.heap_by_hand(29)
+  world.apply(:choose(:tie))
+  world.run(1)
+  world
+}
+
+test "a touch on the map doesn't snap the twine that's in hand" {
+  var world = ready_to_tie()
+  world.hold(0.4, 0.5)
+  world.apply(:point(vec2(0.6, 0.5)))
+  world.run(1)
+  before = world.bear.costume.twine
+  expect before.loops.size == 1
+
+  world.apply(:look_at(16))
+  world.run(1)
+  expect world.bear.costume.twine == before
+}
+
+test "a pointer that's held still ties nothing while the camera comes back from the map" {
+  var world = ready_to_tie()
+  world.apply(:look_at(3))
+  world.run(2)
+  world.apply(:look_at(none))
+  world.hold(0.2, 0.5)
+  world.run(2)
+  expect world.bear.costume.twine.spare == 16_000
+
+  world.apply(:release)
+  world.run(3)
+  expect world.camera.x.is_near(0, 0.01)
+}
+
 test "a new bale or another tool takes the twine out of the player's hand" {
   var world = World()
   world.apply(:choose(:tie))
