@@ -96,6 +96,9 @@ fn World.start_over(edit self) {
 }
 
 pub fn World.step(edit self) {
+  // The hand goes along with the camera, and only the player may draw twine or pull on it.
+  claim if @hand.grasp is :drawing(_) | :hauling(_) { identical(@camera, old @camera) }
+
   @time += street.step_seconds
   @darkness = max(@darkness - 2 * street.step_seconds, 0)
   @use_hand()

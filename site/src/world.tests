@@ -287,3 +287,20 @@ test "whatever the player does, every stalk is on the bear or bound for the stre
     }
   }
 }
+
+test "during any drag, the map makes no difference to the bear" (tool: Tool, x: i8, y: i8, at: u8) {
+  set_time_limit(2m)
+  var world = World()
+  for input in inputs_for(:drag(tool, x, y)) { world.apply(input) }
+
+  var distracted = copy world
+  distracted.apply(:look_at(F32(at) / 8))
+  for _ in 0..20 {
+    world.step()
+    distracted.step()
+  }
+
+  expect distracted.bear.dancer == world.bear.dancer
+  expect distracted.bear.costume.twine == world.bear.costume.twine
+  expect distracted.bear.costume.seats == world.bear.costume.seats
+}
