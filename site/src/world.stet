@@ -96,7 +96,7 @@ fn World.start_over(edit self) {
 }
 
 pub fn World.step(edit self) {
-  // The hand goes along with the camera, and only the player may draw twine or pull on it.
+  // The camera never draws twine for the player, or pulls on it.
   claim if @hand.grasp is :drawing(_) | :hauling(_) { identical(@camera, old @camera) }
 
   @time += street.step_seconds
@@ -129,8 +129,13 @@ fn World.tug(self) -> Vec2 {
   (@hand.at - street.project(@bear.waist())) / min(@camera.size().x * 0.33, 2.2)
 }
 
+// The camera carries the hand with it, so it holds still for twine, and the map has to wait until
+// the hand is open.
 fn World.move_camera(edit self) {
+  if @hand.grasp is :drawing(_) | :hauling(_) { return }
+
+  pointed_at = if @hand.grasp is :open { @gaze } else { none }
   shown = if @tool is :watch { @show.gaze() } else { none }
   height = if @tool is :dance | :watch { parade_view } else { dressing_view }
-  @camera.glide_to(@gaze else shown else @bear.dancer.at.x, height)
+  @camera.glide_to(pointed_at else shown else @bear.dancer.at.x, height)
 }
