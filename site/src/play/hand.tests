@@ -1,5 +1,5 @@
 import shading { vec2 }
-import ../rules/body { Limb }
+import ../rules/body { Along, Limb }
 import ../rules/twine
 
 // The figure stands at x = 0. Its trunk is from 0.9 to 1.46 meters up, and y runs down.
@@ -108,6 +108,34 @@ test "a touch that misses every loop unties nothing" {
   before = bear.costume.twine
   _ = drag(edit bear, :untie, knots[2] + vec2(0, 0.07), belly)
   expect bear.costume.twine == before
+}
+
+// A trunk with this many straws, and a tight loop at each of these places.
+fn belted_at(straws: Int, places: [Along]) -> Bear {
+  var bear = Bear()
+  for _ in 0..straws { expect bear.heap(:trunk, 280) }
+  for index, at in places {
+    expect bear.tie(:trunk, at)
+    while bear.tighten(index, 0.9) is :pulling {}
+  }
+
+  bear
+}
+
+test "a touch unties the loop that's in front, and not one that passes behind it" {
+  var bear = belted_at(1400, [200, 400])
+
+  // That's a centimeter above the front of the upper loop, and just over the back of the lower.
+  knot = vec2(0, -1.175)
+  _ = drag(edit bear, :untie, knot, knot)
+  expect bear.costume.twine.loops.map(cord => cord.at) == [400]
+}
+
+test "twine that's drawn from the chest makes a new loop, though the belt passes behind there" {
+  var bear = belted_at(1400, [400])
+  chest = vec2(-0.05, -1.165)
+  expect drag(edit bear, :tie, chest, chest + vec2(0.8, 0)).is_empty()
+  expect bear.costume.twine.loops.size == 2
 }
 
 test "taking hold of a loop goes on from the tightness that it has" {
