@@ -1,6 +1,6 @@
 import math { pi, tau }
 import shading { cos, sin, vec2 }
-import ../rules/twine { Loop }
+import ./dresser
 
 type Straws = Int where 0 <= it <= 2400
 type DownTrunk = Int where 0 <= it <= 560
@@ -40,5 +40,29 @@ test "a touch finds the nearest twine that can be seen, if that's within six cen
         none => expect least > 0.06 - 0.005
       }
     }
+  }
+}
+
+test "the far side of a slack loop can be touched where it hangs clear of the limb" {
+  var bear = Bear()
+  for _ in 0..1400 { expect bear.heap(:trunk, 280) }
+  expect bear.tie(:trunk, 280)
+  for _ in 0..600 { _ = bear.step(vec2(0, -1)) }
+  for _ in 0..240 { _ = bear.step(vec2(0, 0)) }
+  [cord] = bear.costume.twine.loops else panic("there should be one loop")
+  expect cord.held < 200
+
+  // The ring starts at the bear's side, and goes round by its front.
+  ring = bundle.ring(cord, bear.bone(:trunk))
+  expect loop_near(bear, project(ring[24])) == 0
+  expect loop_near(bear, project(ring[21])) is none
+}
+
+test "each of the villagers' loops is found from its nearest place to the viewer" {
+  bear = dresser.dressed_bear(1)
+  for index, cord in bear.costume.twine.loops {
+    ring = bundle.ring(cord, bear.bone(cord.limb))
+    front = ring.max_by(place => place.z) else panic("a ring is never empty")
+    expect loop_near(bear, project(front)) == index
   }
 }
