@@ -43,6 +43,24 @@ test "the trail counts each stalk in the 40 centimeters where it lies, once it h
     == List.filled_by(80, k => landed.count(x => F32(k) * 0.4 <= x < F32(k + 1) * 0.4))
 }
 
+test "straw that falls before the start or past the finish is at that end of the trail" {
+  set_time_limit(2m)
+  var bear = Bear()
+  for _ in 0..200 { expect bear.heap(:trunk, 280) }
+  for _ in 0..300 { _ = bear.step(vec2(-1, 0)) }
+  expect bear.costume.worn == 0 and trail(bear)[..3].sum() == 200
+
+  // The belt keeps some straw on as far as the bonfire.
+  for _ in 0..400 { expect bear.heap(:trunk, 280) }
+  expect bear.tie(:trunk, 330)
+  while bear.tighten(0, 0.95) is :pulling {}
+  while bear.dancer.at.x < street.length + 0.4 { _ = bear.step(vec2(0.5, 0)) }
+  (worn, before) = (bear.costume.worn, trail(bear)[77..].sum())
+  bear.untie(0)
+  for _ in 0..300 { _ = bear.step(vec2(1, 0)) }
+  expect worn > 200 and bear.costume.worn == 0 and trail(bear)[77..].sum() >= before + worn
+}
+
 test "spins count whichever way they go" {
   var bear = Bear(), parade = Parade()
   for _ in 0..300 {
