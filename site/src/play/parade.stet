@@ -72,6 +72,10 @@ pub const stretches = 80
 
 // How many straws are lying on each stretch of the street, from the start to the bonfire.
 pub fn trail(bear: Bear) -> List<Int> {
+  // Every straw that has fallen is on it once, and the unused heap isn't.
+  claim result.size == stretches
+  claim result.sum() == bear.stalks.count(stalk => stalk.is_lying and not stalk.is_in_heap())
+
   var counts = List.filled(stretches, 0)
   for stalk in bear.stalks {
     if not stalk.is_lying { continue }
