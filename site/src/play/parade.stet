@@ -70,7 +70,8 @@ pub fn Parade.note(edit self, bear: Bear, stamp: Stamp?) {
 
 pub const stretches = 80
 
-// How many straws are lying on each stretch of the street, from the start to the bonfire.
+// How many straws are lying on each stretch of the street, from the start to the bonfire. Those
+// that fell beyond an end are counted at that end.
 pub fn trail(bear: Bear) -> List<Int> {
   // Every straw that has fallen is on it once, and the unused heap isn't.
   claim result.size == stretches
@@ -78,9 +79,9 @@ pub fn trail(bear: Bear) -> List<Int> {
 
   var counts = List.filled(stretches, 0)
   for stalk in bear.stalks {
-    if not stalk.is_lying { continue }
+    if not stalk.is_lying or stalk.is_in_heap() { continue }
     stretch = (stalk.pose.center.x / street.length * stretches).floor()
-    counts[stretch.to_int(0, stretches - 1) else continue] += 1
+    counts[stretch.to_int_clamped(0, stretches - 1)] += 1
   }
 
   counts
