@@ -28,6 +28,13 @@ test "a gentle tug makes it stamp along, and a hard one makes it spin" {
   expect soft.size == 9 and soft[8].strength < 0.5 and hard[8].strength > 0.95
 }
 
+test "the lightest tug makes it tread, and it doesn't glide" {
+  var dancer = Dancer()
+  stamps = dance(edit dancer, vec2(0.08, 0), 10)
+  expect dancer.at.x > 1 and stamps.size == 16
+  expect stamps.all(stamp => stamp.strength < 0.01)
+}
+
 test "it comes to rest when it's let go" {
   var dancer = Dancer()
   _ = dance(edit dancer, vec2(1, 0), 3)
