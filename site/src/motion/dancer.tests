@@ -54,6 +54,21 @@ test "however it's tugged, it stays in one piece and on the street" (tugs: [(i8,
   }
 }
 
+type Halvings = Int where 0 <= it <= 8
+
+test "however lightly it's tugged, it never goes far without a stamp" (
+  tugs: [(i8, i8, Halvings); 3],
+) {
+  var dancer = Dancer(), last_stamp_at = Vec3.zero()
+  for (x, y, halvings) in tugs {
+    for _ in 0..20 * 60 {
+      tug = vec2(F32(x), F32(y)) / 40 / F32(1 << halvings)
+      if dancer.step(tug) is not none { last_stamp_at = dancer.at }
+      expect (dancer.at - last_stamp_at).length() < 0.6
+    }
+  }
+}
+
 test "it can't be led past the bonfire" {
   var dancer = Dancer()
   _ = dance(edit dancer, vec2(1, 0), 60)
