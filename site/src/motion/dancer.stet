@@ -63,7 +63,7 @@ pub fn Dancer.step(edit self, tug: Vec2) -> Stamp? {
   @travel(tug)
   @whirl(tug)
   @sway()
-  @tread()
+  @tread(tug)
 }
 
 fn Dancer.travel(edit self, tug: Vec2) {
@@ -103,8 +103,9 @@ fn Dancer.sway(edit self) {
   }
 }
 
-fn Dancer.tread(edit self) -> Stamp? {
-  is_moving = @vigor > 0.02 or @spin.abs() > 0.3
+// Even the lightest tug moves the dancer, so it has to lift its feet for that too.
+fn Dancer.tread(edit self, tug: Vec2) -> Stamp? {
+  is_moving = tug.length() > 0 or @vigor > 0.02 or @spin.abs() > 0.3
   for side in Side.all {
     // A foot on the ground stays where it is, unless the dancer is pivoting or shuffling to rest.
     is_in_air = side == @lifted and @stride > 0
