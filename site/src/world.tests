@@ -88,6 +88,21 @@ test "a bear that's heaped by hand is scored out of all that was put on it" {
   expect world.parade.verdict is none
 }
 
+test "straw that slid off a full limb before the dance doesn't count against the score" {
+  set_time_limit(3m)
+  var world = World()
+  world.apply(:new_bale)
+  world.heap_by_hand(240)
+  heaped = world.bear.costume.worn
+  world.run(2)
+  world.belt()
+  at_setting_off = world.bear.costume.worn
+  expect at_setting_off < heaped - 400
+
+  world.lead_to(street.length, walking)
+  expect world.parade.verdict?.dressed == at_setting_off
+}
+
 test "a bear that's mended on the way is scored out of the most that it wore at once" {
   set_time_limit(3m)
   var world = World()
