@@ -99,6 +99,13 @@ pub fn World.step(edit self) {
   // The camera never draws twine for the player, or pulls on it.
   claim if @hand.grasp is :drawing(_) | :hauling(_) { identical(@camera, old @camera) }
 
+  // The player is scored on all the straw that they lead the bear in, and on none that comes off
+  // while they're still dressing it.
+  claim if @tool is not :watch {
+    danced_in = if old @hand.grasp is :leading { old @bear.costume.worn } else { 0 }
+    @parade.dressed == max(old @parade.dressed, danced_in)
+  }
+
   @time += street.step_seconds
   @darkness = max(@darkness - 2 * street.step_seconds, 0)
   @use_hand()

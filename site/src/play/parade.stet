@@ -24,7 +24,7 @@ pub type Parade {
   pub readonly footprints: List<Stamp> = [],
   pub readonly verdict: Verdict? = none,
   pub readonly since_stamp: F32 = 0,
-  dressed: Int = 0,
+  pub readonly dressed: Size = 0,
   stamps: Int = 0,
   spins: F32 = 0,
 }
