@@ -110,6 +110,7 @@ pub fn World.step(edit self) {
   @darkness = max(@darkness - 2 * street.step_seconds, 0)
   @use_hand()
   if @tool is :watch { @run_show() }
+  if @is_bear_led() { @parade.note_costume(@bear) }
   stamp = @bear.step(@tug())
   @parade.note(@bear, stamp)
   @crowd.step(@bear)
@@ -127,6 +128,10 @@ fn World.run_show(edit self) {
 fn World.use_hand(edit self) {
   @hand.at = @camera.from_window(@pointer)
   if @hand.step(edit @bear) is some(mishap) { @mishaps.push(mishap) }
+}
+
+fn World.is_bear_led(self) -> Bool {
+  if @tool is :watch { @show.act is :dancing } else { @hand.grasp is :leading }
 }
 
 // The hardest tug is always within the window, however narrow that is.

@@ -6,7 +6,7 @@ import ../street
 
 const most_footprints = 400
 
-// How things stood when the bear reached the bonfire. `dressed` is the most that it ever wore.
+// How things stood when the bear reached the bonfire. `dressed` is the most that it danced in.
 pub data Verdict { kept: Int, dressed: Int, stamps: Int, spins: Int } where 0 <= kept <= dressed
 
 pub fn Verdict.percent(self) -> Int {
@@ -35,20 +35,27 @@ pub fn Parade.new() -> Parade {
   Parade {}
 }
 
-// Notes one step of the dance.
+// Notes what the bear is wearing as it's led into a step, before that shakes any of it off.
+pub fn Parade.note_costume(edit self, bear: Bear) {
+  claim @dressed >= bear.costume.worn and @dressed >= old @dressed
+  claim @dressed == bear.costume.worn or @dressed == old @dressed
+  claim @verdict == old @verdict
+
+  @dressed = max(@dressed, bear.costume.worn)
+}
+
+// Notes a step that has been taken, whether or not the bear was led.
 pub fn Parade.note(edit self, bear: Bear, stamp: Stamp?) {
   spec worn = bear.costume.worn
-  claim @dressed >= worn and @dressed >= old @dressed
-  claim @dressed == worn or @dressed == old @dressed
+  claim @dressed == old @dressed
 
   // The verdict is given once, on reaching the bonfire.
   claim if old @verdict is none and bear.dancer.at.x >= street.length {
-    @verdict is some(given) and (given.kept, given.dressed) == (worn, @dressed)
+    @verdict is some(given) and (given.kept, given.dressed) == (worn, max(@dressed, worn))
   } else {
     @verdict == old @verdict
   }
 
-  @dressed = max(@dressed, bear.costume.worn)
   if bear.dancer.is_spinning() { @spins += bear.dancer.spin.abs() * street.step_seconds / tau }
   @since_stamp += street.step_seconds
   if stamp is some(footprint) {
@@ -61,7 +68,7 @@ pub fn Parade.note(edit self, bear: Bear, stamp: Stamp?) {
   if @verdict is none and bear.dancer.at.x >= street.length {
     @verdict = Verdict {
       kept: bear.costume.worn,
-      dressed: @dressed,
+      dressed: max(@dressed, bear.costume.worn),
       stamps: @stamps,
       spins: @spins.to_int_clamped(),
     }

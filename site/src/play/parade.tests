@@ -6,6 +6,7 @@ test "the verdict comes at the bonfire, and later dancing doesn't change it" {
   for _ in 0..200 { expect bear.heap(:trunk, 280) }
   while bear.dancer.at.x < street.length {
     expect parade.verdict is none
+    parade.note_costume(bear)
     stamp = bear.step(vec2(1, 0))
     parade.note(bear, stamp)
   }
