@@ -232,6 +232,19 @@ test "a hand that's lifted while the GPU is lost doesn't go on heaping" {
   expect is_heaping(tab)
 }
 
+test "the camera comes back to the bear if the pointer leaves the map while the GPU is lost" {
+  set_time_limit(5m)
+  tab = open_bare_figure()
+  tab.point_at(css(".trail-map [role=img]"), 60, 0)
+  wait(1s)
+  tab.lose_gpu(missing_for: 1s)
+  wait(200ms)
+  tab.point_at(css("canvas"), 400, 220)
+  wait(6s)
+  hold_at(tab, 400, 220)
+  expect is_heaping(tab)
+}
+
 // Round the bare trunk, the upper loop takes about 0.7 meters when it's tight, and the lower 0.6.
 test "the player ties two loops, and gets back the twine of the one that's untied" {
   set_time_limit(5m)
