@@ -245,6 +245,23 @@ test "the camera comes back to the bear if the pointer leaves the map while the 
   expect is_heaping(tab)
 }
 
+test "wherever a touch began, and however it ends while the GPU is lost, nothing stays held" {
+  set_time_limit(10m)
+  tab = open_bare_figure()
+  (target, x, y) = each(("canvas", 400.0, 220.0), (".trail-map [role=img]", 60.0, 0.0))
+  tab.finger_down(css(target), x, y)
+  wait(500ms)
+  tab.lose_gpu(missing_for: 1s)
+  wait(200ms)
+  if each(true, false) { tab.finger_up() } else { tab.cancel_touch() }
+  wait(5s)
+  expect not is_heaping(tab)
+
+  // The bear is in the middle of the window again, and can be touched.
+  tab.finger_down(css("canvas"), 400, 220)
+  expect is_heaping(tab)
+}
+
 // Round the bare trunk, the upper loop takes about 0.7 meters when it's tight, and the lower 0.6.
 test "the player ties two loops, and gets back the twine of the one that's untied" {
   set_time_limit(5m)
