@@ -27,7 +27,9 @@ task find_gpu {
     if @has_gpu == true {
       await gpu.lost()
       @has_gpu = none
-      @inputs.push(:release)
+
+      // Input is dropped until it's back, so let go of all that the pointer could be holding.
+      @inputs.extend([:release, :look_at(none)])
     }
 
     await sleep(2s)
