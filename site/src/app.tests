@@ -334,3 +334,13 @@ test "the tools and the tally fit a phone" {
     expect box.x >= 0 and box.x + box.width <= 360
   }
 }
+
+test "the score doesn't hide the bear on a phone that's on its side" {
+  set_time_limit(10m)
+  tab = open_world()
+  tab.set_gpu_drawing(false)
+  wait(36s)
+  tab.resize(740, 340)
+  box = tab.bounding_box(css(".outcome"))
+  expect box.x + box.width < 370 - 40
+}
