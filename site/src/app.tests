@@ -335,12 +335,25 @@ test "the tools and the tally fit a phone" {
   }
 }
 
-test "the score doesn't hide the bear on a phone that's on its side" {
+const windows: List<(Int, Int)> = [
+  (740, 340), (568, 320), (667, 375), (844, 390), (600, 600), (700, 500), (360, 640), (390, 844),
+  (769, 1024), (1280, 720),
+]
+
+test "whatever the window's shape, the score is in it and doesn't hide the bear" {
   set_time_limit(10m)
   tab = open_world()
   tab.set_gpu_drawing(false)
   wait(36s)
-  tab.resize(740, 340)
-  box = tab.bounding_box(css(".outcome"))
-  expect box.x + box.width < 370 - 40
+  for (width, height) in windows {
+    tab.resize(width, height)
+    box = tab.bounding_box(css(".outcome"))
+    expect box.x >= 0 and box.x + box.width <= F64(width) and box.y + box.height <= F64(height)
+
+    // The bear's body is about 90 centimeters wide, and its mask is under 2 meters up.
+    meter = min(F64(height), F64(width) / 0.7) / 4.6
+    is_beside = box.x + box.width < F64(width) / 2 - 0.45 * meter
+    is_above = box.y + box.height < F64(height) * 0.77 - 2 * meter
+    expect is_beside or is_above
+  }
 }
