@@ -59,3 +59,13 @@ footer { bottom: 0; flex-direction: column; align-items: center; gap: 0.35rem; p
   .outcome { top: 8.5rem; right: 1.4rem; text-align: center; }
   .toolbar button { flex-direction: column; gap: 0.15rem; height: auto; padding: 0.4rem 0.55rem; font-size: 0.75rem; }
 }
+
+/* Only a tall window has room for the score above the bear. In any other, it goes to one side. */
+@media (min-aspect-ratio: 7/10) {
+  .outcome { right: auto; max-width: calc(50vw - 10vh - 1.4rem); }
+}
+
+@media (min-aspect-ratio: 7/10) and (max-width: 48rem) {
+  .outcome { padding: 0.4rem 0.7rem; font-size: 0.8rem; text-align: left; }
+  .outcome h2 { font-size: 1.05rem; }
+}
