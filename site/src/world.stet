@@ -53,6 +53,15 @@ pub fn World.apply(edit self, input: Input) {
       and identical(@crowd, old @crowd)
   }
 
+  // The twine only changes in the player's hand, or when there's a new bale.
+  claim @bear.costume.twine == old @bear.costume.twine or match input {
+    :point(_) | :look_at(_) => false
+    :press => old @tool is :untie
+    :release => old @hand.grasp is :drawing(_) | :hauling(_)
+    :choose(tool) => tool is :watch and every straw in old @bear.stalks { straw.is_in_heap() }
+    :new_bale => true
+  }
+
   match input {
     :point(place) => (@pointer, @hand.at) = (place, @camera.from_window(place))
     :press => {

@@ -98,6 +98,18 @@ pub fn Hand.step(edit self, edit bear: Bear) -> Mishap? {
     only_shortened(old bear.costume.twine, bear.costume.twine, haul.index, result == :snapped)
   }
 
+  // Otherwise the loops stay as they are, though drawing may add one, and then hauls on that.
+  spec loops = old bear.costume.twine.loops
+  claim if old @grasp is not :hauling(_) {
+    if @grasp is :hauling(haul) {
+      old @grasp is :drawing(_)
+        and haul.index == loops.size
+        and bear.costume.twine.loops == loops + [bear.costume.twine.loops[haul.index]]
+    } else {
+      bear.costume.twine == old bear.costume.twine
+    }
+  }
+
   mishap = match @grasp {
     :heaping => @heap(edit bear)
     :drawing(from) => @draw_twine(from, edit bear)
