@@ -26,6 +26,23 @@ pub fn Swing.pull_at(self, place: Vec3) -> Vec3 {
 
 // The part of a pull that would draw a straw out: toward its tip, or away from the limb.
 pub fn force_of(pull: Vec3, outward: Vec2) -> Force {
+  // A straw feels the whole of that, to within rounding, up to 700 times its weight each way.
+  spec to_tip = F64(max(pull.z, 0))
+  spec off_limb = F64(max(pull.xy().dot(outward), 0))
+  spec whole = (to_tip * to_tip + off_limb * off_limb).sqrt() * 1000
+  claim if to_tip <= 7000 and off_limb <= 7000 { (F64(result) - whole).abs() <= 20 }
+
   (along, away) = (max(pull.z, 0), max(pull.xy().dot(outward), 0))
+  proof rounds_little(along, away)
   ((along * along + away * away).sqrt() * 1000).to_int_clamped(0, 10_000_000)
+}
+
+proof fn rounds_little(along: F32, away: F32) {
+  spec size = (along * along + away * away).sqrt() * 1000
+  spec whole = (F64(along) * F64(along) + F64(away) * F64(away)).sqrt() * 1000
+  claim if 0 <= along <= 7000 and 0 <= away <= 7000 {
+    0 <= size <= 10_000_000
+      and (F64(size) - whole).abs() <= 15
+      and (F64(size.to_int_clamped(0, 10_000_000)) - whole).abs() <= 20
+  }
 }

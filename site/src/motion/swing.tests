@@ -32,3 +32,11 @@ test "only a pull toward the tip or away from the limb draws a straw out" {
   expect force_of(vec3(0, -3, 4), outward) == 4000
   expect force_of(vec3(7, 0, 0), outward) == 0
 }
+
+test "a straw feels the whole of a pull, however hard it is" {
+  expect force_of(vec3(0, 60, 80), vec2(0, 1)) == 100_000
+  expect force_of(vec3(3000, 0, 4000), vec2(1, 0)) == 5_000_000
+
+  // Thrust up at 200 m/s², that's 209.81 with gravity.
+  expect (force_after(time => post(100 * time * time, 0)) - 209_810).abs() < 100
+}
