@@ -120,6 +120,34 @@ test "a bear that's mended on the way is scored out of the most that it wore at 
   expect verdict.dressed == 510 and 170 < verdict.kept == world.bear.costume.worn
 }
 
+// A hard tug toward the houses spins the bear where it is.
+fn World.spin_until_bare(edit self) {
+  @apply(:choose(:dance))
+  @hold(0.5, 0)
+  @run(3)
+  @apply(:release)
+  @run(3)
+  expect @bear.costume.worn == 0
+}
+
+test "a bear that lost everything scores nothing, though it's heaped again" {
+  set_time_limit(3m)
+  var world = World()
+  world.apply(:new_bale)
+  world.heap_by_hand(60)
+  world.belt()
+  world.lead_to(30, walking)
+  world.bear.untie(0)
+  world.spin_until_bare()
+
+  world.heap_by_hand(20)
+  world.belt()
+  world.lead_to(street.length, walking)
+  verdict = world.parade.verdict else panic("the bear should have arrived")
+  expect (verdict.percent(), verdict.kept, verdict.dressed) == (0, 0, 1037)
+  expect Report(world).worn > 0
+}
+
 test "asked to take over a bare figure, the villagers dress it" {
   var world = World()
   world.apply(:new_bale)
