@@ -1,3 +1,4 @@
+import random
 import ./report { Report }
 
 fn World.run(edit self, seconds: Int) {
@@ -146,6 +147,67 @@ test "a bear that lost everything scores nothing, though it's heaped again" {
   verdict = world.parade.verdict else panic("the bear should have arrived")
   expect (verdict.percent(), verdict.kept, verdict.dressed) == (0, 0, 1037)
   expect Report(world).worn > 0
+}
+
+// An onlooker's own record of the straws that the bear was led in, and of those that then fell.
+data Onlooker { counted: Set<Int> = Set(), fallen: Set<Int> = Set() }
+
+fn Onlooker.watch(edit self, edit world: World, steps: Int, is_led: Bool) {
+  for _ in 0..steps {
+    if world.parade.verdict is not none { return }
+    for id, place in world.bear.costume.seats {
+      if is_led and place is not none { @counted.add(id) }
+    }
+
+    world.step()
+    for id in @counted {
+      if world.bear.costume.seats[id] is none { @fallen.add(id) }
+    }
+  }
+}
+
+type Turn = heap | belt | untie | stand | walk | spin | hand_over
+
+fn Onlooker.watch_turn(edit self, edit world: World, turn: Turn, steps: Int) {
+  match turn {
+    :heap => {
+      world.apply(:choose(:heap))
+      world.hold(0.5, 0.5)
+    }
+    :belt => if world.bear.costume.twine.spare > 5000 { world.belt() }
+    :untie => if not world.bear.costume.twine.loops.is_empty() { world.bear.untie(0) }
+    :stand => world.apply(:choose(:tie))
+    :walk | :spin => {
+      world.apply(:choose(:dance))
+      if turn is :walk { world.hold(walking, 0.52) } else { world.hold(0.5, 0) }
+    }
+    :hand_over => world.apply(:choose(:watch))
+  }
+
+  @watch(edit world, steps, is_led: turn is :walk | :spin | :hand_over)
+  world.apply(:choose(:tie))
+}
+
+test "however a bear is danced and mended, it's scored on the straws that never fell" {
+  set_time_limit(5m)
+  var rng = random.new(each(0..12)), world = World(), onlooker = Onlooker {}
+  world.apply(:new_bale)
+  world.heap_by_hand(rng.between(1, 200))
+
+  // It's handled at the start, where there's fresh straw, and again near the bonfire.
+  for stop in [F32(28), street.length] {
+    for _ in 0..8 {
+      onlooker.watch_turn(edit world, Turn.all[rng.below(Turn.all.size)], rng.between(1, 90))
+    }
+
+    onlooker.watch_turn(edit world, :heap, 30)
+    onlooker.watch_turn(edit world, :belt, 0)
+    while world.bear.dancer.at.x < stop { onlooker.watch_turn(edit world, :walk, 30) }
+  }
+
+  verdict = world.parade.verdict else panic("the bear should have arrived")
+  expect verdict.dressed == onlooker.counted.size
+  expect verdict.kept == onlooker.counted.size - onlooker.fallen.size
 }
 
 test "asked to take over a bare figure, the villagers dress it" {
