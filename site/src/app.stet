@@ -90,7 +90,7 @@ view Outcome(verdict: Verdict) {
   <aside class="outcome" role="status">
     <h2>"{verdict.percent()}% survived the dance"</h2>
     <p>
-      "{verdict.kept.with_commas()} of {verdict.dressed.with_commas()} straws reached the bonfire."
+      "{verdict.kept.with_commas()} of {verdict.counted.with_commas()} straws never fell."
     </p>
     <p>
       "{verdict.stamps.with_noun("stamp", "stamps")} and {verdict.spins.with_noun("spin", "spins")}"

@@ -304,7 +304,7 @@ test "the player spins the bear all the way to the bonfire, and is told what sur
   pass_time(tab, 3s)
   expect tab.texts(css(".outcome > *")) == [
     "10% survived the dance",
-    "407 of 3,720 straws reached the bonfire.",
+    "407 of 3,720 straws never fell.",
     "72 stamps and 45 spins",
   ]
   expect tab.attribute(css(".trail-map circle"), "cx") == "80"

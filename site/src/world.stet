@@ -7,6 +7,7 @@ import ./play/dresser { Dresser }
 import ./play/hand { Hand, Mishap, Tool }
 import ./play/parade { Parade }
 import ./play/show { Show }
+import ./rules/score
 import ./street
 
 // The window shows this many meters from top to bottom.
@@ -36,6 +37,10 @@ pub type World {
   claim hand.holds_real_loop(@hand, @bear)
   // The villagers and the player never have their hands on the bear at once.
   claim @tool is not :watch or @hand.grasp is :open
+  // A straw that's off the bear never counts as having survived.
+  claim every id, fate in @parade.score.fates {
+    fate is not :kept or @bear.costume.seats[id] is not none
+  }
 
 pub fn World.new() -> World { World { bear: dresser.dressed_bear(1) } }
 
@@ -108,11 +113,21 @@ pub fn World.step(edit self) {
   // The camera never draws twine for the player, or pulls on it.
   claim if @hand.grasp is :drawing(_) | :hauling(_) { identical(@camera, old @camera) }
 
-  // The player is scored on all the straw that they lead the bear in, and on none that comes off
-  // while they're still dressing it.
-  claim if @tool is not :watch {
-    danced_in = if old @hand.grasp is :leading { old @bear.costume.worn } else { 0 }
-    @parade.dressed == max(old @parade.dressed, danced_in)
+  // A straw joins the count just when the bear is led in it, by the player or the villagers. This
+  // leaves out the one step in which they both finish dressing it and set off.
+  claim every id, before in old @parade.score.fates {
+    is_danced = @tool is :watch and @show.act is :dancing
+    is_led = is_danced or old @hand.grasp is :leading
+    is_led_in = is_led and (old @bear.costume.seats)[id] is not none
+    is_worn = @bear.costume.seats[id] is not none
+    if @bales_opened == old @bales_opened and not (is_danced and old @show.act is :dressing(_)) {
+      @parade.score.fates[id] == score.fate_after(before, is_led_in, is_worn)
+    }
+  }
+
+  // Nothing but a new bale wins back a straw that was lost.
+  claim every id, before in old @parade.score.fates {
+    if before is :lost and @bales_opened == old @bales_opened { @parade.score.fates[id] is :lost }
   }
 
   @time += street.step_seconds

@@ -27,7 +27,7 @@ test "left alone, the villagers parade a bear, look back along its trail, and dr
   var world = World()
   world.run(37)
   verdict = world.parade.verdict else panic("the bear should have arrived")
-  expect verdict.dressed == 3720 and 20 < verdict.percent() < 60
+  expect verdict.counted == 3720 and 20 < verdict.percent() < 60
 
   world.run(12)
   expect world.camera.x < 10 and world.bear.dancer.at.x > street.length
@@ -82,7 +82,7 @@ test "a bear that's heaped by hand is scored out of all that was put on it" {
 
   world.lead_to(street.length, spinning)
   verdict = world.parade.verdict else panic("the bear should have arrived")
-  expect (verdict.kept, verdict.dressed) == (world.bear.costume.worn, 680)
+  expect (verdict.kept, verdict.counted) == (world.bear.costume.worn, 680)
   expect 0 < verdict.kept < 680
 
   world.apply(:new_bale)
@@ -101,10 +101,10 @@ test "straw that slid off a full limb before the dance doesn't count against the
   expect at_setting_off < heaped - 400
 
   world.lead_to(street.length, walking)
-  expect world.parade.verdict?.dressed == at_setting_off
+  expect world.parade.verdict?.counted == at_setting_off
 }
 
-test "a bear that's mended on the way is scored out of the most that it wore at once" {
+test "a bear that's mended on the way is scored out of every straw that it was led in" {
   set_time_limit(3m)
   var world = World()
   world.apply(:new_bale)
@@ -113,12 +113,14 @@ test "a bear that's mended on the way is scored out of the most that it wore at 
   world.run(2)
   expect world.bear.costume.worn == 0
 
-  // That's 170 straws at first, and 510 now.
+  // That's 170 straws at first, and 510 now. Heaping goes on from the last straw that was picked
+  // up, so one of them is from the first lot.
   world.heap_by_hand(29)
   world.belt()
   world.lead_to(street.length, walking)
   verdict = world.parade.verdict else panic("the bear should have arrived")
-  expect verdict.dressed == 510 and 170 < verdict.kept == world.bear.costume.worn
+  expect verdict.counted == 170 + 509
+  expect 170 < verdict.kept == world.bear.costume.seats[170..].count(place => place is not none)
 }
 
 // A hard tug toward the houses spins the bear where it is.
@@ -145,7 +147,7 @@ test "a bear that lost everything scores nothing, though it's heaped again" {
   world.belt()
   world.lead_to(street.length, walking)
   verdict = world.parade.verdict else panic("the bear should have arrived")
-  expect (verdict.percent(), verdict.kept, verdict.dressed) == (0, 0, 1037)
+  expect (verdict.percent(), verdict.kept, verdict.counted) == (0, 0, 1037)
   expect Report(world).worn > 0
 }
 
@@ -206,7 +208,7 @@ test "however a bear is danced and mended, it's scored on the straws that never 
   }
 
   verdict = world.parade.verdict else panic("the bear should have arrived")
-  expect verdict.dressed == onlooker.counted.size
+  expect verdict.counted == onlooker.counted.size
   expect verdict.kept == onlooker.counted.size - onlooker.fallen.size
 }
 

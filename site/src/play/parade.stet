@@ -2,60 +2,56 @@
 import math { tau }
 import ../motion/bear { Bear }
 import ../motion/dancer { Stamp }
+import ../rules/score { Score }
 import ../street
 
 const most_footprints = 400
 
-// How things stood when the bear reached the bonfire. `dressed` is the most that it danced in.
-pub data Verdict { kept: Int, dressed: Int, stamps: Int, spins: Int } where 0 <= kept <= dressed
+// How things stood when the bear reached the bonfire. It had been led in `counted` straws, and
+// `kept` of those had never fallen since.
+pub data Verdict { kept: Int, counted: Int, stamps: Int, spins: Int } where 0 <= kept <= counted
 
 pub fn Verdict.percent(self) -> Int {
-  claim if @dressed > 0 { result * @dressed <= @kept * 100 < (result + 1) * @dressed }
+  claim if @counted > 0 { result * @counted <= @kept * 100 < (result + 1) * @counted }
 
   // Only a bear that has all of its straw gets full marks, and a bare one gets none.
   claim 0 <= result <= 100
-  claim (result == 100) == (0 < @kept == @dressed)
+  claim (result == 100) == (0 < @kept == @counted)
   claim if @kept == 0 { result == 0 }
 
-  @kept * 100 / max(@dressed, 1)
+  @kept * 100 / max(@counted, 1)
 }
 
 pub type Parade {
   pub readonly footprints: List<Stamp> = [],
   pub readonly verdict: Verdict? = none,
   pub readonly since_stamp: F32 = 0,
-  pub readonly dressed: Size = 0,
+  pub readonly score: Score = Score(),
   stamps: Int = 0,
   spins: F32 = 0,
 }
 
 pub fn Parade.new() -> Parade {
-  claim result.dressed == 0 and result.verdict is none
+  claim result.verdict is none and every fate in result.score.fates { fate is :uncounted }
 
   Parade {}
 }
 
 // Notes what the bear is wearing as it's led into a step, before that shakes any of it off.
-pub fn Parade.note_costume(edit self, bear: Bear) {
-  claim @dressed >= bear.costume.worn and @dressed >= old @dressed
-  claim @dressed == bear.costume.worn or @dressed == old @dressed
-  claim @verdict == old @verdict
-
-  @dressed = max(@dressed, bear.costume.worn)
-}
+pub fn Parade.note_costume(edit self, bear: Bear) { @score.lead_in(bear.costume) }
 
 // Notes a step that has been taken, whether or not the bear was led.
 pub fn Parade.note(edit self, bear: Bear, stamp: Stamp?) {
-  spec worn = bear.costume.worn
-  claim @dressed == old @dressed
-
   // The verdict is given once, on reaching the bonfire.
   claim if old @verdict is none and bear.dancer.at.x >= street.length {
-    @verdict is some(given) and (given.kept, given.dressed) == (worn, max(@dressed, worn))
+    @verdict is some(given)
+      and given.kept == @score.fates.count(fate => fate is :kept)
+      and given.counted == given.kept + @score.fates.count(fate => fate is :lost)
   } else {
     @verdict == old @verdict
   }
 
+  @score.note_falls(bear.costume)
   if bear.dancer.is_spinning() { @spins += bear.dancer.spin.abs() * street.step_seconds / tau }
   @since_stamp += street.step_seconds
   if stamp is some(footprint) {
@@ -67,8 +63,8 @@ pub fn Parade.note(edit self, bear: Bear, stamp: Stamp?) {
 
   if @verdict is none and bear.dancer.at.x >= street.length {
     @verdict = Verdict {
-      kept: bear.costume.worn,
-      dressed: max(@dressed, bear.costume.worn),
+      kept: @score.kept(),
+      counted: @score.counted(),
       stamps: @stamps,
       spins: @spins.to_int_clamped(),
     }

@@ -12,14 +12,15 @@ test "the verdict comes at the bonfire, and later dancing doesn't change it" {
   }
 
   // That takes 34 seconds, at 2.2 stamps and 1.35 spins a second.
-  expected = Verdict { kept: 0, dressed: 200, stamps: 72, spins: 45 }
+  expected = Verdict { kept: 0, counted: 200, stamps: 72, spins: 45 }
   expect parade.verdict == expected
   for _ in 0..500 { parade.note(bear, Stamp { at: bear.dancer.at, strength: 1 }) }
   expect parade.verdict == expected and parade.footprints.size == most_footprints
 }
 
-expect Verdict { kept: 999, dressed: 1000, stamps: 0, spins: 0 }.percent() == 99
-expect Verdict { kept: 0, dressed: 0, stamps: 0, spins: 0 }.percent() == 0
+expect Verdict { kept: 999, counted: 1000, stamps: 0, spins: 0 }.percent() == 99
+expect Verdict { kept: 700, counted: 800, stamps: 0, spins: 0 }.percent() == 87
+expect Verdict { kept: 0, counted: 0, stamps: 0, spins: 0 }.percent() == 0
 
 test "the trail has each fallen straw where it fell, and none from the heap" {
   var bear = Bear()
