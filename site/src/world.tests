@@ -212,6 +212,34 @@ test "however a bear is danced and mended, it's scored on the straws that never 
   expect verdict.kept == onlooker.counted.size - onlooker.fallen.size
 }
 
+// Leads the bear to the bonfire in about this long, with a steady tug.
+fn World.walk_in(edit self, seconds: Int) -> Int {
+  ahead = vec2(street.length / F32(seconds) / 1.8 * 2.2, 0)
+  @apply(:choose(:dance))
+  @apply(:press)
+  for step in 0..(seconds + 3) * 60 {
+    if @parade.verdict is some(verdict) {
+      expect step > (seconds - 3) * 60
+      return verdict.percent()
+    }
+
+    view = @camera.view()
+    @apply(:point((street.project(@bear.waist()) + ahead - view.top_left) / view.size))
+    @step()
+  }
+
+  panic("the bear should have arrived")
+}
+
+test "a heaped trunk with no twine doesn't survive a two-minute walk" {
+  set_time_limit(5m)
+  var world = World()
+  world.apply(:new_bale)
+  world.heap_by_hand(60)
+  expect world.bear.costume.worn == 1037
+  expect world.walk_in(120) < 33
+}
+
 test "asked to take over a bare figure, the villagers dress it" {
   var world = World()
   world.apply(:new_bale)
