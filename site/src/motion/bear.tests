@@ -28,6 +28,34 @@ test "untied straw stays on until the bear dances" {
   expect kept(bear, 1) == 0
 }
 
+type Halvings = Int where 0 <= it <= 12
+
+// A tug that's only a tap lasts for the first step of each stride.
+test "on any limb and under any tug, the first stamps shake off all that isn't tied" (
+  limb: Limb,
+  x: i8,
+  y: i8,
+  halvings: Halvings,
+  is_tap: Bool,
+) {
+  set_time_limit(2m)
+  tug = vec2(F32(x) + 0.5, F32(y)) / 100 / F32(1 << halvings)
+  var bear = Bear()
+  for _ in 0..200 { expect bear.heap(limb, limb.length / 2) }
+  bear.settle()
+
+  for _ in 0..8 {
+    var stamp = bear.step(tug)
+    while stamp is none {
+      stamp = bear.step(if is_tap { Vec2.zero() } else { tug })
+    }
+
+    expect bear.costume.worn < 200
+  }
+
+  expect bear.costume.worn == 0
+}
+
 test "a tight loop keeps more than a loose one, and a gentle dance more than a wild one" {
   (tight, loose) = (belted(360), belted(75))
   expect kept(tight, 1) > 450
