@@ -89,9 +89,7 @@ view Tally(report: Report) {
 view Outcome(verdict: Verdict) {
   <aside class="outcome" role="status">
     <h2>"{verdict.percent()}% survived the dance"</h2>
-    <p>
-      "{verdict.kept.with_commas()} of {verdict.counted.with_commas()} straws never fell."
-    </p>
+    <p>"{verdict.kept.with_commas()} of {verdict.counted.with_commas()} straws never fell."</p>
     <p>
       "{verdict.stamps.with_noun("stamp", "stamps")} and {verdict.spins.with_noun("spin", "spins")}"
     </p>

@@ -302,11 +302,8 @@ test "the player spins the bear all the way to the bonfire, and is told what sur
   pass_time(tab, 33s)
   tab.pointer_up()
   pass_time(tab, 3s)
-  expect tab.texts(css(".outcome > *")) == [
-    "10% survived the dance",
-    "407 of 3,720 straws never fell.",
-    "72 stamps and 45 spins",
-  ]
+  expect tab.texts(css(".outcome > *"))
+    == ["10% survived the dance", "402 of 3,720 straws never fell.", "72 stamps and 45 spins"]
   expect tab.attribute(css(".trail-map circle"), "cx") == "80"
 
   // The belt has lost so much that it's slack, and so pale.

@@ -52,7 +52,7 @@ fn hint_for(world: World) -> Str {
     :untie => "Touch a loop to take its twine back."
     :dance if world.parade.verdict is not none =>
       "Dance on, or take a new bale and try to do better."
-    :dance if world.bear.costume.twine.loops.is_empty() =>
+    :dance if world.bear.costume.worn > 0 and world.bear.costume.twine.loops.is_empty() =>
       "Nothing is tied on, so the first stamps will shake it all off."
     :dance => "Drag to lead the bear to the bonfire. Pull harder to spin, and win lanterns."
     :watch if world.show.act is :dressing(_) => "The villagers are dressing a new bear."

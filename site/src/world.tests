@@ -240,6 +240,45 @@ test "a heaped trunk with no twine doesn't survive a two-minute walk" {
   expect world.walk_in(120) < 33
 }
 
+test "with its loops untied, the villagers' bear scores under a third at any pace" {
+  set_time_limit(5m)
+  var world = World()
+  for _ in 0..12 { world.bear.untie(0) }
+  expect world.walk_in(each(60, 120, 240)) < 33
+}
+
+test "well tied, it mostly survives a slow walk, but wins hardly anyone" {
+  set_time_limit(5m)
+  var world = World()
+  expect world.walk_in(each(90, 240)) >= 75 and world.crowd.following <= 2
+}
+
+test "it keeps about 84% in a brisk walk" {
+  set_time_limit(5m)
+  var world = World()
+  expect (world.walk_in(35) - 84).abs() <= 5
+}
+
+test "one tight belt keeps most of a heaped trunk through a four-minute walk" {
+  set_time_limit(5m)
+  var world = World()
+  world.apply(:new_bale)
+  world.heap_by_hand(60)
+  world.belt()
+  expect world.walk_in(240) > 50
+}
+
+test "the hint only warns of loose straw while there's some to lose" {
+  var world = World()
+  world.apply(:new_bale)
+  world.apply(:choose(:dance))
+  expect Report(world).hint.starts_with("Drag to lead the bear")
+
+  world.heap_by_hand(9)
+  world.apply(:choose(:dance))
+  expect Report(world).hint == "Nothing is tied on, so the first stamps will shake it all off."
+}
+
 test "asked to take over a bare figure, the villagers dress it" {
   var world = World()
   world.apply(:new_bale)

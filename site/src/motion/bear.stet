@@ -18,6 +18,10 @@ const reach: F32 = 4
 // Twine is drawn in by this many millimeters in a step.
 const pulling_speed = 14
 
+// A stamp jolts one straw in this many, and they take turns. One jolt is the end of a loose straw,
+// but it only inches a tied one along, so this lets twine outlast the many stamps of a slow walk.
+const jolt_turns = 8
+
 // There's a stalk for each straw of the bale, and a swing and a count for each limb.
 pub type Bear {
   pub readonly costume: Costume,
@@ -26,6 +30,7 @@ pub type Bear {
   swings: List<Swing>,
   counts: List<Count>,
   next_pick: StrawId = 0,
+  jolt_turn: Size = 0,
 }
   claim @stalks.size == bale.size and @counts.size == Limb.all.size
   claim every limb: Limb { @counts[Int(limb)] == count_on(@costume.seats, limb) }
@@ -187,7 +192,8 @@ pub fn Bear.step(edit self, tug: Vec2) -> Stamp? {
   claim every id, before in old @costume.seats {
     match before {
       some(seat) => {
-        force = force_on((old @stalks)[id], @swings[Int(seat.limb)])
+        is_jolted = result is not none and id % jolt_turns == old @jolt_turn
+        force = force_on((old @stalks)[id], @swings[Int(seat.limb)], is_jolted)
         @costume.seats[id] == seat.after(force, old @costume.twine.loops)
       }
       none => @costume.seats[id] is none
@@ -200,24 +206,28 @@ pub fn Bear.step(edit self, tug: Vec2) -> Stamp? {
   stamp = @dancer.step(tug)
   for limb in Limb.all { @swings[Int(limb)].move_to(@dancer.bone(limb)) }
 
-  pulls = List.filled_by(bale.size, id => @pull_on(id))
+  pulls = List.filled_by(bale.size, id => @pull_on(id, is_stamping: stamp is not none))
   forces: List<Force> =
     List.filled_by(bale.size, id => swing.force_of(pulls[id], @stalks[id].grain.around))
   @costume.shake(forces)
   recount(edit @counts, @costume.seats)
   @move_stalks(pulls)
+  if stamp is not none { @jolt_turn = (@jolt_turn + 1) % jolt_turns }
   stamp
 }
 
-spec fn force_on(straw: Stalk, limb: Swing) -> Force {
-  pull = if straw.arrival == 1 { limb.pull_at(straw.on_limb.center) } else { Vec3.zero() }
+spec fn force_on(straw: Stalk, limb: Swing, is_jolted: Bool) -> Force {
+  swung = limb.pull_at(straw.on_limb.center)
+  felt = if is_jolted { swing.jolted(swung) } else { swung }
+  pull = if straw.arrival == 1 { felt } else { Vec3.zero() }
   swing.force_of(pull, straw.grain.around)
 }
 
 // A straw that's still flying to its seat doesn't feel the limb yet.
-fn Bear.pull_on(self, id: StrawId) -> Vec3 {
+fn Bear.pull_on(self, id: StrawId, is_stamping: Bool) -> Vec3 {
   if @costume.seats[id] is some(seat) and @stalks[id].arrival == 1 {
-    @swings[Int(seat.limb)].pull_at(@stalks[id].on_limb.center)
+    pull = @swings[Int(seat.limb)].pull_at(@stalks[id].on_limb.center)
+    if is_stamping and id % jolt_turns == @jolt_turn { swing.jolted(pull) } else { pull }
   } else {
     Vec3.zero()
   }

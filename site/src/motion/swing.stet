@@ -1,11 +1,14 @@
 // How a limb is moving, and the force which that puts on a straw.
 import shading { Vec2, Vec3, vec3 }
-import ../rules/grip { Force }
+import ../rules/grip { Force, Seat }
 import ../street { step_seconds }
 import ./bone { Bone }
 
 // The springy bundle spreads a jolt over a few steps. This much of it gets through in each.
 const cushion: F32 = 0.3
+
+// A stamp's shock is at least this many meters per second squared, however soft the stamp.
+const least_shock: F32 = 25
 
 pub type Swing { pub readonly bone: Bone, velocity: Bone, acceleration: Bone }
 
@@ -22,6 +25,15 @@ pub fn Swing.move_to(edit self, bone: Bone) {
 pub fn Swing.pull_at(self, place: Vec3) -> Vec3 {
   pull = street.gravity - @acceleration.point(place)
   vec3(pull.dot(@bone.side), pull.dot(@bone.front), pull.dot(@bone.axis))
+}
+
+// The shock of a stamp runs along a straw to its tip, whichever way the limb is pointing.
+pub fn jolted(pull: Vec3) -> Vec3 { Vec3 { ..pull, z: max(pull.z, least_shock) } }
+
+// No straw can bear a jolt without twine.
+pub proof fn jolt_beats_loose_straw(pull: Vec3, outward: Vec2, seat: Seat) {
+  require pull.z <= 7000 and pull.xy().dot(outward) <= 7000
+  claim force_of(jolted(pull), outward) > seat.grip([])
 }
 
 // The part of a pull that would draw a straw out: toward its tip, or away from the limb.

@@ -40,3 +40,8 @@ test "a straw feels the whole of a pull, however hard it is" {
   // Thrust up at 200 m/s², that's 209.81 with gravity.
   expect (force_after(time => post(100 * time * time, 0)) - 209_810).abs() < 100
 }
+
+test "a jolt raises a light pull toward the tip, and takes nothing from a hard one" {
+  expect jolted(vec3(1, 2, -3)) == vec3(1, 2, 25)
+  expect jolted(vec3(1, 2, 80)) == vec3(1, 2, 80)
+}
