@@ -304,6 +304,35 @@ test "a touch while the villagers are dressing a bear takes over the heaping" {
   expect world.tool == :heap and world.bear.costume.worn == worn
 }
 
+// The villagers have been dressing it for this long, and the player has just chosen a tool.
+fn interrupted(steps: Int, tool: Tool) -> World {
+  var world = World()
+  world.apply(:new_bale)
+  world.apply(:choose(:watch))
+  for _ in 0..steps { world.step() }
+  world.apply(:choose(tool))
+  world
+}
+
+// Hands the bear to the villagers, and waits until they set off.
+fn World.hand_over(edit self) {
+  @apply(:choose(:watch))
+  for _ in 0..20 * 60 {
+    if @show.act is :dancing { return }
+    expect @bear.dancer.at.x == 0 and @parade.score.counted() == 0
+    @step()
+  }
+
+  panic("they should have set off")
+}
+
+test "the villagers finish dressing a bear that the player didn't touch" {
+  var world = interrupted(120, :heap)
+  world.hand_over()
+  expect (world.bear.costume.worn, world.bear.costume.twine.loops.size) == (3720, 12)
+  expect world.parade.score.counted() == 3720
+}
+
 test "handed a bear that the player dressed, the villagers dance it as it is" {
   var world = World()
   world.apply(:new_bale)
