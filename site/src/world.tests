@@ -333,6 +333,35 @@ test "the villagers finish dressing a bear that the player didn't touch" {
   expect world.parade.score.counted() == 3720
 }
 
+type DressingSteps = Int where 0 <= it <= 500
+
+test "wherever they're interrupted, they finish just if the player left the bear alone" (
+  steps: DressingSteps,
+  tool: Tool,
+  drag: (i8, i8)?,
+) {
+  set_time_limit(5m)
+  var world = interrupted(steps, tool)
+  before = copy world.bear.costume
+  if drag is some((x, y)) {
+    for input in inputs_for(:drag(tool, x, y)) { world.apply(input) }
+  }
+
+  is_led = world.hand.grasp is :leading
+  if tool is not :watch { world.step() }
+  world.apply(:release)
+  handed = copy world.bear.costume
+  is_left_alone = not is_led and handed.seats == before.seats and handed.twine == before.twine
+
+  world.hand_over()
+  costume = world.bear.costume
+  if is_left_alone {
+    expect (costume.worn, costume.twine.loops.size) == (3720, 12)
+  } else {
+    expect costume.seats == handed.seats and costume.twine == handed.twine
+  }
+}
+
 test "handed a bear that the player dressed, the villagers dance it as it is" {
   var world = World()
   world.apply(:new_bale)
