@@ -7,7 +7,9 @@ import ./play/dresser { Dresser }
 import ./play/hand { Hand, Mishap, Tool }
 import ./play/parade { Parade }
 import ./play/show { Show }
+import ./rules/bale { Count }
 import ./rules/score
+import ./rules/twine { Twine }
 import ./street
 
 // The window shows this many meters from top to bottom.
@@ -19,6 +21,8 @@ pub type Input = point(Vec2) | press | release | choose(Tool) | new_bale | look_
 
 // `pointer` is a place in the window, so a hand that's held still moves along with the camera.
 // The show only goes on while the tool is `watch`. `darkness` fades the picture between parades.
+// `has_dressed` is whether the player has heaped, tied, pulled or untied anything on this bear, and
+// `has_led` whether they've led it.
 pub type World {
   pub readonly bear: Bear,
   pub readonly hand: Hand = Hand(),
@@ -32,17 +36,23 @@ pub type World {
   pointer: Vec2 = Vec2.zero(),
   gaze: F32? = none,
   bales_opened: u32 = 1,
+  has_dressed: Bool = false,
+  has_led: Bool = false,
   mishaps: List<Mishap> = [],
 }
   claim hand.holds_real_loop(@hand, @bear)
   // The villagers and the player never have their hands on the bear at once.
   claim @tool is not :watch or @hand.grasp is :open
+  // The villagers only ever dress a bear of their own.
+  claim not (@tool is :watch and @show.act is :dressing(_) and (@has_dressed or @has_led))
   // A straw that's off the bear never counts as having survived.
   claim every id, fate in @parade.score.fates {
     fate is not :kept or @bear.costume.seats[id] is not none
   }
 
 pub fn World.new() -> World { World { bear: dresser.dressed_bear(1) } }
+
+pub fn World.is_players_bear(self) -> Bool { @has_dressed or @has_led }
 
 // Returns what has gone wrong since it was last asked.
 pub fn World.take_mishaps(edit self) -> List<Mishap> { replace(edit @mishaps, []) }
@@ -51,8 +61,8 @@ pub fn World.apply(edit self, input: Input) {
   // Short of taking a new bale, nothing that the player does takes a straw off the bear.
   claim input is :new_bale or hand.keeps_straws_on(old @bear, @bear)
 
-  // Nor does it wipe the trail, the score or the lanterns, once any straw has left the heap.
-  claim if input is not :new_bale and any straw in old @bear.stalks { not straw.is_in_heap() } {
+  // Nor does it wipe the trail, the score or the lanterns.
+  claim if input is not :new_bale {
     hand.keeps_trail(old @bear, @bear)
       and identical(@parade, old @parade)
       and identical(@crowd, old @crowd)
@@ -60,11 +70,25 @@ pub fn World.apply(edit self, input: Input) {
 
   // The twine only changes in the player's hand, or when there's a new bale.
   claim @bear.costume.twine == old @bear.costume.twine or match input {
-    :point(_) | :look_at(_) => false
+    :point(_) | :look_at(_) | :choose(_) => false
     :press => old @tool is :untie
     :release => old @hand.grasp is :drawing(_) | :hauling(_)
-    :choose(tool) => tool is :watch and every straw in old @bear.stalks { straw.is_in_heap() }
     :new_bale => true
+  }
+
+  // Any change to the straw or the twine makes the bear the player's, and it stays theirs.
+  claim if input is not :new_bale {
+    @has_dressed == (old @has_dressed or is_dressed_differently(old @bear, @bear))
+      and @has_led == old @has_led
+  }
+
+  // The villagers finish dressing a bear that the player left alone, and dance any other as it is.
+  claim if input is :choose(:watch) and old @tool is not :watch {
+    if old @show.act is :dressing(_) and not @is_players_bear() {
+      identical(@show, old @show)
+    } else {
+      @show.act is :dancing
+    }
   }
 
   match input {
@@ -74,7 +98,9 @@ pub fn World.apply(edit self, input: Input) {
         @tool = if @show.act is :dressing(_) { :heap } else { :dance }
       }
 
+      before = @outfit()
       @hand.press(@tool, edit @bear)
+      if @outfit() != before { @has_dressed = true }
     }
     :release => {
       // A flick can begin and end between two steps, and should still count.
@@ -90,21 +116,27 @@ pub fn World.apply(edit self, input: Input) {
   }
 }
 
+spec fn is_dressed_differently(before: Bear, after: Bear) -> Bool {
+  after.costume.seats != before.costume.seats or after.costume.twine != before.costume.twine
+}
+
+// The hand takes no straw off, so this changes whenever it does anything to the costume.
+fn World.outfit(self) -> (Count, Twine) { (@bear.costume.worn, @bear.costume.twine) }
+
 fn World.choose(edit self, tool: Tool) {
   @hand.release()
   if tool == @tool { return }
   @tool = tool
-  if tool is not :watch { return }
-
-  // A bear that has lost all of its straw still has a parade to finish, and a trail to show.
-  is_bale_unused = @bear.stalks.all(straw => straw.is_in_heap())
-  if is_bale_unused { @start_over() } else { @show = Show(:dancing) }
+  if tool is :watch and (@is_players_bear() or @show.act is not :dressing(_)) {
+    @show = Show(:dancing)
+  }
 }
 
 fn World.start_over(edit self) {
   @hand.release()
   @bales_opened += 1
   (@bear, @parade, @crowd) = (Bear(), Parade(), Crowd())
+  (@has_dressed, @has_led) = (false, false)
   @show = Show(:dressing(Dresser(@bales_opened)))
   (@camera.x, @darkness) = (0, 1)
 }
@@ -130,9 +162,20 @@ pub fn World.step(edit self) {
     if before is :lost and @bales_opened == old @bales_opened { @parade.score.fates[id] is :lost }
   }
 
+  // Leading the bear makes it the player's, as does putting straw on it or using any twine.
+  claim if @tool is not :watch {
+    @has_led == (old @has_led or old @hand.grasp is :leading)
+      and (@has_dressed or @bear.costume.twine.spare == old @bear.costume.twine.spare)
+      and (@has_dressed or @bear.costume.twine.loops.size == old @bear.costume.twine.loops.size)
+      and every id, place in old @bear.costume.seats {
+        @has_dressed or place is not none or @bear.costume.seats[id] is none
+      }
+  }
+
   @time += street.step_seconds
   @darkness = max(@darkness - 2 * street.step_seconds, 0)
   @use_hand()
+  if @hand.grasp is :leading { @has_led = true }
   if @tool is :watch { @run_show() }
   if @is_bear_led() { @parade.note_costume(@bear) }
   stamp = @bear.step(@tug())
@@ -150,8 +193,12 @@ fn World.run_show(edit self) {
 }
 
 fn World.use_hand(edit self) {
+  claim @has_dressed == (old @has_dressed or is_dressed_differently(old @bear, @bear))
+
   @hand.at = @camera.from_window(@pointer)
+  before = @outfit()
   if @hand.step(edit @bear) is some(mishap) { @mishaps.push(mishap) }
+  if @outfit() != before { @has_dressed = true }
 }
 
 fn World.is_bear_led(self) -> Bool {

@@ -1,8 +1,15 @@
 import random
+import ./motion/bundle
 import ./report { Report }
 
 fn World.run(edit self, seconds: Int) {
   for _ in 0..seconds * 60 { @step() }
+}
+
+// Points at a place in the picture.
+fn World.point_at(edit self, place: Vec2) {
+  view = @camera.view()
+  @apply(:point((place - view.top_left) / view.size))
 }
 
 fn World.hold(edit self, x: F32, y: F32) {
@@ -223,8 +230,7 @@ fn World.walk_in(edit self, seconds: Int) -> Int {
       return verdict.percent()
     }
 
-    view = @camera.view()
-    @apply(:point((street.project(@bear.waist()) + ahead - view.top_left) / view.size))
+    @point_at(street.project(@bear.waist()) + ahead)
     @step()
   }
 
@@ -360,6 +366,29 @@ test "wherever they're interrupted, they finish just if the player left the bear
   } else {
     expect costume.seats == handed.seats and costume.twine == handed.twine
   }
+}
+
+test "they dance it as it is if the player heaped, tied, pulled, untied or led it" {
+  // By now they've heaped all of the straw, and are pulling on the belt.
+  var world = interrupted(325, :heap)
+  [belt] = world.bear.costume.twine.loops else panic("there should be one loop")
+  front = bundle.ring(belt, world.bear.bone(:trunk)).max_by(at => at.z) else panic("it's empty")
+  (knot, waist) = (street.project(front), street.project(world.bear.waist()))
+  (tool, from, to) = each(
+    (Tool.heap, waist, waist),
+    (Tool.tie, waist - vec2(1, 0.3), waist + vec2(0.3, -0.3)),
+    (Tool.tie, knot, knot + vec2(0.5, 0)),
+    (Tool.untie, knot, knot),
+    (Tool.dance, waist, waist + vec2(0.3, 0)),
+  )
+
+  world.apply(:choose(tool))
+  world.point_at(from)
+  world.apply(:press)
+  world.point_at(to)
+  world.step()
+  world.apply(:choose(:watch))
+  expect world.show.act is :dancing
 }
 
 test "handed a bear that the player dressed, the villagers dance it as it is" {
