@@ -416,6 +416,27 @@ test "handed a bear that has lost all of its straw, the villagers keep its trail
   expect Report(world).trail == before.trail and Report(world).progress > before.progress
 }
 
+test "the villagers keep a bear that the player dressed, with its trail, score and lanterns" {
+  set_time_limit(5m)
+  var world = World()
+  world.apply(:new_bale)
+  world.heap_by_hand(120)
+  world.belt()
+  world.apply(:choose(:watch))
+  world.run(45)
+  arrived = Report(world)
+  expect arrived.verdict is not none and arrived.lanterns > 0 and arrived.trail.sum() > 0
+  expect world.camera.x < 25 and arrived.hint == "The trail shows where the costume gave way."
+
+  world.run(75)
+  expect Report(world) == Report { ..arrived, hint: "Take a new bale to start another bear." }
+  expect world.camera.x.is_near(world.bear.dancer.at.x, 0.01) and world.darkness == 0
+
+  world.apply(:new_bale)
+  world.hand_over()
+  expect world.bear.costume.worn == 3720
+}
+
 test "a new bale brings back all of the straw and twine, and a fresh crowd" {
   var world = World()
   world.run(7)
