@@ -162,6 +162,15 @@ pub fn World.step(edit self) {
     if before is :lost and @bales_opened == old @bales_opened { @parade.score.fates[id] is :lost }
   }
 
+  // The villagers never discard a bear that's the player's, or its trail, score or lanterns.
+  claim if old @is_players_bear() {
+    @is_players_bear()
+      and @bales_opened == old @bales_opened
+      and (old @parade.verdict is none or @parade.verdict == old @parade.verdict)
+      and @crowd.following >= old @crowd.following
+      and (@tool is not :watch or keeps_fallen_straw(old @bear, @bear))
+  }
+
   // Leading the bear makes it the player's, as does putting straw on it or using any twine.
   claim if @tool is not :watch {
     @has_led == (old @has_led or old @hand.grasp is :leading)
@@ -182,6 +191,12 @@ pub fn World.step(edit self) {
   @parade.note(@bear, stamp)
   @crowd.step(@bear)
   @move_camera()
+}
+
+spec fn keeps_fallen_straw(before: Bear, after: Bear) -> Bool {
+  every id in 0..bale.size {
+    not before.stalks[id].is_lying or identical(after.stalks[id], before.stalks[id])
+  }
 }
 
 fn World.run_show(edit self) {

@@ -437,6 +437,36 @@ test "the villagers keep a bear that the player dressed, with its trail, score a
   expect world.bear.costume.worn == 3720
 }
 
+test "whatever made a bear the player's, the villagers never replace it" {
+  set_time_limit(5m)
+  var world = World()
+  (is_bare, seconds, tool) = each(
+    (true, 1, Tool.dance),
+    (true, 1, Tool.tie),
+    (false, 0, Tool.heap),
+    (false, 0, Tool.untie),
+    (false, 5, Tool.dance),
+    (false, 50, Tool.dance),
+  )
+
+  if is_bare { world.apply(:new_bale) }
+  world.run(seconds)
+
+  // That's on the villagers' belt, if there is one.
+  start = street.project(world.bear.bone(:trunk).along(0.45)) + vec2(0.1, 0.1)
+  world.apply(:choose(tool))
+  world.point_at(start)
+  world.apply(:press)
+  world.point_at(start - vec2(0.3, 0))
+  world.step()
+
+  bale_number = world.bales_opened
+  world.apply(:choose(:watch))
+  world.run(60)
+  expect world.bales_opened == bale_number and world.parade.verdict is not none
+  expect world.camera.can_see(world.bear.dancer.at.x)
+}
+
 test "a new bale brings back all of the straw and twine, and a fresh crowd" {
   var world = World()
   world.run(7)
