@@ -57,6 +57,7 @@ fn hint_for(world: World) -> Str {
     :dance => "Drag to lead the bear to the bonfire. Pull harder to spin, and win lanterns."
     :watch if world.show.act is :dressing(_) => "The villagers are dressing a new bear."
     :watch if world.show.act is :reviewing => "The trail shows where the costume gave way."
+    :watch if world.show.act is :over => "Take a new bale to start another bear."
     :watch => "Drag to lead the bear yourself, or take a new bale and dress your own."
   }
 }

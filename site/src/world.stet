@@ -203,6 +203,8 @@ fn World.run_show(edit self) {
   proved require @tool is :watch
 
   @show.step(edit @bear)
+  if @is_players_bear() { return }
+
   @darkness = max(@darkness, @show.ending())
   if @show.ending() == 1 { @start_over() }
 }

@@ -8,7 +8,7 @@ import ./dresser { Dresser }
 const phrase_seconds: F32 = 7.5
 const review_seconds: F32 = 17
 
-pub type Act = dressing(Dresser) | dancing | reviewing
+pub type Act = dressing(Dresser) | dancing | reviewing | over
 
 // `seconds` counts from the start of the act.
 pub type Show { pub readonly act: Act, seconds: F32 = 0 }
@@ -22,6 +22,8 @@ pub fn Show.step(edit self, edit bear: Bear) {
     if helpers.is_done() { self = Show(:dancing) }
   } else if @act is :dancing and bear.dancer.at.x >= street.length {
     self = Show(:reviewing)
+  } else if @act is :reviewing and @seconds >= review_seconds {
+    self = Show(:over)
   }
 }
 
@@ -41,7 +43,11 @@ pub fn Show.gaze(self) -> F32? {
   }
 }
 
-// The picture fades out before the next bear, as this goes from 0 to 1.
+// The picture fades out before a bear is replaced, as this goes from 0 to 1.
 pub fn Show.ending(self) -> F32 {
-  if @act is :reviewing { smoothstep(review_seconds - 0.8, review_seconds, @seconds) } else { 0 }
+  match @act {
+    :dressing(_) | :dancing => 0
+    :reviewing => smoothstep(review_seconds - 0.8, review_seconds, @seconds)
+    :over => 1
+  }
 }
