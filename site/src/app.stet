@@ -2,6 +2,7 @@
 import browser
 import shading { vec2 }
 import site
+import widgets/dialog
 import widgets/shortcuts
 import widgets/toasts
 import widgets/tooltips
@@ -37,6 +38,7 @@ view Page() {
         <Toolbar tool={report.tool}/>
       </footer>
     }
+    <dialog.ConfirmDialog/>
     <toasts.ToastList/>
     <tooltips.Tooltips/>
   </main>

@@ -207,6 +207,110 @@ test "a touch that's interrupted lets go, and the next one works" {
   expect is_heaping(tab)
 }
 
+const question = "Start again with a new bale?"
+
+// A figure with some straw and a belt, and the tying tool.
+fn open_belted_figure() -> BrowserTab {
+  tab = open_bare_figure()
+  hold_at(tab, 400, 220)
+  wait(300ms)
+  tab.pointer_up()
+  tab.click("Tie")
+  hold_at(tab, 340, 230)
+  tab.point_at(css("canvas"), 500, 230)
+  wait(500ms)
+  tab.pointer_up()
+  wait(100ms)
+  tab
+}
+
+fn is_asking(tab: BrowserTab) -> Bool {
+  wait(200ms)
+  tab.is_visible(question)
+}
+
+test "by keys, a new bale asks before it discards the player's work" {
+  set_time_limit(5m)
+  tab = open_belted_figure()
+  before = tally(tab)
+  expect before[0] != "0" and before[2] != "16.0 m"
+
+  // The focus starts on declining, and the tools' keys wait for the answer.
+  for key in ["escape", "enter"] {
+    tab.press("n")
+    expect is_asking(tab)
+    tab.press("5")
+    tab.press(key)
+    expect not is_asking(tab)
+    expect tally(tab) == before and tab.attribute("Tie", "aria-pressed") == "true"
+  }
+
+  tab.press("n")
+  expect is_asking(tab)
+  for key in ["tab", "enter", "n"] { tab.press(key) }
+  expect not is_asking(tab)
+  expect tally(tab) == ["0", "4,000", "16.0 m", "0 of 40"]
+}
+
+test "by touch, the question fits a phone, and the parade waits for the answer" {
+  set_time_limit(5m)
+  tab = open_belted_figure()
+  tab.tap("Watch")
+  wait(500ms)
+  tab.tap("New bale")
+  expect is_asking(tab)
+  before = (tally(tab), tab.attribute(css(".trail-map circle"), "cx"))
+  for (width, height) in [(568, 320), (320, 568)] {
+    tab.resize(width, height)
+    wait(1s)
+    for part in ["dialog", "dialog button:first-of-type", "dialog button:last-of-type"] {
+      box = tab.bounding_box(css(part))
+      expect box.x >= 0 and box.x + box.width <= F64(width)
+      expect box.y >= 0 and box.y + box.height <= F64(height)
+    }
+  }
+
+  expect (tally(tab), tab.attribute(css(".trail-map circle"), "cx")) == before
+  tab.tap("Keep my bear")
+  expect not is_asking(tab)
+  expect tab.attribute("Watch", "aria-pressed") == "true" and tally(tab)[2] == before.0[2]
+  expect tab.attribute(css(".trail-map circle"), "cx") != before.1
+
+  tab.tap("New bale")
+  expect is_asking(tab)
+  tab.tap("Start again")
+  expect not is_asking(tab)
+  expect tally(tab) == ["0", "4,000", "16.0 m", "0 of 40"]
+}
+
+test "a question in the middle of a drag lets go, and the next touch works" {
+  set_time_limit(5m)
+  (tab, canvas) = (open_bare_figure(), css("canvas"))
+  is_finger = each(true, false)
+  if is_finger { tab.finger_down(canvas, 400, 220) } else { hold_at(tab, 400, 220) }
+  expect is_heaping(tab)
+  tab.press("n")
+  expect is_asking(tab)
+  if is_finger { tab.finger_up() } else { tab.pointer_up() }
+  expect is_asking(tab)
+  tab.press("escape")
+  expect not is_heaping(tab)
+  if is_finger { tab.finger_down(canvas, 400, 220) } else { hold_at(tab, 400, 220) }
+  expect is_heaping(tab)
+}
+
+test "agreeing to a new bale while the GPU is lost still opens it" {
+  set_time_limit(5m)
+  tab = open_belted_figure()
+  tab.press("n")
+  expect is_asking(tab)
+  tab.lose_gpu(missing_for: 1s)
+  wait(200ms)
+  tab.click("Start again")
+  wait(4s)
+  expect tally(tab)[0] == "0"
+}
+
 test "the hand lets go when the button is released over the toolbar" {
   set_time_limit(5m)
   tab = open_bare_figure()

@@ -8,7 +8,8 @@ import ./world { Input, World }
 // Being unique keeps the world in WebAssembly's memory, so that it isn't copied at each call.
 pub unique type Engine { world: World }
 
-pub data Update { scene: Scene, report: Report, mishaps: List<Mishap> }
+// `must_ask` is whether a new bale is waiting for the player to agree to it.
+pub data Update { scene: Scene, report: Report, mishaps: List<Mishap>, must_ask: Bool }
 
 export fn Engine.new() -> Engine { Engine { world: World() } }
 
@@ -18,5 +19,6 @@ export fn Engine.advance(edit self, aspect: F32, inputs: [Input], steps: Size) -
   for input in inputs { @world.apply(input) }
   for _ in 0..steps { @world.step() }
   mishaps = @world.take_mishaps()
-  Update { scene: Scene(@world), report: Report(@world), mishaps }
+  must_ask = @world.take_question()
+  Update { scene: Scene(@world), report: Report(@world), mishaps, must_ask }
 }

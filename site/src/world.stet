@@ -16,8 +16,9 @@ import ./street
 const parade_view: F32 = 4.6
 const dressing_view: F32 = 3.9
 
-// A place runs from (0, 0) to (1, 1) across the window.
-pub type Input = point(Vec2) | press | release | choose(Tool) | new_bale | look_at(F32?)
+// A place runs from (0, 0) to (1, 1) across the window. `want_bale` is a `new_bale`, unless the
+// player has to be asked first.
+pub type Input = point(Vec2) | press | release | choose(Tool) | want_bale | new_bale | look_at(F32?)
 
 // `pointer` is a place in the window, so a hand that's held still moves along with the camera.
 // The show only goes on while the tool is `watch`. `darkness` fades the picture between parades.
@@ -39,6 +40,7 @@ pub type World {
   has_dressed: Bool = false,
   has_led: Bool = false,
   mishaps: List<Mishap> = [],
+  must_ask: Bool = false,
 }
   claim hand.holds_real_loop(@hand, @bear)
   // The villagers and the player never have their hands on the bear at once.
@@ -57,12 +59,22 @@ pub fn World.is_players_bear(self) -> Bool { @has_dressed or @has_led }
 // Returns what has gone wrong since it was last asked.
 pub fn World.take_mishaps(edit self) -> List<Mishap> { replace(edit @mishaps, []) }
 
+// Returns whether a new bale has been held back since the last call, until the player agrees to it.
+pub fn World.take_question(edit self) -> Bool { replace(edit @must_ask, false) }
+
 pub fn World.apply(edit self, input: Input) {
+  // A costume that the player has worked on, and that has no score yet, only goes if they agree.
+  spec is_held_back = input is :want_bale and old @has_dressed and old @parade.verdict is none
+  spec opens_bale = input is :want_bale | :new_bale and not is_held_back
+  claim (@bales_opened != old @bales_opened) == opens_bale
+  claim @must_ask == (old @must_ask or is_held_back)
+  claim if is_held_back { identical(@bear, old @bear) and @tool == old @tool }
+
   // Short of taking a new bale, nothing that the player does takes a straw off the bear.
-  claim input is :new_bale or hand.keeps_straws_on(old @bear, @bear)
+  claim opens_bale or hand.keeps_straws_on(old @bear, @bear)
 
   // Nor does it wipe the trail, the score or the lanterns.
-  claim if input is not :new_bale {
+  claim if not opens_bale {
     hand.keeps_trail(old @bear, @bear)
       and identical(@parade, old @parade)
       and identical(@crowd, old @crowd)
@@ -73,11 +85,11 @@ pub fn World.apply(edit self, input: Input) {
     :point(_) | :look_at(_) | :choose(_) => false
     :press => old @tool is :untie
     :release => old @hand.grasp is :drawing(_) | :hauling(_)
-    :new_bale => true
+    :want_bale | :new_bale => opens_bale
   }
 
   // Any change to the straw or the twine makes the bear the player's, and it stays theirs.
-  claim if input is not :new_bale {
+  claim if not opens_bale {
     @has_dressed == (old @has_dressed or is_dressed_differently(old @bear, @bear))
       and @has_led == old @has_led
   }
@@ -109,7 +121,11 @@ pub fn World.apply(edit self, input: Input) {
     }
     :look_at(x) => @gaze = x
     :choose(tool) => @choose(tool)
-    :new_bale => {
+    :want_bale if @has_dressed and @parade.verdict is none => {
+      @hand.release()
+      @must_ask = true
+    }
+    :want_bale | :new_bale => {
       @start_over()
       @choose(:heap)
     }

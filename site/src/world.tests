@@ -389,6 +389,10 @@ test "they dance it as it is if the player heaped, tied, pulled, untied or led i
   world.step()
   world.apply(:choose(:watch))
   expect world.show.act is :dancing
+
+  // Of those, only leading it leaves no work that a new bale has to ask about.
+  world.apply(:want_bale)
+  expect world.take_question() == (tool is not :dance)
 }
 
 test "handed a bear that the player dressed, the villagers dance it as it is" {
@@ -432,7 +436,8 @@ test "the villagers keep a bear that the player dressed, with its trail, score a
   expect Report(world) == Report { ..arrived, hint: "Take a new bale to start another bear." }
   expect world.camera.x.is_near(world.bear.dancer.at.x, 0.01) and world.darkness == 0
 
-  world.apply(:new_bale)
+  world.apply(:want_bale)
+  expect not world.take_question()
   world.hand_over()
   expect world.bear.costume.worn == 3720
 }

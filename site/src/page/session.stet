@@ -2,6 +2,7 @@
 import browser
 import gpu
 import graphics
+import widgets/dialog
 import widgets/toasts
 import ../engine { Engine }
 import ../play/hand { Mishap }
@@ -49,14 +50,33 @@ pub fn play(canvas: HTMLCanvasElement) {
 
     graphics.resize_to_display(canvas, most_pixels: 3_000_000)
     aspect = F32(max(canvas.width, 1)) / F32(max(canvas.height, 1))
-    steps = (unspent / step_ms).to_int_clamped(0, 4)
+    var steps = (unspent / step_ms).to_int_clamped(0, 4)
     unspent -= F64(steps) * step_ms
+
+    // The world waits for an answer, so that declining leaves it as it was.
+    if ask_for_bale.running { steps = 0 }
     update = engine.advance(aspect, replace(edit @inputs, []), steps)
 
+    if update.must_ask { ask_for_bale() }
     for mishap in update.mishaps { toasts.show(explain(mishap), duration: 3s) }
     @latest = update.report
     picture.draw(update.scene, canvas)
   }
+}
+
+action ask_for_bale() {
+  skip if running
+
+  has_agreed = await dialog.confirm(
+    "Start again with a new bale?",
+    detail: "Your bear hasn't reached the bonfire yet. It would be lost, along with its trail.",
+    accept: "Start again",
+    decline: "Keep my bear",
+    is_destructive: true,
+  )
+
+  // Unlike other input, an answer that's given while the GPU is lost waits for it to come back.
+  if has_agreed { @inputs.push(:new_bale) }
 }
 
 table explain(mishap: Mishap) -> Str {

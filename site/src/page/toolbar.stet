@@ -6,7 +6,7 @@ import ../world { Input }
 import ./session
 
 table Button | label: Str | keys: Keys | icon: icons.Drawing | input: Input {
-  new_bale   | "New bale" | "n"        | icons.rotate_ccw    | :new_bale
+  new_bale   | "New bale" | "n"        | icons.rotate_ccw    | :want_bale
   heap       | "Heap"     | "1"        | icons.wheat         | :choose(:heap)
   tie        | "Tie"      | "2"        | icons.lasso         | :choose(:tie)
   untie      | "Untie"    | "3"        | icons.scissors      | :choose(:untie)
