@@ -54,7 +54,7 @@ pub type World {
 
 pub fn World.new() -> World { World { bear: dresser.dressed_bear(1) } }
 
-pub fn World.is_players_bear(self) -> Bool { @has_dressed or @has_led }
+fn World.is_players_bear(self) -> Bool { @has_dressed or @has_led }
 
 // Returns what has gone wrong since it was last asked.
 pub fn World.take_mishaps(edit self) -> List<Mishap> { replace(edit @mishaps, []) }
@@ -142,10 +142,11 @@ fn World.outfit(self) -> (Count, Twine) { (@bear.costume.worn, @bear.costume.twi
 fn World.choose(edit self, tool: Tool) {
   @hand.release()
   if tool == @tool { return }
-  @tool = tool
   if tool is :watch and (@is_players_bear() or @show.act is not :dressing(_)) {
     @show = Show(:dancing)
   }
+
+  @tool = tool
 }
 
 fn World.start_over(edit self) {
@@ -184,7 +185,7 @@ pub fn World.step(edit self) {
       and @bales_opened == old @bales_opened
       and (old @parade.verdict is none or @parade.verdict == old @parade.verdict)
       and @crowd.following >= old @crowd.following
-      and (@tool is not :watch or keeps_fallen_straw(old @bear, @bear))
+      and (@tool is not :watch or bear.keeps_fallen_straw(old @bear, @bear))
   }
 
   // Leading the bear makes it the player's, as does putting straw on it or using any twine.
@@ -202,21 +203,32 @@ pub fn World.step(edit self) {
   @use_hand()
   if @hand.grasp is :leading { @has_led = true }
   if @tool is :watch { @run_show() }
-  if @is_bear_led() { @parade.note_costume(@bear) }
-  stamp = @bear.step(@tug())
-  @parade.note(@bear, stamp)
+  @move_bear()
   @crowd.step(@bear)
   @move_camera()
 }
 
-spec fn keeps_fallen_straw(before: Bear, after: Bear) -> Bool {
-  every id in 0..bale.size {
-    not before.stalks[id].is_lying or identical(after.stalks[id], before.stalks[id])
+fn World.move_bear(edit self) {
+  claim every id, before in old @parade.score.fates {
+    is_led_in = old @is_bear_led() and (old @bear.costume.seats)[id] is not none
+    is_worn = @bear.costume.seats[id] is not none
+    @parade.score.fates[id] == score.fate_after(before, is_led_in, is_worn)
   }
+
+  if @is_bear_led() { @parade.note_costume(@bear) }
+  stamp = @bear.step(@tug())
+  @parade.note(@bear, stamp)
 }
 
 fn World.run_show(edit self) {
   proved require @tool is :watch
+  claim if @bales_opened == old @bales_opened {
+    identical(@parade, old @parade)
+      and hand.keeps_straws_on(old @bear, @bear)
+      and (old @show.act is :dressing(_) or identical(@bear, old @bear))
+  }
+
+  claim if old @is_players_bear() { identical(self, World { ..old self, show: @show }) }
 
   @show.step(edit @bear)
   if @is_players_bear() { return }

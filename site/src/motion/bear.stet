@@ -186,6 +186,13 @@ pub fn Bear.tighten(edit self, index: Size, wanted: F32) -> Tightening {
   :pulling
 }
 
+// Every stalk that was lying in the street is still just where it was.
+pub spec fn keeps_fallen_straw(before: Bear, after: Bear) -> Bool {
+  every id in 0..bale.size {
+    not before.stalks[id].is_lying or identical(after.stalks[id], before.stalks[id])
+  }
+}
+
 // Returns the dancer's stamp, if a foot has just come down.
 pub fn Bear.step(edit self, tug: Vec2) -> Stamp? {
   // Each straw is tried once, under the force of its own limb and against the loops that it has.
@@ -202,6 +209,7 @@ pub fn Bear.step(edit self, tug: Vec2) -> Stamp? {
 
   claim @costume.twine.loops.size == old @costume.twine.loops.size
   claim @costume.twine.spare == old @costume.twine.spare
+  claim keeps_fallen_straw(old self, self)
 
   stamp = @dancer.step(tug)
   for limb in Limb.all { @swings[Int(limb)].move_to(@dancer.bone(limb)) }
@@ -244,6 +252,8 @@ fn recount(edit counts: [Count], seats: [Seat?]) {
 }
 
 fn Bear.move_stalks(edit self, pulls: [Vec3]) {
+  claim keeps_fallen_straw(old self, self)
+
   bundles = Limb.all.map(limb => @bundle(limb))
   for id, place in @costume.seats {
     edit straw = @stalks[id]

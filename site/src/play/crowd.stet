@@ -45,6 +45,8 @@ pub fn Crowd.new() -> Crowd {
 }
 
 pub fn Crowd.step(edit self, bear: Bear) {
+  claim @following >= old @following
+
   @drummer.follow(bear)
   for edit villager in @villagers {
     villager.watch(bear)
