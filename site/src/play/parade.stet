@@ -38,7 +38,11 @@ pub fn Parade.new() -> Parade {
 }
 
 // Notes what the bear is wearing as it's led into a step, before that shakes any of it off.
-pub fn Parade.note_costume(edit self, bear: Bear) { @score.lead_in(bear.costume) }
+pub fn Parade.note_costume(edit self, bear: Bear) {
+  claim @verdict == old @verdict
+
+  @score.lead_in(bear.costume)
+}
 
 // Notes a step that has been taken, whether or not the bear was led.
 pub fn Parade.note(edit self, bear: Bear, stamp: Stamp?) {
