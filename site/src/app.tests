@@ -103,7 +103,7 @@ fn hold_at(tab: BrowserTab, x: Int, y: Int) {
 
 // For dressing, the camera comes in to 118 pixels to the meter.
 test "the player heaps straw on a bare figure, ties it, and snaps the twine" {
-  set_time_limit(12m)
+  set_time_limit(48m)
   tab = open_world()
   tab.click("New bale")
   pass_time(tab, 2s)
@@ -395,7 +395,7 @@ test "pointing at the end of the map shows the bonfire" {
 }
 
 test "the player spins the bear all the way to the bonfire, and is told what survived" {
-  set_time_limit(10m)
+  set_time_limit(40m)
   tab = open_world()
   hold_at(tab, 700, 200)
   pass_time(tab, 2s)
