@@ -54,7 +54,7 @@ fn hint_for(world: World) -> Str {
       "Dance on, or take a new bale and try to do better."
     :dance if world.bear.costume.worn > 0 and world.bear.costume.twine.loops.is_empty() =>
       "Nothing is tied on, so the first stamps will shake it all off."
-    :dance => "Drag to lead the bear to the bonfire. Pull harder to spin, and win lanterns."
+    :dance => "Drag to lead the bear. Drag toward the houses to stamp, and farther to spin for lanterns."
     :watch if world.show.act is :dressing(_) => "The villagers are dressing a new bear."
     :watch if world.show.act is :reviewing => "The trail shows where the costume gave way."
     :watch if world.show.act is :over => "Take a new bale to start another bear."

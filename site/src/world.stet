@@ -5,6 +5,7 @@ import ./motion/bear { Bear }
 import ./play/crowd { Crowd }
 import ./play/dresser { Dresser }
 import ./play/hand { Hand, Mishap, Tool }
+import ./play/lead
 import ./play/parade { Parade }
 import ./play/show { Show }
 import ./rules/bale { Count }
@@ -250,11 +251,10 @@ fn World.is_bear_led(self) -> Bool {
   if @tool is :watch { @show.act is :dancing } else { @hand.grasp is :leading }
 }
 
-// The hardest tug is always within the window, however narrow that is.
 fn World.tug(self) -> Vec2 {
   if @tool is :watch { return @show.tug(@bear) }
   if @hand.grasp is not :leading { return Vec2.zero() }
-  (@hand.at - street.project(@bear.waist())) / min(@camera.size().x * 0.33, 2.2)
+  lead.tug(@hand.at, street.project(@bear.waist()), @camera.size().x)
 }
 
 // The camera carries the hand with it, so it holds still for twine, and the map has to wait until

@@ -29,13 +29,14 @@ fn Spring.follow(edit self, goal: Vec3, stiffness: F32, damping: F32) {
 // `strength` runs from 0 for a shuffle to 1 for the hardest stamp.
 pub data Stamp { at: Vec3, strength: F32 }
 
-// `at` is the place on the street under its hips. A `turn` of 0 faces the viewer. `stride` goes
-// from 0 to 1 while the `lifted` foot is in the air, and `vigor` is how hard it's dancing, from 0
-// to 1.
+// `at` is the place on the street under its hips. A `turn` of 0 faces the viewer, and `way` is 1 or
+// -1, for the way that it spins. `stride` goes from 0 to 1 while the `lifted` foot is in the air,
+// and `vigor` is how hard it's dancing, from 0 to 1.
 pub type Dancer {
   pub readonly at: Vec3 = Vec3.zero(),
   velocity: Vec3 = Vec3.zero(),
   turn: F32 = 0,
+  way: F32 = 1,
   pub readonly spin: F32 = 0,
   pub readonly vigor: F32 = 0,
   stride: F32 = 0,
@@ -79,10 +80,12 @@ fn Dancer.travel(edit self, tug: Vec2) {
 
 // When it isn't spinning, the dancer looks half toward the viewer and half where it's going.
 fn Dancer.whirl(edit self, tug: Vec2) {
+  // A tug that's straight across the street has no way of its own, so the dancer keeps the last.
+  if tug.x.abs() > 0.2 { @way = tug.x.sign() }
   wildness = smoothstep(0.6, 0.95, tug.length())
   to_rest = modulo(@velocity.x * 0.8 - @turn + pi, tau) - pi
   wanted =
-    mix(clamp(to_rest * 3, -turning_speed, turning_speed), top_spin.copysign(tug.x), wildness)
+    mix(clamp(to_rest * 3, -turning_speed, turning_speed), top_spin * @way, wildness)
   @spin = mix(@spin, wanted, 6 * step_seconds)
   @turn = modulo(@turn + @spin * step_seconds, tau)
 }

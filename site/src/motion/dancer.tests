@@ -28,6 +28,16 @@ test "a gentle tug makes it stamp along, and a hard one makes it spin" {
   expect soft.size == 9 and soft[8].strength < 0.5 and hard[8].strength > 0.95
 }
 
+test "tugged straight across the street, it keeps spinning the way that it was" {
+  var dancer = Dancer()
+  way: F32 = each(1, -1)
+  _ = dance(edit dancer, vec2(way, 0), 1)
+  for step in 0..180 {
+    _ = dancer.step(vec2(sin(F32(step) / 9) * 0.1, -1))
+    expect dancer.spin * way > 8
+  }
+}
+
 test "the lightest tug makes it tread, and it doesn't glide" {
   var dancer = Dancer()
   stamps = dance(edit dancer, vec2(0.08, 0), 10)
