@@ -2,21 +2,27 @@
 import ./play/hand { Tool }
 import ./play/parade { Verdict }
 import ./rules/bale
+import ./rules/purse { Purse }
 import ./rules/twine
 import ./street
 import ./world { World }
 
-// `spare_twine` is in millimeters, and `progress` runs from 0 to 1 along the street.
+// `spare_twine` is in millimeters, and `progress` runs from 0 to 1 along the street. Each door has
+// an entry in `gifts`, and `doorstep` says how things stand at the one where the bear is.
 pub data Report {
   tool: Tool,
   worn: Int,
   on_street: Int,
   spare_twine: Int,
   lanterns: Int,
+  purse: Int,
+  gifts: List<Size?>,
+  doorstep: Text?,
   trail: List<Int>,
   progress: F32,
   hint: Text,
   verdict: Verdict?,
+  takings: Text?,
 }
 
 pub fn Report.new(world: World) -> Report {
@@ -25,6 +31,7 @@ pub fn Report.new(world: World) -> Report {
   claim result.spare_twine
     == twine.given - world.bear.costume.twine.in_loops() - world.bear.costume.twine.snapped
   claim result.verdict == world.parade.verdict
+  claim result.purse == world.parade.purse.total() and result.gifts == world.parade.purse.gifts
 
   costume = world.bear.costume
   Report {
@@ -33,11 +40,30 @@ pub fn Report.new(world: World) -> Report {
     on_street: costume.on_street,
     spare_twine: costume.twine.spare,
     lanterns: world.crowd.following,
+    purse: world.parade.purse.total(),
+    gifts: world.parade.purse.gifts,
+    doorstep: doorstep_of(world.parade.purse),
     trail: parade.trail(world.bear),
     progress: (world.bear.dancer.at.x / street.length).clamp(0, 1),
     hint: hint_for(world),
     verdict: world.parade.verdict,
+    takings: takings_of(world.parade.purse),
   }
+}
+
+fn doorstep_of(earned: Purse) -> Text? {
+  if earned.collection is not none { return none }
+  door = try earned.doorstep
+  if earned.gift(door) is some(pence) { return "Paid {pence}p" }
+  "{earned.danced / purse.whole_move} of {door.asked} {door.move.name}s"
+}
+
+// Where the pennies in a closed purse came from.
+fn takings_of(earned: Purse) -> Text? {
+  collection = try earned.collection
+  doors = earned.doors_paid().with_noun("door", "doors")
+  lanterns = collection.lanterns.with_noun("lantern", "lanterns")
+  "{earned.from_doors()}p from {doors} and {collection.pence}p from {lanterns}."
 }
 
 fn hint_for(world: World) -> Str {
@@ -54,7 +80,11 @@ fn hint_for(world: World) -> Str {
       "Dance on, or take a new bale and try to do better."
     :dance if world.bear.costume.worn > 0 and world.bear.costume.twine.loops.is_empty() =>
       "Nothing is tied on, so the first stamps will shake it all off."
-    :dance => "Drag to lead the bear. Drag toward the houses to stamp, and farther to spin for lanterns."
+    :dance if world.parade.purse.asker()?.move == :stamp =>
+      "Drag up toward the houses, and hold, to stamp on the spot."
+    :dance if world.parade.purse.asker()?.move == :spin =>
+      "Drag far up toward the houses, and hold, to spin on the spot."
+    :dance => "Drag to lead the bear to each door. Drag toward the houses to stamp, and farther to spin and win lanterns."
     :watch if world.show.act is :dressing(_) => "The villagers are dressing a new bear."
     :watch if world.show.act is :reviewing => "The trail shows where the costume gave way."
     :watch if world.show.act is :over => "Take a new bale to start another bear."

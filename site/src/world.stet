@@ -205,7 +205,6 @@ pub fn World.step(edit self) {
   if @hand.grasp is :leading { @has_led = true }
   if @tool is :watch { @run_show() }
   @move_bear()
-  @crowd.step(@bear)
   @move_camera()
 }
 
@@ -218,7 +217,8 @@ fn World.move_bear(edit self) {
 
   if @is_bear_led() { @parade.note_costume(@bear) }
   stamp = @bear.step(@tug())
-  @parade.note(@bear, stamp)
+  @crowd.step(@bear)
+  @parade.note(@bear, stamp, @crowd.following)
 }
 
 fn World.run_show(edit self) {

@@ -1,6 +1,8 @@
 import random
 import ./motion/bundle
+import ./motion/dancer
 import ./report { Report }
+import ./rules/door { Door }
 
 fn World.run(edit self, seconds: Int) {
   for _ in 0..seconds * 60 { @step() }
@@ -620,4 +622,180 @@ test "during any drag, the map makes no difference to the bear" (tool: Tool, x: 
   expect distracted.bear.dancer == world.bear.dancer
   expect distracted.bear.costume.twine == world.bear.costume.twine
   expect distracted.bear.costume.seats == world.bear.costume.seats
+}
+
+// ## The doors
+
+// Leads the bear gently, either way, and lets it come to rest near a place on the street.
+fn World.stroll_to(edit self, x: F32) {
+  @apply(:choose(:dance))
+  @apply(:press)
+  while (x - @bear.dancer.at.x).abs() > 0.1 {
+    @point_at(street.project(@bear.waist()) + vec2((x - @bear.dancer.at.x).sign() * 0.6, 0))
+    @step()
+  }
+
+  @apply(:release)
+  @run(1)
+}
+
+// Holds the pointer above the bear, at the height for a move, until the report is as wanted.
+fn World.dance_until(edit self, move: door.Move, is_done: fn(Report) -> Bool) {
+  @apply(:choose(:dance))
+  @hold(0.5, if move is :stamp { 0.3 } else { 0.15 })
+  for _ in 0..10 * 60 {
+    if is_done(Report(self)) { return @apply(:release) }
+    @step()
+  }
+
+  panic("that's long enough for any figure")
+}
+
+fn World.dance_at(edit self, door: Door) {
+  @stroll_to(door.x)
+  @dance_until(door.move, report => report.gifts[Int(door)] is not none)
+}
+
+fn World.firm_stamps(self) -> Int { @parade.footprints.count(stamp => stamp.strength >= 0.5) }
+
+test "the first door counts firm stamps, pays at the eighth, and never again" {
+  set_time_limit(5m)
+  var world = World()
+  expect Report(world).doorstep is none
+
+  // The soft stamps of coming up to it add nothing.
+  world.stroll_to(5)
+  expect Report(world).doorstep == "0 of 8 stamps"
+  expect Report(world).hint == "Drag up toward the houses, and hold, to stamp on the spot."
+
+  world.dance_until(:stamp, report => report.doorstep == "7 of 8 stamps")
+  expect world.firm_stamps() == 7 and Report(world).purse == 0
+  world.dance_until(:stamp, report => report.purse > 0)
+  pence = world.bear.costume.worn / 100
+  expect world.firm_stamps() == 8 and Report(world).purse == pence
+  expect Report(world).doorstep == "Paid {pence}p"
+
+  for x in [F32(5), 6.5, 5] {
+    world.stroll_to(x)
+    world.hold(0.5, 0.3)
+    world.run(5)
+  }
+
+  expect Report(world).purse == pence
+}
+
+test "a stamp is firm from half the strength of the hardest" {
+  firmness = [F32(0.499), 0.5, 1].map(strength => {
+    parade.step_of(Bear(), dancer.Stamp { at: street.up, strength }).is_firm_stamp
+  })
+
+  expect firmness == [false, true, true]
+}
+
+test "a figure outlasts a pause and a change of tools, but not leaving the doorstep" {
+  set_time_limit(5m)
+  var world = World()
+  world.stroll_to(11)
+  expect Report(world).hint == "Drag far up toward the houses, and hold, to spin on the spot."
+
+  // Without the hat's two loops, the first spin leaves plenty of straw to mend with.
+  for _ in 0..2 { world.bear.untie(2) }
+  world.dance_until(:spin, report => report.doorstep == "1 of 3 spins")
+  world.run(2)
+  stayed = world.bear.costume.seats.map(place => place is not none)
+  world.heap_by_hand(12)
+  world.belt()
+  mended = world.bear.costume.worn
+  expect mended > stayed.count(it => it) + 200 and Report(world).doorstep == "1 of 3 spins"
+
+  has_left = each(false, true)
+  if has_left {
+    world.stroll_to(each(F32(9.7), 12.3))
+    expect Report(world).doorstep is none
+    world.stroll_to(11)
+    expect Report(world).doorstep == "0 of 3 spins"
+  }
+
+  world.dance_until(:spin, report => report.purse > 0)
+  seats = world.bear.costume.seats
+  throughout = List.filled_by(4000, id => stayed[id] and seats[id] is not none).count(it => it)
+  expect world.bear.costume.worn > throughout + 100
+  expect Report(world).purse == (if has_left { world.bear.costume.worn } else { throughout }) / 100
+}
+
+test "a skipped door can be gone back to, until the bonfire closes the purse" {
+  set_time_limit(5m)
+  var world = World()
+  for door in [Door.second, :first, :third, :fourth] { world.dance_at(door) }
+  from_doors = Report(world).purse
+  world.lead_to(street.length, walking)
+  arrived = Report(world)
+  from_lanterns = arrived.lanterns * (arrived.verdict?.kept else 0) / 1000
+  expect from_lanterns > 0 and arrived.purse == from_doors + from_lanterns
+  expect arrived.takings
+    == "{from_doors}p from 4 doors and {from_lanterns}p from {arrived.lanterns} lanterns."
+
+  world.stroll_to(29)
+  world.hold(0.5, 0.15)
+  world.run(8)
+  later = Report(world)
+  expect later.lanterns > arrived.lanterns and later.doorstep is none
+  expect (later.purse, later.gifts, later.takings, later.verdict)
+    == (arrived.purse, arrived.gifts, arrived.takings, arrived.verdict)
+
+  world.apply(:new_bale)
+  expect Report(world).purse == 0 and Report(world).gifts.all(gift => gift is none)
+  expect world.parade.purse.is_asking(:first) and Report(world).takings is none
+}
+
+test "walked straight to the bonfire, the villagers' bear earns under 10p" {
+  set_time_limit(5m)
+  var world = World()
+  _ = world.walk_in(90)
+  expect Report(world).purse < 10
+}
+
+test "spun straight there, it finishes no figure" {
+  set_time_limit(5m)
+  var world = World()
+  world.lead_to(street.length, spinning)
+  expect world.parade.purse.doors_paid() == 0
+}
+
+fn purse_for_all_five(is_tightened: Bool) -> Int {
+  var world = World()
+  for door in Door.all {
+    world.stroll_to(door.x)
+    for index in 0..world.bear.costume.twine.loops.size {
+      while is_tightened and world.bear.tighten(index, 1) is :pulling {}
+    }
+
+    world.dance_at(door)
+  }
+
+  world.stroll_to(street.length + 0.2)
+  Report(world).purse
+}
+
+test "with all five figures danced it earns at least 150p, and more if its loops are pulled tight" {
+  set_time_limit(10m)
+  expect 150 <= purse_for_all_five(is_tightened: false) < purse_for_all_five(is_tightened: true)
+}
+
+test "held just below the tally, the bear makes three spins on the spot in five seconds" {
+  set_time_limit(5m)
+  var world = World()
+  (aspect, below_tally) = each((F32(1100.0 / 640.0), F32(0.11)), (F32(360.0 / 700.0), F32(0.17)))
+  world.camera.aspect = aspect
+
+  // It's still coasting, and the camera hasn't caught up with it.
+  world.lead_to(10.8, 0.66)
+  world.point_at(vec2(world.bear.dancer.at.x, world.camera.from_window(vec2(0, below_tally)).y))
+  world.apply(:press)
+  for step in 0..5 * 60 {
+    world.step()
+    expect step < 5 or world.bear.dancer.spin > 0
+  }
+
+  expect world.parade.purse.gift(:second) is not none and (world.bear.dancer.at.x - 11).abs() < 0.5
 }

@@ -84,8 +84,7 @@ fn Dancer.whirl(edit self, tug: Vec2) {
   if tug.x.abs() > 0.2 { @way = tug.x.sign() }
   wildness = smoothstep(0.6, 0.95, tug.length())
   to_rest = modulo(@velocity.x * 0.8 - @turn + pi, tau) - pi
-  wanted =
-    mix(clamp(to_rest * 3, -turning_speed, turning_speed), top_spin * @way, wildness)
+  wanted = mix(clamp(to_rest * 3, -turning_speed, turning_speed), top_spin * @way, wildness)
   @spin = mix(@spin, wanted, 6 * step_seconds)
   @turn = modulo(@turn + @spin * step_seconds, tau)
 }

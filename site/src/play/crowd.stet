@@ -25,7 +25,7 @@ pub data Villager {
 pub type Crowd {
   pub readonly villagers: List<Villager>,
   pub readonly drummer: Villager,
-  pub readonly following: Int = 0,
+  pub readonly following: Size = 0,
 }
 
 // They wait in knots of four.

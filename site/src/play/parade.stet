@@ -2,10 +2,15 @@
 import math { tau }
 import ../motion/bear { Bear }
 import ../motion/dancer { Stamp }
+import ../rules/door
+import ../rules/purse { Purse, Step }
 import ../rules/score { Score }
 import ../street
 
 const most_footprints = 400
+
+// A firm stamp has at least this much of the strength of the hardest.
+const firm: F32 = 0.5
 
 // How things stood when the bear reached the bonfire. It had been led in `counted` straws, and
 // `kept` of those had never fallen since.
@@ -27,9 +32,12 @@ pub type Parade {
   pub readonly verdict: Verdict? = none,
   pub readonly since_stamp: F32 = 0,
   pub readonly score: Score = Score(),
+  pub readonly purse: Purse = Purse(),
   stamps: Int = 0,
   spins: F32 = 0,
 }
+  // The purse is closed just when the verdict is given.
+  claim (@verdict is none) == (@purse.collection is none)
 
 pub fn Parade.new() -> Parade {
   claim result.verdict is none and every fate in result.score.fates { fate is :uncounted }
@@ -44,8 +52,8 @@ pub fn Parade.note_costume(edit self, bear: Bear) {
   @score.lead_in(bear.costume)
 }
 
-// Notes a step that has been taken, whether or not the bear was led.
-pub fn Parade.note(edit self, bear: Bear, stamp: Stamp?) {
+// Notes a step that has been taken, whether or not the bear was led, and the lanterns that are lit.
+pub fn Parade.note(edit self, bear: Bear, stamp: Stamp?, lanterns: Size) {
   // The verdict is given once, on reaching the bonfire.
   claim if old @verdict is none and bear.dancer.at.x >= street.length {
     @verdict is some(given)
@@ -56,7 +64,8 @@ pub fn Parade.note(edit self, bear: Bear, stamp: Stamp?) {
   }
 
   @score.note_falls(bear.costume)
-  if bear.dancer.is_spinning() { @spins += bear.dancer.spin.abs() * street.step_seconds / tau }
+  @spins += turns_spun(bear)
+  _ = @purse.note(step_of(bear, stamp), bear.costume)
   @since_stamp += street.step_seconds
   if stamp is some(footprint) {
     @since_stamp = 0
@@ -72,6 +81,22 @@ pub fn Parade.note(edit self, bear: Bear, stamp: Stamp?) {
       stamps: @stamps,
       spins: @spins.to_int_clamped(),
     }
+
+    @purse.close(lanterns, @score.kept())
+  }
+}
+
+// How far the last step spun the bear, either way.
+fn turns_spun(bear: Bear) -> F32 {
+  if bear.dancer.is_spinning() { bear.dancer.spin.abs() * street.step_seconds / tau } else { 0 }
+}
+
+// The last step, as the doors see it.
+pub fn step_of(bear: Bear, stamp: Stamp?) -> Step {
+  Step {
+    doorstep: door.at(bear.dancer.at.x),
+    is_firm_stamp: stamp is some(footprint) and footprint.strength >= firm,
+    spun: (turns_spun(bear) * purse.whole_move).to_int_clamped(0, purse.whole_move),
   }
 }
 

@@ -8,13 +8,16 @@ test "the verdict comes at the bonfire, and later dancing doesn't change it" {
     expect parade.verdict is none
     parade.note_costume(bear)
     stamp = bear.step(vec2(1, 0))
-    parade.note(bear, stamp)
+    parade.note(bear, stamp, 0)
   }
 
   // That takes 34 seconds, at 2.2 stamps and 1.35 spins a second.
   expected = Verdict { kept: 0, counted: 200, stamps: 72, spins: 45 }
   expect parade.verdict == expected
-  for _ in 0..500 { parade.note(bear, Stamp { at: bear.dancer.at, strength: 1 }) }
+  for _ in 0..500 {
+    parade.note(bear, Stamp { at: bear.dancer.at, strength: 1 }, 0)
+  }
+
   expect parade.verdict == expected and parade.footprints.size == most_footprints
 }
 
@@ -67,7 +70,7 @@ test "spins count whichever way they go" {
   var bear = Bear(), parade = Parade()
   for _ in 0..300 {
     stamp = bear.step(vec2(-1, 0))
-    parade.note(bear, stamp)
+    parade.note(bear, stamp, 0)
   }
 
   expect bear.dancer.spin < -8 and 6 < parade.spins < 7
@@ -77,7 +80,7 @@ test "the oldest footprints are the ones that go" {
   var parade = Parade()
   bear = Bear()
   for k in 0..403 {
-    parade.note(bear, Stamp { at: street.up * F32(k), strength: 1 })
+    parade.note(bear, Stamp { at: street.up * F32(k), strength: 1 }, 0)
   }
 
   expect parade.footprints.map(each => each.at.y) == List.filled_by(400, k => F32(k + 3))

@@ -11,10 +11,10 @@ test "snow falls in the window, wherever that is" {
 test "a stamp leaves a footprint, and raises powder that soon settles" {
   var parade = Parade()
   bear = Bear()
-  parade.note(bear, Stamp { at: vec3(5, 0, 0), strength: 1 })
+  parade.note(bear, Stamp { at: vec3(5, 0, 0), strength: 1 }, 0)
   expect footprints(parade).map(each => each.from.mix(each.to, 0.5)) == [vec2(5, 0)]
   expect powder(parade).count(each => each.opacity > 0.3 and (each.from.x - 5).abs() < 0.2) == 22
 
-  for _ in 0..30 { parade.note(bear, none) }
+  for _ in 0..30 { parade.note(bear, none, 0) }
   expect powder(parade).all(each => each.opacity == 0)
 }
