@@ -66,7 +66,7 @@ test "the dance leaves a trail and a line of lanterns behind the bear" {
   expect count_along(tab, (100, 334), (350, 334), is_golden) >= 3
   expect count_along(tab, (650, 334), (790, 334), is_golden) == 0
   expect count_along(tab, (128, 185), (148, 185), color => color.r > 225 and is_golden(color)) >= 6
-  expect tally(tab)[3] == "13 of 40"
+  expect tally(tab)[3] == "9 of 40"
 
   // The map has straw near the start, and none on the half of the street that's still ahead.
   bars = tab.attribute(css(".trail-map [role=img] path"), "d") else ""
@@ -445,7 +445,7 @@ test "whatever the window's shape, the score is in it and doesn't hide the bear"
   set_time_limit(10m)
   tab = open_world()
   tab.set_gpu_drawing(false)
-  wait(36s)
+  wait(52s)
   for (width, height) in windows {
     tab.resize(width, height)
     box = tab.bounding_box(css(".outcome"))

@@ -252,7 +252,7 @@ fn World.is_bear_led(self) -> Bool {
 }
 
 fn World.tug(self) -> Vec2 {
-  if @tool is :watch { return @show.tug(@bear) }
+  if @tool is :watch { return @show.tug(@bear, @parade.purse.asker()) }
   if @hand.grasp is not :leading { return Vec2.zero() }
   lead.tug(@hand.at, street.project(@bear.waist()), @camera.size().x)
 }

@@ -34,9 +34,9 @@ test "a touch takes the bear over, and it follows the pointer until it's let go"
 test "left alone, the villagers parade a bear, look back along its trail, and dress another" {
   set_time_limit(3m)
   var world = World()
-  world.run(37)
+  world.run(53)
   verdict = world.parade.verdict else panic("the bear should have arrived")
-  expect verdict.counted == 3720 and 20 < verdict.percent() < 60
+  expect verdict.counted == 3720 and 5 < verdict.percent() < 20
 
   world.run(12)
   expect world.camera.x < 10 and world.bear.dancer.at.x > street.length
@@ -429,7 +429,7 @@ test "the villagers keep a bear that the player dressed, with its trail, score a
   world.heap_by_hand(120)
   world.belt()
   world.apply(:choose(:watch))
-  world.run(45)
+  world.run(61)
   arrived = Report(world)
   expect arrived.verdict is not none and arrived.lanterns > 0 and arrived.trail.sum() > 0
   expect world.camera.x < 25 and arrived.hint == "The trail shows where the costume gave way."
@@ -453,7 +453,7 @@ test "whatever made a bear the player's, the villagers never replace it" {
     (false, 0, Tool.heap),
     (false, 0, Tool.untie),
     (false, 5, Tool.dance),
-    (false, 50, Tool.dance),
+    (false, 66, Tool.dance),
   )
 
   if is_bare { world.apply(:new_bale) }
@@ -469,7 +469,7 @@ test "whatever made a bear the player's, the villagers never replace it" {
 
   bale_number = world.bales_opened
   world.apply(:choose(:watch))
-  world.run(60)
+  world.run(76)
   expect world.bales_opened == bale_number and world.parade.verdict is not none
   expect world.camera.can_see(world.bear.dancer.at.x)
 }
@@ -798,4 +798,70 @@ test "held just below the tally, the bear makes three spins on the spot in five 
   }
 
   expect world.parade.purse.gift(:second) is not none and (world.bear.dancer.at.x - 11).abs() < 0.5
+}
+
+// Lets the villagers dance the bear to the bonfire. Returns how far they ever took it back.
+fn World.watch_to_bonfire(edit self) -> F32 {
+  @apply(:choose(:watch))
+  var farthest = @bear.dancer.at.x, setback: F32 = 0
+  for _ in 0..70 * 60 {
+    if @parade.verdict is not none { return setback }
+    @step()
+    farthest = max(farthest, @bear.dancer.at.x)
+    setback = max(setback, farthest - @bear.dancer.at.x)
+  }
+
+  panic("the bear should have arrived")
+}
+
+test "left alone, the villagers stop and dance all five figures" {
+  set_time_limit(5m)
+  var world = World()
+  expect world.watch_to_bonfire() < 0.01
+  expect Report(world).gifts.all(gift => (gift else 0) > 0)
+}
+
+test "handed a bare figure at 14 meters, they dance the last three for nothing" {
+  set_time_limit(5m)
+  var world = World()
+  world.apply(:new_bale)
+  world.stroll_to(14)
+  expect world.watch_to_bonfire() < 0.01
+  expect Report(world).gifts == [none, none, 0, 0, 0]
+}
+
+test "they finish the player's figure, wherever on the doorstep it was begun" {
+  set_time_limit(5m)
+  var world = World()
+  world.stroll_to(each(F32(10.05), 11, 11.9))
+  world.dance_until(:spin, report => report.doorstep == "2 of 3 spins")
+  world.apply(:choose(:watch))
+  world.run(1)
+  expect world.parade.purse.gift(:second) is not none
+}
+
+test "handed a bear that's spinning past a door, they stop it in time" {
+  set_time_limit(5m)
+  var world = World()
+  world.lead_to(11.9, spinning)
+  expect Report(world).doorstep == "2 of 3 spins"
+  expect world.watch_to_bonfire() < 0.01 and world.parade.purse.gift(:second) is not none
+}
+
+test "wherever they're handed it, and however it's moving, they dance the doors ahead and arrive" {
+  set_time_limit(10m)
+  var world = World()
+  world.apply(:new_bale)
+  world.lead_to(each(F32(3.2), 4.6, 11.2, 16.5, 18.3, 23.4, 28.8, 30.5), spinning)
+  world.hold(each(F32(0.1), 0.41, 0.9), each(F32(0.1), 0.9))
+  world.run(1)
+  (x, before) = (world.bear.dancer.at.x, Report(world).gifts)
+
+  // They never take it back, but it may need a moment to stop.
+  expect world.watch_to_bonfire() < 0.15
+  for door in Door.all {
+    gift = world.parade.purse.gift(door)
+    if x < door.x + 0.85 { expect gift == 0 }
+    if x > door.x + 1.1 { expect gift == before[Int(door)] }
+  }
 }

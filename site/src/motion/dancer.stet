@@ -34,7 +34,7 @@ pub data Stamp { at: Vec3, strength: F32 }
 // and `vigor` is how hard it's dancing, from 0 to 1.
 pub type Dancer {
   pub readonly at: Vec3 = Vec3.zero(),
-  velocity: Vec3 = Vec3.zero(),
+  pub readonly velocity: Vec3 = Vec3.zero(),
   turn: F32 = 0,
   way: F32 = 1,
   pub readonly spin: F32 = 0,
