@@ -32,6 +32,8 @@ h1 { margin: 0; font: italic 1.6rem var(--font-heading); color: var(--gold); }
 .trail-map [role="img"] { flex: 1; min-width: 0; overflow: visible; pointer-events: auto; touch-action: none; cursor: ew-resize; }
 .trail-map line { stroke: #8d8fd0; stroke-width: 0.2; }
 .trail-map [role="img"] path { stroke: var(--gold); stroke-width: 0.6; stroke-linecap: round; }
+.trail-map .waiting { fill: #ff9a4a; stroke: #121a45; stroke-width: 0.35; }
+.trail-map .paid { fill: #59e0c5; stroke: #121a45; stroke-width: 0.35; }
 .trail-map circle { fill: #e01820; stroke: white; stroke-width: 0.25; }
 
 .tally { display: flex; gap: 1.4rem; margin: 0; }
@@ -46,8 +48,8 @@ footer { bottom: 0; flex-direction: column; align-items: center; gap: 0.35rem; p
 .toolbar button { color: inherit; white-space: nowrap; }
 .toolbar button[aria-pressed="true"] { background: var(--gold); color: #2b1a08; }
 
-.outcome { position: fixed; top: 5.5rem; left: 1.4rem; padding: 0.9rem 1.3rem; border-radius: 0.9rem; background: var(--panel); pointer-events: none; }
-.outcome h2 { margin: 0 0 0.3rem; font: italic 1.5rem var(--font-heading); color: var(--gold); }
+.outcome, .doorstep { position: fixed; top: 5.5rem; left: 1.4rem; padding: 0.9rem 1.3rem; border-radius: 0.9rem; background: var(--panel); pointer-events: none; }
+.outcome h2, .outcome strong, .doorstep { margin: 0 0 0.3rem; font: italic 1.5rem var(--font-heading); color: var(--gold); }
 .outcome p { margin: 0; }
 
 .toasts { --toasts-inset: 5.5rem 1rem auto auto; }

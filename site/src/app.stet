@@ -10,7 +10,6 @@ import ./page/session
 import ./page/toolbar { Toolbar }
 import ./page/trail_map { TrailMap }
 import ./play/crowd
-import ./play/parade { Verdict }
 import ./report { Report }
 
 const config = site.Config { wasm: ["site/src/engine"] }
@@ -26,13 +25,14 @@ view Page() {
     <header>
       <h1>"The Straw Bear Dances"</h1>
       if session.latest is some(report) {
-        <TrailMap trail={report.trail} progress={report.progress}/>
+        <TrailMap trail={report.trail} progress={report.progress} gifts={report.gifts}/>
         <Tally report={report}/>
       }
       if session.has_gpu == false { <p role="alert">"This page needs WebGPU."</p> }
     </header>
     if session.latest is some(report) {
-      if report.verdict is some(verdict) { <Outcome verdict={verdict}/> }
+      if report.doorstep is some(words) { <p class="doorstep" role="status">{words}</p> }
+      <Outcome report={report}/>
       <footer>
         <p class="hint" role="status">{report.hint}</p>
         <Toolbar tool={report.tool}/>
@@ -85,15 +85,20 @@ view Tally(report: Report) {
     <div><dt>"On the street"</dt><dd>{report.on_street.with_commas()}</dd></div>
     <div><dt>"Twine left"</dt><dd>"{(F64(report.spare_twine) / 1000.0).to_fixed(1)} m"</dd></div>
     <div><dt>"Lanterns lit"</dt><dd>"{report.lanterns} of {crowd.size}"</dd></div>
+    <div><dt>"Purse"</dt><dd>"{report.purse}p"</dd></div>
   </dl>
 }
 
-view Outcome(verdict: Verdict) {
+view Outcome(report: Report) {
+  verdict = report.verdict else return
+
   <aside class="outcome" role="status">
     <h2>"{verdict.percent()}% survived the dance"</h2>
     <p>"{verdict.kept.with_commas()} of {verdict.counted.with_commas()} straws never fell."</p>
     <p>
       "{verdict.stamps.with_noun("stamp", "stamps")} and {verdict.spins.with_noun("spin", "spins")}"
     </p>
+    <p class="total"><strong>"{report.purse}p"</strong></p>
+    if report.takings is some(words) { <p>{words}</p> }
   </aside>
 }

@@ -1,4 +1,4 @@
-import test_tabs { BrowserTab, TestColor, css, open_blank_tab, open_tab, wait }
+import test_tabs { BrowserTab, TestColor, becomes_true, css, open_blank_tab, open_tab, wait }
 
 with test_tabs
 
@@ -107,7 +107,7 @@ test "the player heaps straw on a bare figure, ties it, and snaps the twine" {
   tab = open_world()
   tab.click("New bale")
   pass_time(tab, 2s)
-  expect tally(tab) == ["0", "4,000", "16.0 m", "0 of 40"]
+  expect tally(tab) == ["0", "4,000", "16.0 m", "0 of 40", "0p"]
   expect tab.attribute("Heap", "aria-pressed") == "true"
   expect count_along(tab, (390, 220), (410, 220), color => color.g > 2 * color.r) == 20
   expect count_along(tab, (150, 320), (240, 320), is_golden) >= 15
@@ -116,7 +116,7 @@ test "the player heaps straw on a bare figure, ties it, and snaps the twine" {
   pass_time(tab, 850ms)
   tab.pointer_up()
   pass_time(tab, 1s)
-  expect tally(tab) == ["1,020", "2,980", "16.0 m", "0 of 40"]
+  expect tally(tab) == ["1,020", "2,980", "16.0 m", "0 of 40", "0p"]
   expect count_along(tab, (390, 220), (410, 220), is_golden) >= 15
 
   tab.press("2")
@@ -131,7 +131,7 @@ test "the player heaps straw on a bare figure, ties it, and snaps the twine" {
   tab.point_at(css("canvas"), 700, 230)
   pass_time(tab, 200ms)
   expect tab.is_visible("The twine snapped, and that length is lost.")
-  expect tally(tab) == ["1,020", "2,980", "14.2 m", "0 of 40"]
+  expect tally(tab) == ["1,020", "2,980", "14.2 m", "0 of 40", "0p"]
   expect count_along(tab, (400, 228), (400, 248), is_red) == 0
 
   tab.press("4")
@@ -249,7 +249,7 @@ test "by keys, a new bale asks before it discards the player's work" {
   expect is_asking(tab)
   for key in ["tab", "enter", "n"] { tab.press(key) }
   expect not is_asking(tab)
-  expect tally(tab) == ["0", "4,000", "16.0 m", "0 of 40"]
+  expect tally(tab) == ["0", "4,000", "16.0 m", "0 of 40", "0p"]
 }
 
 test "by touch, the question fits a phone, and the parade waits for the answer" {
@@ -280,7 +280,7 @@ test "by touch, the question fits a phone, and the parade waits for the answer" 
   expect is_asking(tab)
   tab.tap("Start again")
   expect not is_asking(tab)
-  expect tally(tab) == ["0", "4,000", "16.0 m", "0 of 40"]
+  expect tally(tab) == ["0", "4,000", "16.0 m", "0 of 40", "0p"]
 }
 
 test "a question in the middle of a drag lets go, and the next touch works" {
@@ -406,8 +406,13 @@ test "the player spins the bear all the way to the bonfire, and is told what sur
   pass_time(tab, 33s)
   tab.pointer_up()
   pass_time(tab, 3s)
-  expect tab.texts(css(".outcome > *"))
-    == ["10% survived the dance", "402 of 3,720 straws never fell.", "72 stamps and 45 spins"]
+  expect tab.texts(css(".outcome > *")) == [
+    "10% survived the dance",
+    "402 of 3,720 straws never fell.",
+    "72 stamps and 45 spins",
+    "14p",
+    "0p from 0 doors and 14p from 35 lanterns.",
+  ]
   expect tab.attribute(css(".trail-map circle"), "cx") == "80"
 
   // The belt has lost so much that it's slack, and so pale.
@@ -457,4 +462,60 @@ test "whatever the window's shape, the score is in it and doesn't hide the bear"
     is_above = box.y + box.height < F64(height) * 0.77 - 2 * meter
     expect is_beside or is_above
   }
+}
+
+// ## The doors
+
+// A window that draws nothing, in which the villagers have just set off.
+fn open_undrawn(width: Int, height: Int) -> BrowserTab {
+  tab = open_blank_tab()
+  tab.add_gpu()
+  tab.resize(width, height)
+  tab.set_frame_rate(15)
+  tab.set_gpu_drawing(false)
+  tab.visit("/")
+  wait(200ms)
+  tab
+}
+
+fn comes_to_say(tab: BrowserTab, time: Duration, words: Str) -> Bool {
+  becomes_true(time, () => tab.texts(css(".doorstep")) == [words])
+}
+
+fn doors_on_map(tab: BrowserTab) -> (Int, Int) {
+  (tab.count(css(".trail-map .paid")), tab.count(css(".trail-map .waiting")))
+}
+
+test "the page counts a figure's stamps, and then shows the door's gift, until a new bale" {
+  set_time_limit(10m)
+  tab = open_undrawn(800, 460)
+  expect tab.count(css(".doorstep")) == 0 and doors_on_map(tab) == (0, 5)
+  expect tab.texts(css(".tally dt"))[4] == "Purse"
+  expect comes_to_say(tab, 10s, "7 of 8 stamps") and tally(tab)[4] == "0p"
+  expect comes_to_say(tab, 1s, "Paid 35p")
+  expect tally(tab)[0].starts_with("3,5") and tally(tab)[4] == "35p"
+  expect doors_on_map(tab) == (1, 4)
+  expect tab.name_of(css(".trail-map [role=img]"))
+    .ends_with("The doors: paid, waiting, waiting, waiting, waiting.")
+
+  tab.click("New bale")
+  wait(200ms)
+  expect tally(tab)[4] == "0p" and doors_on_map(tab) == (0, 5)
+}
+
+test "held just below the tally, the bear dances the second door's spins in five seconds" {
+  set_time_limit(10m)
+  (width, height) = each((1100, 640), (360, 700))
+  tab = open_undrawn(width, height)
+  expect comes_to_say(tab, 20s, "0 of 3 spins")
+  tab.press("4")
+  wait(1s)
+  expect tab.texts(css(".doorstep")) == ["0 of 3 spins"]
+
+  box = tab.bounding_box(css(".tally"))
+  tab.point_at(css("canvas"), F64(width / 2), box.y + box.height + 2.0)
+  tab.pointer_down()
+  expect comes_to_say(tab, 3s, "2 of 3 spins")
+  wait(2s)
+  expect doors_on_map(tab) == (2, 3) and tab.has_text(css(".doorstep"), "Paid")
 }

@@ -1,10 +1,12 @@
-// The whole street in a strip, which is thick wherever straw fell. Pointing at it looks there.
+// The whole street in a strip, which marks the doors and is thick wherever straw fell. Pointing at
+// it looks there.
 import icons { Icon }
 import ../play/parade { stretches }
+import ../rules/door { Door }
 import ../street
 import ./session
 
-pub view TrailMap(trail: [Int], progress: F32) {
+pub view TrailMap(trail: [Int], progress: F32, gifts: [Size?]) {
   fn look(event: PointerEvent) {
     session.send(:look_at(F32((event.x / max(event.width, 1.0)).clamp(0.0, 1.0)) * street.length))
   }
@@ -13,7 +15,7 @@ pub view TrailMap(trail: [Int], progress: F32) {
     <svg
       viewBox="0 -3 {stretches} 6"
       role="img"
-      aria-label="Where straw has fallen along the street"
+      aria-label="Where straw has fallen along the street. {describe(gifts)}"
       data-tip="The trail so far"
       data-tip-side="bottom"
       on.pointerdown={look(event)}
@@ -22,10 +24,24 @@ pub view TrailMap(trail: [Int], progress: F32) {
     >
       <line x1="0" x2={stretches} y1="0" y2="0"/>
       <path d={bars(trail)}/>
+      for door in Door.all {
+        // A door that's waiting is lit, and one that has paid is a coin.
+        x = F64(door.x / street.length * stretches)
+        if gifts[Int(door)] is none {
+          <rect class="door waiting" x={x - 1.1} y="-2" width="2.2" height="4" rx="0.4"/>
+        } else {
+          <rect class="door paid" x={x - 1.5} y="-1.5" width="3" height="3" rx="1.5"/>
+        }
+      }
       <circle cx={F64(progress * stretches)} cy="0" r="1"/>
     </svg>
     <Icon name={icons.flame}/>
   </div>
+}
+
+fn describe(gifts: [Size?]) -> Text {
+  states = gifts.map(gift => if gift is none { "waiting" } else { "paid" }).join(", ")
+  "The doors: {states}."
 }
 
 // One upright line for each stretch that has straw on it.

@@ -39,8 +39,8 @@ pub fn Show.tug(self, bear: Bear, asker: Door?) -> Vec2 {
   vec2(if is_spinning { 1 } else { 0.6 }, (sin(@seconds * 0.55) * 0.8 - bear.dancer.at.z) * 0.4)
 }
 
-// They bring the bear up to the door, and dance toward the house. One that's past the door is stopped
-// short, so that it doesn't coast off the doorstep.
+// They bring the bear up to the door, and dance toward the house. One that's past the door is
+// stopped short, so that it doesn't coast off the doorstep.
 fn tug_at(door: Door, dancer: Dancer) -> Vec2 {
   strength = if door.move is :spin { lead.spinning } else { lead.stamping }
   along = (max(door.x - dancer.at.x, 0) * 6 - dancer.velocity.x * 2).clamp(-strength, strength)
