@@ -486,6 +486,20 @@ fn doors_on_map(tab: BrowserTab) -> (Int, Int) {
   (tab.count(css(".trail-map .paid")), tab.count(css(".trail-map .waiting")))
 }
 
+test "a doorway is lit, and its doorstep shows on the snow for a meter to each side" {
+  set_time_limit(5m)
+  (tab, canvas) = (open_world(), css("canvas"))
+  tab.press("4")
+  tab.point_at(css(".trail-map [role=img]"), 27.5, 0)
+  pass_time(tab, 3s)
+  expect count_along(tab, (380, 120), (420, 120), is_golden) == 20
+  for y in [312.0, 354.0, 396.0] {
+    for (inside, outside) in [(310.0, 290.0), (490.0, 510.0)] {
+      expect tab.color_at(canvas, inside, y).r > tab.color_at(canvas, outside, y).r + 15
+    }
+  }
+}
+
 test "the page counts a figure's stamps, and then shows the door's gift, until a new bale" {
   set_time_limit(10m)
   tab = open_undrawn(800, 460)

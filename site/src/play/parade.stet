@@ -2,7 +2,7 @@
 import math { tau }
 import ../motion/bear { Bear }
 import ../motion/dancer { Stamp }
-import ../rules/door
+import ../rules/door { Door }
 import ../rules/purse { Purse, Step }
 import ../rules/score { Score }
 import ../street
@@ -27,12 +27,15 @@ pub fn Verdict.percent(self) -> Int {
   @kept * 100 / max(@counted, 1)
 }
 
+// `giver` is the door that paid last, `since_gift` seconds ago.
 pub type Parade {
   pub readonly footprints: List<Stamp> = [],
   pub readonly verdict: Verdict? = none,
   pub readonly since_stamp: F32 = 0,
   pub readonly score: Score = Score(),
   pub readonly purse: Purse = Purse(),
+  pub readonly giver: Door? = none,
+  pub readonly since_gift: F32 = 0,
   stamps: Int = 0,
   spins: F32 = 0,
 }
@@ -65,7 +68,9 @@ pub fn Parade.note(edit self, bear: Bear, stamp: Stamp?, lanterns: Size) {
 
   @score.note_falls(bear.costume)
   @spins += turns_spun(bear)
-  _ = @purse.note(step_of(bear, stamp), bear.costume)
+  @since_gift += street.step_seconds
+  giver = @purse.note(step_of(bear, stamp), bear.costume)
+  if giver is not none { (@giver, @since_gift) = (giver, 0) }
   @since_stamp += street.step_seconds
   if stamp is some(footprint) {
     @since_stamp = 0

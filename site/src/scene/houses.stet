@@ -2,6 +2,7 @@
 import shading {
   Quad, Rgb, Rgba, Vec2, abs, floor, fract, mix, noise, random, sin, smoothstep, srgb, vec2,
 }
+import ../rules/door { Door }
 import ./stroke { Stroke }
 import ./view { View, box_distance, speckle }
 
@@ -46,9 +47,19 @@ fn build_village() -> List<House> {
   houses
 }
 
+// The households that ask for a figure live right on the street, so their houses keep pace with it.
+const on_street: List<House> = Door.all.map(door => House {
+  x: door.x,
+  bays: 9,
+  storeys: 4,
+  pitch: 0.55,
+  plaster: plasters[Int(door)] * 1.5,
+  number: F32(40 + Int(door)),
+})
+
 // The houses, where they appear from this view.
 pub fn seen_from(view: View) -> List<House> {
-  village.map(house => House { ..house, x: house.x + view.x * (1 - pace) })
+  village.map(house => House { ..house, x: house.x + view.x * (1 - pace) }) + on_street
 }
 
 fn House.half_width(self) -> F32 { @bays * bay.x / 2 }

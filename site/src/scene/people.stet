@@ -29,6 +29,12 @@ pub fn strokes(crowd: Crowd, time: F32, since_stamp: F32) -> List<Stroke> {
   }) + placed(crowd.drummer, time, body(crowd.drummer, time) + drum(since_stamp))
 }
 
+// Someone at a doorway, who has no lantern, and so cheers with both arms.
+pub fn householder(villager: Villager, time: F32) -> List<Stroke> {
+  arms = free_arm(villager, time, -1) + free_arm(villager, time, 1)
+  placed(villager, time, body(villager, time) + arms)
+}
+
 // A lantern flares up as it's lit.
 pub fn glows(crowd: Crowd, time: F32) -> List<Stroke> {
   crowd.villagers.filter(villager => villager.lantern > 0).flat_map(villager => {
@@ -88,18 +94,24 @@ fn lantern_at(villager: Villager, time: F32) -> Vec2 {
   vec2(facing(villager) * 0.22 + sway, mix(-0.22, -1.12, villager.lantern))
 }
 
+// `side` is -1 for the arm on the left of the picture, and 1 for the other.
+fn free_arm(villager: Villager, time: F32, side: F32) -> List<Stroke> {
+  cheer = saturate(villager.excitement * 4)
+  waving = vec2(
+    side * (0.17 + sin(cheer * 2.6) * 0.12) + beat(villager, time) * cheer * 0.05,
+    mix(-0.38, -0.86, cheer),
+  )
+  [
+    line(vec2(side * 0.08, -0.62), waving, 0.034, pick(coats, villager) * 0.7),
+    dot(waving, 0.036, pick(knits, villager)),
+  ]
+}
+
 fn arms_and_lantern(villager: Villager, time: F32) -> List<Stroke> {
   (sleeve, look) = (pick(coats, villager) * 0.7, facing(villager))
   lantern = lantern_at(villager, time)
   holding = vec2(look * 0.19, mix(-0.4, -0.62, villager.lantern))
-  cheer = saturate(villager.excitement * 4)
-  waving = vec2(
-    -look * (0.17 + sin(cheer * 2.6) * 0.12) + beat(villager, time) * cheer * 0.05,
-    mix(-0.38, -0.86, cheer),
-  )
-  [
-    line(vec2(-look * 0.08, -0.62), waving, 0.034, sleeve),
-    dot(waving, 0.036, pick(knits, villager)),
+  free_arm(villager, time, -look) + [
     line(vec2(look * 0.08, -0.62), holding, 0.034, sleeve),
     line(holding, lantern, 0.008, boots),
     dot(holding, 0.036, pick(knits, villager)),

@@ -4,6 +4,7 @@ import gpu
 import graphics { Blend, Frame, RenderPass }
 import shading { Quad, mix, smoothstep, srgb, vec2 }
 import ./bonfire
+import ./doors { Doorstep }
 import ./ground
 import ./houses
 import ./scene { Scene }
@@ -20,6 +21,7 @@ pub fn draw(scene: Scene, canvas: HTMLCanvasElement) {
   frame.render_to_screen(night, (edit pass) => {
     pass.camera = camera.view()
     draw_village(edit pass, view)
+    draw_doorsteps(edit pass, scene.doorsteps, view)
     paint(edit pass, scene.behind, :alpha, view)
     draw_shadow(edit pass, Quad.rectangle(scene.bear_at, vec2(1.9, 0.55), 0))
     paint(edit pass, scene.glows, :add, view)
@@ -49,6 +51,15 @@ fn draw_village(edit pass: RenderPass, view: View) {
     (pixel, house) => house.color_at(pixel.position_2d(), view),
   )
   pass.fill_with_alpha(:alpha, pixel => ground.color_at(pixel.position_2d(), view))
+}
+
+fn draw_doorsteps(edit pass: RenderPass, doorsteps: [Doorstep], view: View) {
+  pass.draw_quads(
+    gpu.Buffer.of(doorsteps),
+    :alpha,
+    doorstep => doorstep.quad(),
+    (pixel, doorstep) => doorstep.color_at(pixel.position_2d(), view),
+  )
 }
 
 fn draw_shadow(edit pass: RenderPass, shadow: Quad) {

@@ -4,6 +4,7 @@ import ../camera { Camera }
 import ../street
 import ../world { World }
 import ./bonfire
+import ./doors { Doorstep }
 import ./figure
 import ./held
 import ./lamps
@@ -18,6 +19,7 @@ pub data Scene {
   time: F32,
   darkness: F32,
   bear_at: Vec2,
+  doorsteps: List<Doorstep>,
   behind: List<Stroke>,
   glows: List<Stroke>,
   in_front: List<Stroke>,
@@ -30,14 +32,19 @@ pub fn Scene.new(world: World) -> Scene {
     time,
     darkness: world.darkness,
     bear_at: street.project(world.bear.dancer.at),
-    behind: strokes_behind(world, time),
-    glows: lamps.glows() + people.glows(world.crowd, time) + bonfire.glows(time),
+    doorsteps: doors.doorsteps(world.parade),
+    behind: doors.doorways() + strokes_behind(world, time),
+    glows: lamps.glows()
+      + doors.glows(world.parade)
+      + people.glows(world.crowd, time)
+      + bonfire.glows(time),
     in_front: strokes_in_front(world, time),
   }
 }
 
 fn strokes_behind(world: World, time: F32) -> List<Stroke> {
   var strokes = lamps.strokes(time)
+  strokes.append(doors.households(world.parade, time))
   strokes.append(people.strokes(world.crowd, time, world.parade.since_stamp))
   strokes.append(snow.footprints(world.parade))
   strokes.append(straw.lying(world.bear.stalks))
@@ -49,6 +56,7 @@ fn strokes_in_front(world: World, time: F32) -> List<Stroke> {
   var strokes = bonfire.logs()
   strokes.append(snow.powder(world.parade))
   strokes.append(figure.strokes(world.bear))
+  strokes.append(doors.pennies(world.parade, world.bear))
   strokes.append(snow.flakes(world.camera.view(), time))
   strokes.append(held.strokes(world.hand, world.bear, time))
   strokes

@@ -13,3 +13,10 @@ test "while they're all in view, each straw of the bale is painted once" {
   scene = Scene(world)
   expect (scene.behind + scene.in_front).count(stroke => stroke.finish is :straw | :ear) == 4000
 }
+
+test "a scene has the pennies that a household throws" {
+  set_time_limit(2m)
+  var world = World()
+  while world.parade.giver is none { world.step() }
+  expect Scene(world).in_front.has(doors.pennies(world.parade, world.bear)[0])
+}
