@@ -51,6 +51,7 @@ footer { bottom: 0; flex-direction: column; align-items: center; gap: 0.35rem; p
 .outcome, .doorstep { position: fixed; top: 5.5rem; left: 1.4rem; padding: 0.9rem 1.3rem; border-radius: 0.9rem; background: var(--panel); pointer-events: none; }
 .outcome h2, .outcome strong, .doorstep { margin: 0 0 0.3rem; font: italic 1.5rem var(--font-heading); color: var(--gold); }
 .outcome p { margin: 0; }
+.outcome span { margin-left: 0.5em; white-space: nowrap; color: #59e0c5; }
 
 .toasts { --toasts-inset: 5.5rem 1rem auto auto; }
 

@@ -98,7 +98,10 @@ view Outcome(report: Report) {
     <p>
       "{verdict.stamps.with_noun("stamp", "stamps")} and {verdict.spins.with_noun("spin", "spins")}"
     </p>
-    <p class="total"><strong>"{report.purse}p"</strong></p>
+    <p class="total">
+      <strong>"{report.purse}p"</strong>
+      if report.standing() is some(words) { " " <span>{words}</span> }
+    </p>
     if report.takings is some(words) { <p>{words}</p> }
   </aside>
 }

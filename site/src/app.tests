@@ -410,7 +410,7 @@ test "the player spins the bear all the way to the bonfire, and is told what sur
     "10% survived the dance",
     "402 of 3,720 straws never fell.",
     "72 stamps and 45 spins",
-    "14p",
+    "14p A new best!",
     "0p from 0 doors and 14p from 35 lanterns.",
   ]
   expect tab.attribute(css(".trail-map circle"), "cx") == "80"
@@ -532,4 +532,54 @@ test "held just below the tally, the bear dances the second door's spins in five
   expect comes_to_say(tab, 3s, "2 of 3 spins")
   wait(2s)
   expect doors_on_map(tab) == (2, 3) and tab.has_text(css(".doorstep"), "Paid")
+}
+
+// ## The best
+
+// Takes over the villagers' first bear, spins it straight to the bonfire for 14p, and reads that
+// line of the card.
+fn spin_to_bonfire(tab: BrowserTab) -> Text {
+  hold_at(tab, 700, 200)
+  wait(35s)
+  tab.pointer_up()
+  tab.texts(css(".outcome .total")).join("")
+}
+
+fn reload_with(tab: BrowserTab, saved: Str?) {
+  if saved is some(text) { tab.store(:local, "best", text) }
+  tab.reload()
+  tab.set_gpu_drawing(false)
+  wait(200ms)
+}
+
+test "the best is kept over a reload, and only a larger purse is a new one" {
+  set_time_limit(30m)
+  tab = open_undrawn(800, 460)
+  reload_with(tab, `{"pence":13}`)
+  expect spin_to_bonfire(tab) == "14p A new best!"
+  reload_with(tab, none)
+  expect spin_to_bonfire(tab) == "14p Best 14p"
+
+  // Another tab's best is taken in, but only if it's larger.
+  for pence in [192, 3] {
+    tab.store(:local, "best", "\{\"pence\":{pence}}")
+    wait(200ms)
+    expect tab.texts(css(".outcome .total")) == ["14p Best 192p"]
+  }
+}
+
+test "with nonsense saved and no room to save, play goes on, and a new best outlasts a new bale" {
+  set_time_limit(30m)
+  tab = open_undrawn(800, 460)
+  for nonsense in ["straw", `{"pence":-5}`, `{"pence":"9"}`, `{"pence":361}`] {
+    reload_with(tab, nonsense)
+    expect tally(tab)[4] == "0p"
+  }
+
+  tab.set_storage_full(true)
+  expect spin_to_bonfire(tab) == "14p A new best!"
+  expect tab.is_visible("Your best couldn't be saved, so it will only last until a reload.")
+  tab.click("New bale")
+  tab.click("Dance")
+  expect spin_to_bonfire(tab) == "0p Best 14p"
 }

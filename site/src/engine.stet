@@ -13,6 +13,8 @@ pub data Update { scene: Scene, report: Report, mishaps: List<Mishap>, must_ask:
 
 export fn Engine.new() -> Engine { Engine { world: World() } }
 
+export fn Engine.recall_best(edit self, saved: Size) { @world.recall_best(saved) }
+
 // `aspect` is the window's width over its height.
 export fn Engine.advance(edit self, aspect: F32, inputs: [Input], steps: Size) -> Update {
   @world.camera.aspect = aspect

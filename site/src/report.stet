@@ -23,6 +23,8 @@ pub data Report {
   hint: Text,
   verdict: Verdict?,
   takings: Text?,
+  best: Size,
+  has_set_best: Bool,
 }
 
 pub fn Report.new(world: World) -> Report {
@@ -31,6 +33,7 @@ pub fn Report.new(world: World) -> Report {
   claim result.spare_twine
     == twine.given - world.bear.costume.twine.in_loops() - world.bear.costume.twine.snapped
   claim result.verdict == world.parade.verdict
+  claim result.best == world.best
   claim result.purse == world.parade.purse.total() and result.gifts == world.parade.purse.gifts
 
   costume = world.bear.costume
@@ -48,7 +51,14 @@ pub fn Report.new(world: World) -> Report {
     hint: hint_for(world),
     verdict: world.parade.verdict,
     takings: takings_of(world.parade.purse),
+    best: world.best,
+    has_set_best: world.has_set_best,
   }
+}
+
+// What the card says of the best, if there is one.
+pub fn Report.standing(self) -> Text? {
+  if @has_set_best { "A new best!" } else if @best > 0 { "Best {@best}p" } else { none }
 }
 
 fn doorstep_of(earned: Purse) -> Text? {

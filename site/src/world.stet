@@ -17,6 +17,9 @@ import ./street
 const parade_view: F32 = 4.6
 const dressing_view: F32 = 3.9
 
+// The player has this many meters in which to take a bear over, and still set the best with it.
+const head_start: F32 = 4
+
 // A place runs from (0, 0) to (1, 1) across the window. `want_bale` is a `new_bale`, unless the
 // player has to be asked first.
 pub type Input = point(Vec2) | press | release | choose(Tool) | want_bale | new_bale | look_at(F32?)
@@ -24,7 +27,8 @@ pub type Input = point(Vec2) | press | release | choose(Tool) | want_bale | new_
 // `pointer` is a place in the window, so a hand that's held still moves along with the camera.
 // The show only goes on while the tool is `watch`. `darkness` fades the picture between parades.
 // `has_dressed` is whether the player has heaped, tied, pulled or untied anything on this bear, and
-// `has_led` whether they've led it.
+// `has_led` whether they've led it. It `was_helped` if the villagers have had it beyond the head
+// start. `best` is in pence, and is 0 until there is one.
 pub type World {
   pub readonly bear: Bear,
   pub readonly hand: Hand = Hand(),
@@ -34,12 +38,15 @@ pub type World {
   pub readonly crowd: Crowd = Crowd(),
   pub readonly darkness: F32 = 0,
   pub readonly time: F64 = 0,
+  pub readonly best: Size = 0,
+  pub readonly has_set_best: Bool = false,
   pub camera: Camera = Camera { height: parade_view },
   pointer: Vec2 = Vec2.zero(),
   gaze: F32? = none,
   bales_opened: u32 = 1,
   has_dressed: Bool = false,
   has_led: Bool = false,
+  was_helped: Bool = false,
   mishaps: List<Mishap> = [],
   must_ask: Bool = false,
 }
@@ -62,6 +69,9 @@ pub fn World.take_mishaps(edit self) -> List<Mishap> { replace(edit @mishaps, []
 
 // Returns whether a new bale has been held back since the last call, until the player agrees to it.
 pub fn World.take_question(edit self) -> Bool { replace(edit @must_ask, false) }
+
+// Takes in a best that was saved by an earlier visit, or by another tab.
+pub fn World.recall_best(edit self, saved: Size) { @best = max(@best, saved) }
 
 pub fn World.apply(edit self, input: Input) {
   // A costume that the player has worked on, and that has no score yet, only goes if they agree.
@@ -154,7 +164,7 @@ fn World.start_over(edit self) {
   @hand.release()
   @bales_opened += 1
   (@bear, @parade, @crowd) = (Bear(), Parade(), Crowd())
-  (@has_dressed, @has_led) = (false, false)
+  (@has_dressed, @has_led, @was_helped, @has_set_best) = (false, false, false, false)
   @show = Show(:dressing(Dresser(@bales_opened)))
   (@camera.x, @darkness) = (0, 1)
 }
@@ -215,10 +225,20 @@ fn World.move_bear(edit self) {
     @parade.score.fates[id] == score.fate_after(before, is_led_in, is_worn)
   }
 
+  (was_open, was_at) = (@parade.verdict is none, @bear.dancer.at.x)
   if @is_bear_led() { @parade.note_costume(@bear) }
   stamp = @bear.step(@tug())
   @crowd.step(@bear)
   @parade.note(@bear, stamp, @crowd.following)
+
+  if @tool is :watch and (was_at >= head_start or @bear.dancer.at.x >= head_start) {
+    @was_helped = true
+  }
+
+  has_closed = was_open and @parade.verdict is not none
+  if has_closed and not @was_helped and @parade.purse.total() > @best {
+    (@best, @has_set_best) = (@parade.purse.total(), true)
+  }
 }
 
 fn World.run_show(edit self) {

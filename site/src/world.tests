@@ -814,11 +814,12 @@ fn World.watch_to_bonfire(edit self) -> F32 {
   panic("the bear should have arrived")
 }
 
-test "left alone, the villagers stop and dance all five figures" {
+test "left alone, the villagers stop and dance all five figures, and set no best" {
   set_time_limit(5m)
   var world = World()
   expect world.watch_to_bonfire() < 0.01
   expect Report(world).gifts.all(gift => (gift else 0) > 0)
+  expect world.best == 0 and Report(world).standing() is none
 }
 
 test "handed a bare figure at 14 meters, they dance the last three for nothing" {
@@ -863,5 +864,69 @@ test "wherever they're handed it, and however it's moving, they dance the doors 
     gift = world.parade.purse.gift(door)
     if x < door.x + 0.85 { expect gift == 0 }
     if x > door.x + 1.1 { expect gift == before[Int(door)] }
+  }
+}
+
+// ## The best
+
+// Dances at the first door in the villagers' bear, and spins it to the bonfire. They have it for
+// the stretch that's `lent`, if any.
+fn World.parade_lending(edit self, lent: (F32, F32)?) -> Report {
+  @apply(:new_bale)
+  @hand_over()
+  @apply(:choose(:dance))
+  if lent is some((from, to)) {
+    @stroll_to(from)
+    @apply(:choose(:watch))
+    while @bear.dancer.at.x < to { @step() }
+  }
+
+  @dance_at(:first)
+  @lead_to(street.length, spinning)
+  Report(self)
+}
+
+test "a purse is a new best just if it's more than the one that was saved" {
+  set_time_limit(10m)
+  var world = World()
+  first = world.parade_lending(none)
+  expect first.standing() == "A new best!" and first.best == first.purse > 30
+
+  var tied = World(), beaten = World()
+  tied.recall_best(first.purse)
+  expect tied.parade_lending(none).standing() == "Best {first.purse}p"
+  beaten.recall_best(first.purse - 1)
+  expect beaten.parade_lending(none) == first
+}
+
+test "a new bale keeps the best, and neither a smaller purse nor a smaller saved one lowers it" {
+  set_time_limit(10m)
+  var world = World()
+  best = world.parade_lending(none).best
+  world.apply(:new_bale)
+  world.recall_best(1)
+  world.lead_to(street.length, spinning)
+  expect Report(world).purse == 0 and Report(world).standing() == "Best {best}p"
+}
+
+test "there's no best until a purse has something in it" {
+  set_time_limit(5m)
+  var world = World()
+  world.apply(:new_bale)
+  world.lead_to(street.length, spinning)
+  expect Report(world).takings is not none and Report(world).standing() is none
+}
+
+test "a parade can't set the best if the villagers ever danced that bear at 4 meters or beyond" {
+  set_time_limit(10m)
+  var world = World()
+  world.recall_best(5)
+  (from, to) = each((F32(0), F32(2)), (F32(0), F32(3.95)), (F32(0), F32(4)), (F32(10), F32(12)))
+  report = world.parade_lending((from, to))
+  expect report.purse > 30 and report.standing() == if to < 4 { "A new best!" } else { "Best 5p" }
+
+  // That isn't held against the next bear.
+  if from > 0 {
+    expect world.parade_lending(none).standing() == "A new best!"
   }
 }

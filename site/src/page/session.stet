@@ -10,6 +10,7 @@ import ../report { Report }
 import ../scene/picture
 import ../street
 import ../world { Input }
+import ./best
 
 const step_ms = F64(street.step_seconds) * 1000.0
 
@@ -55,8 +56,10 @@ pub fn play(canvas: HTMLCanvasElement) {
 
     // The world waits for an answer, so that declining leaves it as it was.
     if ask_for_bale.running { steps = 0 }
+    engine.recall_best(best.saved)
     update = engine.advance(aspect, replace(edit @inputs, []), steps)
 
+    best.keep(update.report.best)
     if update.must_ask { ask_for_bale() }
     for mishap in update.mishaps { toasts.show(explain(mishap), duration: 3s) }
     @latest = update.report
