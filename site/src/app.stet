@@ -27,12 +27,14 @@ view Page() {
       if session.latest is some(report) {
         <TrailMap trail={report.trail} progress={report.progress} gifts={report.gifts}/>
         <Tally report={report}/>
+        <div class="news">
+          if report.doorstep is some(words) { <p class="doorstep" role="status">{words}</p> }
+          <Outcome report={report}/>
+        </div>
       }
       if session.has_gpu == false { <p role="alert">"This page needs WebGPU."</p> }
     </header>
     if session.latest is some(report) {
-      if report.doorstep is some(words) { <p class="doorstep" role="status">{words}</p> }
-      <Outcome report={report}/>
       <footer>
         <p class="hint" role="status">{report.hint}</p>
         <Toolbar tool={report.tool}/>
@@ -84,8 +86,8 @@ view Tally(report: Report) {
     <div><dt>"On the bear"</dt><dd>{report.worn.with_commas()}</dd></div>
     <div><dt>"On the street"</dt><dd>{report.on_street.with_commas()}</dd></div>
     <div><dt>"Twine left"</dt><dd>"{(F64(report.spare_twine) / 1000.0).to_fixed(1)} m"</dd></div>
-    <div><dt>"Lanterns lit"</dt><dd>"{report.lanterns} of {crowd.size}"</dd></div>
-    <div><dt>"Purse"</dt><dd>"{report.purse}p"</dd></div>
+    <div><dt>"Lanterns lit"</dt><dd class="lanterns">"{report.lanterns} of {crowd.size}"</dd></div>
+    <div><dt>"Purse"</dt><dd class="purse">"{report.purse}p"</dd></div>
   </dl>
 }
 

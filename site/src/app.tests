@@ -443,25 +443,85 @@ test "the tools and the tally fit a phone" {
 
 const windows: List<(Int, Int)> = [
   (740, 340), (568, 320), (667, 375), (844, 390), (600, 600), (700, 500), (360, 640), (390, 844),
-  (769, 1024), (1280, 720),
+  (769, 1024), (1280, 720), (320, 568), (320, 640), (360, 700),
 ]
 
-test "whatever the window's shape, the score is in it and doesn't hide the bear" {
+// Each figure of the tally is on one line, and nothing that's in the window overlaps anything else.
+fn expect_tidy(tab: BrowserTab, width: Int, height: Int) {
+  expect tab.bounding_boxes(css(".tally dt, .tally dd")).all(box => box.height < 30)
+  boxes =
+    tab.bounding_boxes(css("h1, .trail-map, .tally div, .doorstep, .outcome, .hint, .toolbar"))
+  for index, box in boxes {
+    expect box.x >= 0 and box.x + box.width <= F64(width)
+    expect box.y >= 0 and box.y + box.height <= F64(height)
+    expect not boxes[..index].any(other => other.overlaps(box))
+  }
+}
+
+// The camera keeps the bear below the header, and its arms reach 1.1 meters to each side.
+fn is_clear_of_bear(tab: BrowserTab, part: Str, width: Int, height: Int) -> Bool {
+  (box, header) = (tab.bounding_box(css(part)), tab.bounding_box(css("header")))
+  box.y + box.height <= header.height
+    or box.x + box.width < F64(width) / 2 - F64(height) * 1.1 / 4.6
+}
+
+test "whatever the window's shape, the tally and a figure's progress are tidy and clear of the bear" {
   set_time_limit(10m)
-  tab = open_world()
-  tab.set_gpu_drawing(false)
-  wait(52s)
+  tab = open_undrawn(800, 460)
+  expect tally(tab)[0].starts_with("3,7")
+  expect comes_to_say(tab, 10s, "2 of 8 stamps")
+  tab.press("4")
+  wait(100ms)
   for (width, height) in windows {
     tab.resize(width, height)
-    box = tab.bounding_box(css(".outcome"))
-    expect box.x >= 0 and box.x + box.width <= F64(width) and box.y + box.height <= F64(height)
+    expect_tidy(tab, width, height)
+    expect [".tally", ".doorstep"].all(part => is_clear_of_bear(tab, part, width, height))
+  }
 
-    // The bear's body is about 90 centimeters wide, and its mask is under 2 meters up.
+  tab.press("n")
+  wait(100ms)
+  expect tally(tab)[1..3] == ["4,000", "16.0 m"]
+  for (width, height) in windows {
+    tab.resize(width, height)
+    expect_tidy(tab, width, height)
+  }
+}
+
+test "whatever the window's shape, the score is in it and doesn't hide the bear" {
+  set_time_limit(20m)
+  tab = open_undrawn(800, 460)
+  tab.store(:local, "best", `{"pence":248}`)
+  wait(52s)
+
+  // These are as wide as the figures get.
+  expect tally(tab)[3..] == ["36 of 40", "102p"]
+  expect tab.texts(css(".outcome .total")) == ["102p Best 248p"]
+  for (width, height) in windows {
+    tab.resize(width, height)
+    expect_tidy(tab, width, height)
+    expect is_clear_of_bear(tab, ".outcome", width, height)
+
+    // Even before the camera draws back, the bear's body and mask are clear. The body is about 90
+    // centimeters wide, and the mask is under 2 meters up.
+    box = tab.bounding_box(css(".outcome"))
     meter = min(F64(height), F64(width) / 0.7) / 4.6
     is_beside = box.x + box.width < F64(width) / 2 - 0.45 * meter
     is_above = box.y + box.height < F64(height) * 0.77 - 2 * meter
     expect is_beside or is_above
   }
+}
+
+// At the far side of the street, the hat would otherwise reach 85 pixels from the top.
+test "in a short window, the camera draws back to keep the bear below the header" {
+  set_time_limit(10m)
+  tab = open_undrawn(320, 480)
+  hold_at(tab, 160, 185)
+  wait(2s)
+  tab.pointer_up()
+  pass_time(tab, 2s)
+  bottom = tab.bounding_box(css("header")).height.to_int_clamped()
+  expect count_along(tab, (145, bottom), (175, bottom), is_golden) == 0
+  expect count_along(tab, (145, bottom + 45), (175, bottom + 45), is_golden) >= 5
 }
 
 // ## The doors

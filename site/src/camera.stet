@@ -6,11 +6,17 @@ import ./street { step_seconds }
 const street_level: F32 = 0.77
 
 // `x` is the middle of the window, and `height` is how many meters it shows from top to bottom.
-// `aspect` is its width over its height.
-pub data Camera { x: F32 = 0, height: F32, aspect: F32 = 1.6 }
+// `aspect` is its width over its height, and the page's words have `covered` that share of its top.
+pub data Camera { x: F32 = 0, height: F32, aspect: F32 = 1.6, covered: F32 = 0 }
 
 // A narrow window shows more height, so that the bear's arms still fit.
 pub fn Camera.size(self) -> Vec2 { vec2(@aspect, 1) * (@height * max(0.7 / @aspect, 1)) }
+
+// The least `height` at which something this far up the picture is clear of the page's words. In a
+// window so small that they nearly fill it, there's no such height.
+pub fn Camera.height_to_show(self, top: F32) -> F32 {
+  top / max(street_level - @covered, 0.2) * @height / @size().y
+}
 
 pub fn Camera.view(self) -> Camera2d {
   Camera2d { top_left: vec2(@x, 0) - @size() * vec2(0.5, street_level), size: @size() }

@@ -15,9 +15,15 @@ export fn Engine.new() -> Engine { Engine { world: World() } }
 
 export fn Engine.recall_best(edit self, saved: Size) { @world.recall_best(saved) }
 
-// `aspect` is the window's width over its height.
-export fn Engine.advance(edit self, aspect: F32, inputs: [Input], steps: Size) -> Update {
-  @world.camera.aspect = aspect
+// `aspect` is the window's width over its height, and the header has `covered` that share of it.
+export fn Engine.advance(
+  edit self,
+  aspect: F32,
+  inputs: [Input],
+  steps: Size,
+  covered: F32 = 0,
+) -> Update {
+  (@world.camera.aspect, @world.camera.covered) = (aspect, covered)
   for input in inputs { @world.apply(input) }
   for _ in 0..steps { @world.step() }
   mishaps = @world.take_mishaps()

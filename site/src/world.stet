@@ -17,6 +17,9 @@ import ./street
 const parade_view: F32 = 4.6
 const dressing_view: F32 = 3.9
 
+// The straw on the bear's hat reaches this high, at the top of a hop.
+const bear_height: F32 = 2.5
+
 // The player has this many meters in which to take a bear over, and still set the best with it.
 const head_start: F32 = 4
 
@@ -284,6 +287,14 @@ fn World.move_camera(edit self) {
 
   pointed_at = if @hand.grasp is :open { @gaze } else { none }
   shown = if @tool is :watch { @show.gaze() } else { none }
-  height = if @tool is :dance | :watch { parade_view } else { dressing_view }
-  @camera.glide_to(pointed_at else shown else @bear.dancer.at.x, height)
+  @camera.glide_to(pointed_at else shown else @bear.dancer.at.x, @view_height())
+}
+
+// The camera draws back if the tally or the card would hide the bear. In a parade it leaves room
+// for the far side of the street, so that it doesn't zoom as the bear crosses.
+fn World.view_height(self) -> F32 {
+  is_parading = @tool is :dance | :watch
+  z = if is_parading { -street.half_width } else { @bear.dancer.at.z }
+  clear = @camera.height_to_show(bear_height - z * street.foreshortening)
+  max(if is_parading { parade_view } else { dressing_view }, clear)
 }

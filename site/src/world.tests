@@ -3,6 +3,7 @@ import ./motion/bundle
 import ./motion/dancer
 import ./report { Report }
 import ./rules/door { Door }
+import ./scene/straw
 
 fn World.run(edit self, seconds: Int) {
   for _ in 0..seconds * 60 { @step() }
@@ -928,5 +929,30 @@ test "a parade can't set the best if the villagers ever danced that bear at 4 me
   // That isn't held against the next bear.
   if from > 0 {
     expect world.parade_lending(none).standing() == "A new best!"
+  }
+}
+
+// ## The window
+
+test "the whole bear stays below the page's words, and the drag that spins it is below them too" {
+  set_time_limit(5m)
+  var world = World()
+  (world.camera.aspect, world.camera.covered) =
+    each((F32(0.5), F32(0.31)), (F32(0.56), F32(0.35)), (F32(1), F32(0.36)), (F32(1.78), F32(0.2)))
+
+  world.apply(:choose(:dance))
+  world.run(2)
+  world.hold(0.5, world.camera.covered + 0.02)
+  for step in 0..4 * 60 {
+    if step == 120 {
+      expect world.bear.dancer.spin > 8
+      world.apply(:choose(:heap))
+    }
+
+    world.step()
+    words = world.camera.from_window(vec2(0, world.camera.covered)).y
+    for id, stalk in world.bear.stalks {
+      expect world.bear.costume.seats[id] is none or straw.stroke_of(stalk, 1).from.y > words
+    }
   }
 }

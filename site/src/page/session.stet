@@ -2,6 +2,7 @@
 import browser
 import gpu
 import graphics
+import page
 import widgets/dialog
 import widgets/toasts
 import ../engine { Engine }
@@ -57,7 +58,7 @@ pub fn play(canvas: HTMLCanvasElement) {
     // The world waits for an answer, so that declining leaves it as it was.
     if ask_for_bale.running { steps = 0 }
     engine.recall_best(best.saved)
-    update = engine.advance(aspect, replace(edit @inputs, []), steps)
+    update = engine.advance(aspect, replace(edit @inputs, []), steps, covered: covered_by_header())
 
     best.keep(update.report.best)
     if update.must_ask { ask_for_bale() }
@@ -65,6 +66,11 @@ pub fn play(canvas: HTMLCanvasElement) {
     @latest = update.report
     picture.draw(update.scene, canvas)
   }
+}
+
+fn covered_by_header() -> F32 {
+  (some(header), some(window)) = (page.rect("header"), page.rect("canvas")) else return 0
+  F32(header.height / max(window.height, 1.0))
 }
 
 action ask_for_bale() {
