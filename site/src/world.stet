@@ -9,6 +9,8 @@ import ./play/lead
 import ./play/parade { Parade }
 import ./play/show { Show }
 import ./rules/bale { Count }
+import ./rules/door { Door }
+import ./rules/purse
 import ./rules/score
 import ./rules/twine { Twine }
 import ./street
@@ -62,6 +64,9 @@ pub type World {
   claim every id, fate in @parade.score.fates {
     fate is not :kept or @bear.costume.seats[id] is not none
   }
+  // Nor can a door pay for it in the figure that's under way.
+  claim purse.counts_only_worn(@parade.purse, @bear.costume)
+  claim every method { @best >= old @best }
 
 pub fn World.new() -> World { World { bear: dresser.dressed_bear(1) } }
 
@@ -74,7 +79,11 @@ pub fn World.take_mishaps(edit self) -> List<Mishap> { replace(edit @mishaps, []
 pub fn World.take_question(edit self) -> Bool { replace(edit @must_ask, false) }
 
 // Takes in a best that was saved by an earlier visit, or by another tab.
-pub fn World.recall_best(edit self, saved: Size) { @best = max(@best, saved) }
+pub fn World.recall_best(edit self, saved: Size) {
+  claim identical(self, World { ..old self, best: max(old @best, saved) })
+
+  @best = max(@best, saved)
+}
 
 pub fn World.apply(edit self, input: Input) {
   // A costume that the player has worked on, and that has no score yet, only goes if they agree.
@@ -92,6 +101,16 @@ pub fn World.apply(edit self, input: Input) {
     hand.keeps_trail(old @bear, @bear)
       and identical(@parade, old @parade)
       and identical(@crowd, old @crowd)
+  }
+
+  // A new bale empties the purse and reopens the doors, but keeps the best.
+  claim @best == old @best
+  claim if opens_bale {
+    @parade.purse.total() == 0
+      and every door: Door { @parade.purse.is_asking(door) }
+      and not (@was_helped or @has_set_best)
+  } else {
+    @was_helped == old @was_helped and @has_set_best == old @has_set_best
   }
 
   // The twine only changes in the player's hand, or when there's a new bale.
@@ -212,6 +231,17 @@ pub fn World.step(edit self) {
       }
   }
 
+  // Nobody pays twice, and no door pays for a straw that was off the bear during its figure.
+  claim if @bales_opened == old @bales_opened {
+    purse.keeps_payments(old @parade.purse, @parade.purse)
+      and purse.pays_for_no_fallen_straw(old @parade.purse, @bear.costume, @parade.purse)
+      and (old @parade.verdict is not none or parade.has_followers_gift(@parade, @crowd.following))
+      and judges_best(old self, self)
+  }
+
+  // The villagers never set the best, and once they've had a bear at 4 meters, nor does the player.
+  claim if @tool is :watch or old @was_helped { @best == old @best }
+
   @time += street.step_seconds
   @darkness = max(@darkness - 2 * street.step_seconds, 0)
   @use_hand()
@@ -221,12 +251,28 @@ pub fn World.step(edit self) {
   @move_camera()
 }
 
+// The best goes up just when a larger purse is closed, unless the villagers have helped.
+spec fn judges_best(before: World, after: World) -> Bool {
+  is_helped = after.tool is :watch and (before.bear.dancer.at.x >= 4 or after.bear.dancer.at.x >= 4)
+  is_closed = before.parade.verdict is none and after.parade.verdict is not none
+  is_beaten = is_closed and not after.was_helped and after.parade.purse.total() > before.best
+  after.was_helped == (before.was_helped or is_helped)
+    and after.has_set_best == (before.has_set_best or is_beaten)
+    and after.best == if is_beaten { after.parade.purse.total() } else { before.best }
+}
+
 fn World.move_bear(edit self) {
   claim every id, before in old @parade.score.fates {
     is_led_in = old @is_bear_led() and (old @bear.costume.seats)[id] is not none
     is_worn = @bear.costume.seats[id] is not none
     @parade.score.fates[id] == score.fate_after(before, is_led_in, is_worn)
   }
+
+  claim purse.keeps_payments(old @parade.purse, @parade.purse)
+  claim purse.pays_for_no_fallen_straw(old @parade.purse, @bear.costume, @parade.purse)
+  claim old @parade.verdict is not none or parade.has_followers_gift(@parade, @crowd.following)
+  claim judges_best(old self, self)
+  claim if @tool is :watch { @best == old @best }
 
   (was_open, was_at) = (@parade.verdict is none, @bear.dancer.at.x)
   if @is_bear_led() { @parade.note_costume(@bear) }
@@ -248,10 +294,13 @@ fn World.run_show(edit self) {
   proved require @tool is :watch
   claim if @bales_opened == old @bales_opened {
     identical(@parade, old @parade)
+      and (@was_helped, @has_set_best) == (old @was_helped, old @has_set_best)
+      and identical(@bear.dancer, old @bear.dancer)
       and hand.keeps_straws_on(old @bear, @bear)
       and (old @show.act is :dressing(_) or identical(@bear, old @bear))
   }
 
+  claim @best == old @best
   claim if old @is_players_bear() { identical(self, World { ..old self, show: @show }) }
 
   @show.step(edit @bear)
@@ -263,6 +312,7 @@ fn World.run_show(edit self) {
 
 fn World.use_hand(edit self) {
   claim @has_dressed == (old @has_dressed or is_dressed_differently(old @bear, @bear))
+  claim identical(@bear.dancer, old @bear.dancer)
 
   @hand.at = @camera.from_window(@pointer)
   before = @outfit()
@@ -283,6 +333,9 @@ fn World.tug(self) -> Vec2 {
 // The camera carries the hand with it, so it holds still for twine, and the map has to wait until
 // the hand is open.
 fn World.move_camera(edit self) {
+  claim identical(self, World { ..old self, camera: @camera })
+  claim if @hand.grasp is :drawing(_) | :hauling(_) { identical(@camera, old @camera) }
+
   if @hand.grasp is :drawing(_) | :hauling(_) { return }
 
   pointed_at = if @hand.grasp is :open { @gaze } else { none }

@@ -2,7 +2,6 @@ import random
 import ./motion/bundle
 import ./motion/dancer
 import ./report { Report }
-import ./rules/door { Door }
 import ./scene/straw
 
 fn World.run(edit self, seconds: Int) {

@@ -44,13 +44,14 @@ pub type Parade {
 
 pub fn Parade.new() -> Parade {
   claim result.verdict is none and every fate in result.score.fates { fate is :uncounted }
+  claim result.purse.total() == 0 and every door: Door { result.purse.is_asking(door) }
 
   Parade {}
 }
 
 // Notes what the bear is wearing as it's led into a step, before that shakes any of it off.
 pub fn Parade.note_costume(edit self, bear: Bear) {
-  claim @verdict == old @verdict
+  claim @verdict == old @verdict and identical(@purse, old @purse)
 
   @score.lead_in(bear.costume)
 }
@@ -65,6 +66,12 @@ pub fn Parade.note(edit self, bear: Bear, stamp: Stamp?, lanterns: Size) {
   } else {
     @verdict == old @verdict
   }
+
+  // The doors go by this step, and the followers by the verdict and the lanterns.
+  claim purse.follows(old @purse, step_of(bear, stamp), bear.costume, @purse)
+  claim purse.keeps_payments(old @purse, @purse) and purse.counts_only_worn(@purse, bear.costume)
+  claim purse.pays_for_no_fallen_straw(old @purse, bear.costume, @purse)
+  claim old @verdict is not none or has_followers_gift(self, lanterns)
 
   @score.note_falls(bear.costume)
   @spins += turns_spun(bear)
@@ -91,6 +98,17 @@ pub fn Parade.note(edit self, bear: Bear, stamp: Stamp?, lanterns: Size) {
   }
 }
 
+// If the bear has arrived, the followers paid for these lanterns and the straws that never fell.
+pub spec fn has_followers_gift(parade: Parade, lanterns: Int) -> Bool {
+  if parade.verdict is some(verdict) {
+    parade.purse.collection is some(given)
+      and given.lanterns == lanterns
+      and given.pence == lanterns * verdict.kept / 1000
+  } else {
+    true
+  }
+}
+
 // How far the last step spun the bear, either way.
 fn turns_spun(bear: Bear) -> F32 {
   if bear.dancer.is_spinning() { bear.dancer.spin.abs() * street.step_seconds / tau } else { 0 }
@@ -98,6 +116,13 @@ fn turns_spun(bear: Bear) -> F32 {
 
 // The last step, as the doors see it.
 pub fn step_of(bear: Bear, stamp: Stamp?) -> Step {
+  claim every door: Door {
+    (result.doorstep == door) == (door.x - 1 <= bear.dancer.at.x <= door.x + 1)
+  }
+
+  claim result.is_firm_stamp == (stamp is some(footprint) and footprint.strength >= 0.5)
+  claim bear.dancer.is_spinning() or result.spun == 0
+
   Step {
     doorstep: door.at(bear.dancer.at.x),
     is_firm_stamp: stamp is some(footprint) and footprint.strength >= firm,

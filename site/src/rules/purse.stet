@@ -22,6 +22,9 @@ pub type Purse {
   pub readonly danced: Size = 0,
   pub readonly stayed: List<Bool>,
 } where gifts.size == Door.all.size and stayed.size == bale.size
+  // A figure is only under way at a door that's asking for it.
+  claim @danced == 0
+    or (@collection is none and @doorstep is some(door) and @gifts[Int(door)] is none)
   claim every method { keeps_payments(old self, self) }
 
 // Nobody pays twice, or takes anything back, and nobody pays into a purse that's closed.
@@ -99,11 +102,32 @@ pub spec fn follows(before: Purse, step: Step, costume: Costume, after: Purse) -
   }
 }
 
+// Once a figure has begun, every straw that it may yet be paid for is on the bear.
+pub spec fn counts_only_worn(purse: Purse, costume: Costume) -> Bool {
+  purse.danced == 0
+    or every id, place in costume.seats { place is not none or not purse.stayed[id] }
+}
+
+// Whatever the step was, a figure that goes on never wins back a straw that it has lost. A door
+// that pays has the bear on its doorstep, and only pays for straws that are on it and were never
+// lost.
+pub spec fn pays_for_no_fallen_straw(before: Purse, costume: Costume, after: Purse) -> Bool {
+  goes_on = before.danced > 0 and after.doorstep == before.doorstep
+  (not goes_on or every id in 0..bale.size { before.stayed[id] or not after.stayed[id] })
+    and every door: Door {
+      if before.gift(door) is none and after.gift(door) is some(pence) {
+        after.doorstep == door
+          and pence * 100 <= after.stayed.count(it => it)
+          and every id, place in costume.seats { place is not none or not after.stayed[id] }
+      }
+    }
+}
+
 // Notes a step, and what the bear was wearing at the end of it. Returns the door, if it has paid.
 pub fn Purse.note(edit self, step: Step, costume: Costume) -> Door? {
   claim follows(old self, step, costume, self)
+  claim counts_only_worn(self, costume) and pays_for_no_fallen_straw(old self, costume, self)
   claim @collection == old @collection
-  claim step.doorstep is not none or @danced == 0
 
   if step.doorstep != @doorstep { (@doorstep, @danced) = (step.doorstep, 0) }
   door = try @asker()
@@ -128,7 +152,7 @@ pub fn Purse.close(edit self, lanterns: Size, kept: Count) {
       and given.pence * 1000 <= lanterns * kept < (given.pence + 1) * 1000
   }
 
-  claim @gifts == old @gifts and @danced == 0
+  claim identical(self, Purse { ..old self, collection: @collection, danced: 0 })
 
   if @collection is none {
     @collection = Collection { lanterns, pence: lanterns * kept / 1000 }
