@@ -94,7 +94,7 @@ fn hint_for(world: World) -> Str {
       "Drag up toward the houses, and hold, to stamp on the spot."
     :dance if world.parade.purse.asker()?.move == :spin =>
       "Drag far up toward the houses, and hold, to spin on the spot."
-    :dance => "Drag to lead the bear to each door. Drag toward the houses to stamp, and farther to spin and win lanterns."
+    :dance => "Drag to lead the bear to the doors and the bonfire. Drag toward the houses to stamp, and farther to spin for lanterns."
     :watch if world.show.act is :dressing(_) => "The villagers are dressing a new bear."
     :watch if world.show.act is :reviewing => "The trail shows where the costume gave way."
     :watch if world.show.act is :over => "Take a new bale to start another bear."

@@ -1,6 +1,5 @@
 import random
 import ./motion/bundle
-import ./motion/dancer
 import ./report { Report }
 import ./scene/straw
 
@@ -682,14 +681,6 @@ test "the first door counts firm stamps, pays at the eighth, and never again" {
   }
 
   expect Report(world).purse == pence
-}
-
-test "a stamp is firm from half the strength of the hardest" {
-  firmness = [F32(0.499), 0.5, 1].map(strength => {
-    parade.step_of(Bear(), dancer.Stamp { at: street.up, strength }).is_firm_stamp
-  })
-
-  expect firmness == [false, true, true]
 }
 
 test "a figure outlasts a pause and a change of tools, but not leaving the doorstep" {

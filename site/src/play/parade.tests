@@ -76,6 +76,31 @@ test "spins count whichever way they go" {
   expect bear.dancer.spin < -8 and 6 < parade.spins < 7
 }
 
+test "a stamp is firm from half the strength of the hardest" {
+  stamps = [F32(0.499), 0.5, 1].map(strength => Stamp { at: street.up, strength })
+  expect stamps.map(stamp => step_of(Bear(), stamp).is_firm_stamp) == [false, true, true]
+}
+
+test "a door's spins are whole turns, either way" {
+  set_time_limit(2m)
+  var bear = Bear(), parade = Parade()
+  while bear.dancer.at.x < 11 { _ = bear.step(vec2(0.5, 0)) }
+  way: F32 = each(1, -1)
+  _ = bear.step(vec2(way, 0))
+
+  // This goes by where the bear is facing, and takes in the little that it turns as it speeds up.
+  var turns: F32 = 0
+  while parade.giver is none {
+    before = bear.dancer.facing().xz()
+    stamp = bear.step(vec2(0, -1))
+    parade.note(bear, stamp, 0)
+    after = bear.dancer.facing().xz()
+    turns += after.cross(before).atan2(after.dot(before)) / tau
+  }
+
+  expect parade.giver == :second and 3 <= turns * way < 3.06
+}
+
 test "the oldest footprints are the ones that go" {
   var parade = Parade()
   bear = Bear()
