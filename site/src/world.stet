@@ -313,6 +313,16 @@ fn World.run_show(edit self) {
 fn World.use_hand(edit self) {
   claim @has_dressed == (old @has_dressed or is_dressed_differently(old @bear, @bear))
   claim identical(@bear.dancer, old @bear.dancer)
+  claim identical(self, World {
+    ..old self,
+    bear: @bear,
+    hand: @hand,
+    mishaps: @mishaps,
+    has_dressed: @has_dressed,
+  })
+
+  claim (@hand.grasp is :leading) == (old @hand.grasp is :leading)
+  claim if old @hand.grasp is :open | :leading { identical(@bear, old @bear) }
 
   @hand.at = @camera.from_window(@pointer)
   before = @outfit()
