@@ -157,6 +157,16 @@ pub fn Bear.untie(edit self, index: Size) {
   @costume.untie(index)
 }
 
+pub fn Bear.put_back(edit self, index: Size, cord: Loop) {
+  require index <= @costume.twine.loops.size and cord.length <= @costume.twine.spare
+  claim @costume.seats == old @costume.seats
+
+  spec fitted = costume.refitted(cord, old @costume.seats)
+  claim twine.was_put_back(old @costume.twine, @costume.twine, index, fitted)
+
+  @costume.put_back(index, cord)
+}
+
 pub type Tightening = pulling | done | snapped
 
 // Only this loop has changed: it's no longer than it was, or else it has snapped and gone.

@@ -93,6 +93,26 @@ pub fn Costume.untie(edit self, index: Size) {
   @twine.untie(index)
 }
 
+// A loop as it would be now, round those of its own straws that still lie there.
+pub spec fn refitted(cord: Loop, seats: [Seat?]) -> Loop {
+  Loop { ..cord, held: seats.count(place => is_in(cord, place)) }
+}
+
+// Puts back a loop that was untied from this costume. It keeps its number, so straw that was heaped
+// over it still lies outside it. It can only have lost straws, and so is no tighter than it was.
+pub fn Costume.put_back(edit self, index: Size, cord: Loop) {
+  require index <= @twine.loops.size and cord.length <= @twine.spare
+  claim @seats == old @seats
+  claim twine.was_put_back(old @twine, @twine, index, refitted(cord, @seats))
+
+  fitted = Loop { ..cord, held: count_inside(@seats, cord) }
+  if cord.number >= @loops_tied or fitted.squeeze() > twine.breaking_squeeze {
+    panic("that loop was never on this costume")
+  }
+
+  @twine.put_back(index, fitted)
+}
+
 // Puts a force on each straw for one step. The loops slacken afterward, so a straw's fate doesn't
 // depend on the order that they're tried in.
 pub fn Costume.shake(edit self, forces: [Force]) {

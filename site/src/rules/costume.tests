@@ -105,3 +105,27 @@ test "untying or pulling the middle one of three loops leaves the others as they
   expect costume.twine.loops == [top, bottom]
   expect costume.twine.spare == 16_000 - top.length - bottom.length
 }
+
+test "a loop that's put back is as it was, and what was heaped over it still lies outside it" {
+  var costume = belted(465)
+  costume.heap(2000, on_trunk(100))
+  expect costume.tie(:trunk, 250)
+  before = copy costume
+
+  costume.untie(0)
+  costume.put_back(0, before.twine.loops[0])
+  expect costume.twine == before.twine and costume.seats == before.seats
+  expect costume.twine.loops.map(cord => cord.held) == [1000, 1001]
+}
+
+test "a loop that's put back keeps its length, round the straws that are left" {
+  var costume = belted(465)
+  (cord, spare) = (costume.twine.loops[0], costume.twine.spare)
+  costume.untie(0)
+
+  // Only the 230 roughest straws can bear this with no twine.
+  costume.shake(List.filled(bale.size, 21_200))
+  costume.put_back(0, cord)
+  expect costume.twine.loops == [Loop { ..cord, held: 230 }] and costume.twine.spare == spare
+  expect costume.worn == 230
+}

@@ -138,6 +138,19 @@ pub fn Twine.untie(edit self, index: Size) {
   @spare += @loops.remove(index).length
 }
 
+// That loop and no other has come, at that position, and all of its twine is from the ball.
+pub spec fn was_put_back(before: Twine, after: Twine, index: Size, cord: Loop) -> Bool {
+  index < after.loops.size and after.loops[index] == cord and was_untied(after, before, index)
+}
+
+pub fn Twine.put_back(edit self, index: Size, cord: Loop) {
+  require index <= @loops.size and cord.length <= @spare
+  claim was_put_back(old self, self, index, cord)
+
+  @spare -= cord.length
+  @loops.insert(index, cord)
+}
+
 // Records how many straws are left in a loop. Its length stays as it was knotted.
 pub fn Twine.set_held(edit self, index: Size, held: Count) {
   require index < @loops.size
