@@ -11,6 +11,7 @@ import ./world { World }
 // an entry in `gifts`, and `doorstep` says how things stand at the one where the bear is.
 pub data Report {
   tool: Tool,
+  can_undo: Bool,
   worn: Int,
   on_street: Int,
   spare_twine: Int,
@@ -39,6 +40,7 @@ pub fn Report.new(world: World) -> Report {
   costume = world.bear.costume
   Report {
     tool: world.tool,
+    can_undo: world.can_undo(),
     worn: costume.worn,
     on_street: costume.on_street,
     spare_twine: costume.twine.spare,

@@ -27,7 +27,15 @@ const head_start: F32 = 4
 
 // A place runs from (0, 0) to (1, 1) across the window. `want_bale` is a `new_bale`, unless the
 // player has to be asked first.
-pub type Input = point(Vec2) | press | release | choose(Tool) | want_bale | new_bale | look_at(F32?)
+pub type Input =
+  | point(Vec2)
+  | press
+  | release
+  | choose(Tool)
+  | undo
+  | want_bale
+  | new_bale
+  | look_at(F32?)
 
 // `pointer` is a place in the window, so a hand that's held still moves along with the camera.
 // The show only goes on while the tool is `watch`. `darkness` fades the picture between parades.
@@ -71,6 +79,10 @@ pub type World {
 pub fn World.new() -> World { World { bear: dresser.dressed_bear(1) } }
 
 fn World.is_players_bear(self) -> Bool { @has_dressed or @has_led }
+
+pub fn World.can_undo(self) -> Bool {
+  not (@hand.is_down or @must_ask) and @hand.history.can_undo(@bear.costume.twine)
+}
 
 // Returns what has gone wrong since it was last asked.
 pub fn World.take_mishaps(edit self) -> List<Mishap> { replace(edit @mishaps, []) }
@@ -118,6 +130,7 @@ pub fn World.apply(edit self, input: Input) {
     :point(_) | :look_at(_) | :choose(_) => false
     :press => old @tool is :untie
     :release => old @hand.grasp is :drawing(_) | :hauling(_)
+    :undo => old @can_undo()
     :want_bale | :new_bale => opens_bale
   }
 
@@ -154,6 +167,7 @@ pub fn World.apply(edit self, input: Input) {
     }
     :look_at(x) => @gaze = x
     :choose(tool) => @choose(tool)
+    :undo => if @can_undo() { @hand.undo(edit @bear) }
     :want_bale if @has_dressed and @parade.verdict is none => {
       @hand.release()
       @must_ask = true
@@ -175,6 +189,7 @@ fn World.outfit(self) -> (Count, Twine) { (@bear.costume.worn, @bear.costume.twi
 fn World.choose(edit self, tool: Tool) {
   @hand.release()
   if tool == @tool { return }
+  if tool is :watch { @hand.forget() }
   if tool is :watch and (@is_players_bear() or @show.act is not :dressing(_)) {
     @show = Show(:dancing)
   }
@@ -184,6 +199,7 @@ fn World.choose(edit self, tool: Tool) {
 
 fn World.start_over(edit self) {
   @hand.release()
+  @hand.forget()
   @bales_opened += 1
   (@bear, @parade, @crowd) = (Bear(), Parade(), Crowd())
   (@has_dressed, @has_led, @was_helped, @has_set_best) = (false, false, false, false)

@@ -1,6 +1,9 @@
 import random
+import ./motion/bone { meters }
 import ./motion/bundle
 import ./report { Report }
+import ./rules/body { Along, Limb }
+import ./rules/twine { Loop }
 import ./scene/straw
 
 fn World.run(edit self, seconds: Int) {
@@ -945,4 +948,297 @@ test "the whole bear stays below the page's words, and the drag that spins it is
       expect world.bear.costume.seats[id] is none or straw.stroke_of(stalk, 1).from.y > words
     }
   }
+}
+
+// ## Undo
+
+fn World.loops(self) -> List<Loop> { @bear.costume.twine.loops }
+
+fn World.spare(self) -> Int { @bear.costume.twine.spare }
+
+fn World.press_at(edit self, tool: Tool, place: Vec2) {
+  @apply(:choose(tool))
+  @point_at(place)
+  @apply(:press)
+}
+
+// Presses on the front of a loop.
+fn World.press_loop(edit self, tool: Tool, index: Size) {
+  cord = @loops()[index]
+  front = bundle.ring(cord, @bear.bone(cord.limb)).max_by(at => at.z) else panic("it's empty")
+  @press_at(tool, street.project(front))
+}
+
+fn World.untie_by_hand(edit self, index: Size) {
+  @press_loop(:untie, index)
+  @apply(:release)
+}
+
+// Draws twine across a limb, until it has just been thrown round it.
+fn World.draw_across(edit self, limb: Limb, at: Along) {
+  limb_bone = @bear.bone(limb)
+  middle = street.project(limb_bone.along(meters(at)))
+  across = street.project(limb_bone.axis).perpendicular().normalize_or_zero()
+  @press_at(:tie, middle - across * 0.15)
+  @point_at(middle + across * 0.01)
+  @step()
+  expect @hand.grasp is :hauling(haul) and haul.is_noted
+}
+
+// Goes on with a drag, a millimeter at a time, until the loop in hand has this length.
+fn World.haul_to(edit self, length: Int) {
+  :hauling(haul) = @hand.grasp else panic("there should be a loop in hand")
+  while @loops()[haul.index].length > length {
+    @point_at(@hand.at + vec2(0.001, 0))
+    @step()
+  }
+
+  expect @loops()[haul.index].length == length
+}
+
+fn World.tie_by_hand(edit self, limb: Limb, at: Along, length: Int) {
+  @draw_across(limb, at)
+  @haul_to(length)
+  @apply(:release)
+}
+
+fn World.pull_by_hand(edit self, index: Size, length: Int) {
+  @press_loop(:tie, index)
+  @haul_to(length)
+  @apply(:release)
+}
+
+// Goes on with a drag until the loop in hand snaps, and doesn't let go.
+fn World.haul_until_snapped(edit self) {
+  @point_at(@hand.at + vec2(3, 0))
+  @run(1)
+  expect @take_mishaps() == [:snapped]
+}
+
+// The report offers no Undo, and asking for one anyway changes nothing.
+fn World.has_no_undo(self) -> Bool {
+  var asked = copy self
+  asked.apply(:undo)
+  not Report(self).can_undo and asked.bear.costume == @bear.costume and asked.hand == @hand
+}
+
+fn World.take_back(edit self) {
+  before = Report(self)
+  expect before.can_undo
+  @apply(:undo)
+  after = Report(self)
+  expect after == Report { ..before, spare_twine: after.spare_twine, can_undo: after.can_undo }
+}
+
+// A new bale, with 1,377 straws on the trunk and a belt of 1,891 millimeters.
+fn belted_by_hand() -> World {
+  var world = World()
+  world.apply(:new_bale)
+  world.heap_by_hand(80)
+  world.run(2)
+  world.tie_by_hand(:trunk, 330, 1891)
+  world
+}
+
+test "Undo lets a pull out again, and then takes off the loop that one drag tied and pulled" {
+  var world = belted_by_hand()
+  (belt, seats) = (world.loops()[0], copy world.bear.costume.seats)
+  world.pull_by_hand(0, 1720)
+  expect world.spare() == 14_280
+
+  world.take_back()
+  expect world.loops() == [belt] and world.spare() == 14_109
+  world.take_back()
+  expect world.loops().is_empty() and world.spare() == 16_000 and world.has_no_undo()
+  world.run(1)
+  expect world.bear.costume.worn == 1377 and world.bear.costume.seats == seats
+}
+
+test "one Undo puts back an untied loop, whatever changed nothing since, and the bear stays yours" {
+  var world = World()
+  world.apply(:choose(:untie))
+  before = world.bear.costume.twine
+  expect (before.loops.size, before.spare, before.loops[0].length) == (12, 3048, 1945)
+  expect world.has_no_undo()
+
+  world.untie_by_hand(0)
+  expect world.spare() == 4993
+
+  // A loop is held but not pulled, and then the sky is touched with each tool.
+  world.press_loop(:tie, 0)
+  world.run(1)
+  for tool in [Tool.heap, :tie, :untie] {
+    world.press_at(tool, vec2(2, -3))
+    world.step()
+    world.apply(:release)
+  }
+
+  world.take_back()
+  expect world.bear.costume.twine == before and world.tool == :untie and world.has_no_undo()
+  world.apply(:want_bale)
+  expect world.take_question()
+}
+
+test "waiting, the map and another tool lose nothing, and each Undo goes one farther back" {
+  set_time_limit(2m)
+  var world = World()
+  world.apply(:choose(:untie))
+  before = world.loops()
+  world.untie_by_hand(0)
+  world.tie_by_hand(:left_arm, 380, 1000)
+  expect world.spare() == 3993 and world.loops()[..11] == before[1..]
+
+  world.run(10)
+  world.apply(:look_at(20))
+  world.run(1)
+  world.apply(:look_at(none))
+  for tool in [Tool.dance, :heap] {
+    world.apply(:choose(tool))
+    world.run(1)
+  }
+
+  world.take_back()
+  expect world.spare() == 4993 and world.loops() == before[1..]
+  world.take_back()
+  expect world.spare() == 3048 and world.loops() == before and world.has_no_undo()
+}
+
+test "heaping leaves nothing to take back, and that straw stays outside a belt that's put back" {
+  var world = belted_by_hand()
+  belt = world.loops()[0]
+  world.heap_by_hand(16)
+  for _ in 0..11 { expect world.bear.heap(:trunk, 330) }
+  expect world.bear.costume.worn == 1377 + 300 and world.has_no_undo()
+
+  world.untie_by_hand(0)
+  world.take_back()
+  expect world.loops() == [belt] and belt.squeeze() > 0 and world.has_no_undo()
+  seats = world.bear.costume.seats.filter_map(place => place)
+  expect seats.count(seat => seat.beneath >= 1377 and not seat.is_inside(belt)) == 300
+}
+
+test "a belt goes back at its length round those of its straws that are left" {
+  set_time_limit(2m)
+  var world = World()
+  world.apply(:new_bale)
+  world.heap_by_hand(200)
+  for _ in 0..2 { world.step() }
+  expect world.bear.tie(:trunk, 329)
+  tightness = bundle.tightness(Loop { ..world.loops()[0], length: 2439 })
+  while world.bear.tighten(0, tightness) is :pulling {}
+  world.run(2)
+  belt = world.loops()[0]
+  expect (world.bear.costume.worn, belt.length) == (2897, 2439)
+
+  world.untie_by_hand(0)
+  world.run(2)
+  expect world.bear.costume.worn == 2646
+  world.take_back()
+  world.run(1)
+  expect world.loops() == [Loop { ..belt, held: belt.held - (2897 - 2646) }]
+  expect world.bear.costume.worn == 2646
+}
+
+test "leading the bear, choosing Watch and taking a new bale each leave nothing to take back" {
+  var world = belted_by_hand()
+  expect not world.has_no_undo()
+  for input in each<List<Input>>([:choose(:dance), :press], [:choose(:watch)], [:new_bale]) {
+    world.apply(input)
+  }
+
+  world.step()
+  world.apply(:release)
+  expect world.has_no_undo()
+  world.apply(:choose(:tie))
+  expect world.has_no_undo()
+}
+
+test "what the villagers tied while dressing a bear can't be taken back" {
+  var world = interrupted(400, :tie)
+  expect world.loops().size > 1 and world.has_no_undo()
+}
+
+test "Undo waits for the answer about a new bale, even in the frame that asks" {
+  var world = belted_by_hand()
+  world.apply(:want_bale)
+  expect world.has_no_undo()
+  expect world.take_question()
+  world.take_back()
+  expect world.loops().is_empty()
+}
+
+test "Undo leaves a figure and the purse as they are, and does nothing in the middle of a pull" {
+  set_time_limit(5m)
+  var world = World()
+  while Report(world).doorstep != "2 of 3 spins" { world.step() }
+  world.apply(:choose(:tie))
+  world.run(3)
+  (pale, danced) = (world.loops()[9], world.parade.purse.danced)
+  expect bundle.tightness(pale) < 0.1
+
+  world.pull_by_hand(9, pale.length - 180)
+  world.take_back()
+  expect world.loops()[9] == pale and world.parade.purse.danced == danced
+  expect Report(world).doorstep == "2 of 3 spins" and Report(world).purse == 35
+
+  world.pull_by_hand(9, pale.length - 30)
+  world.press_loop(:tie, 9)
+  world.haul_to(pale.length - 60)
+  expect world.has_no_undo()
+  world.apply(:undo)
+  world.haul_to(pale.length - 90)
+  world.apply(:release)
+  world.take_back()
+  expect world.loops()[9].length == pale.length - 30
+}
+
+test "a touch with nothing in its grasp still holds Undo back until it's lifted" {
+  var world = belted_by_hand()
+  world.press_loop(:untie, 0)
+  world.step()
+  expect world.loops().is_empty() and world.has_no_undo()
+  world.apply(:release)
+  expect not world.has_no_undo()
+}
+
+test "a snap can't be taken back, and nor can what was done to that loop before" {
+  var world = belted_by_hand()
+  world.pull_by_hand(0, 1800)
+  world.press_loop(:tie, 0)
+  world.haul_until_snapped()
+  world.apply(:release)
+  expect world.bear.costume.twine.snapped > 1600 and world.has_no_undo()
+}
+
+test "Undo passes over a snap, and finds the loop before it though that has moved up the list" {
+  var world = World()
+  world.apply(:choose(:tie))
+  before = world.loops()
+  world.pull_by_hand(5, before[5].length - 10)
+  world.press_loop(:tie, 0)
+  world.haul_until_snapped()
+  expect world.has_no_undo()
+
+  world.apply(:release)
+  snapped = world.bear.costume.twine.snapped
+  world.take_back()
+  expect world.loops() == before[1..] and world.spare() == 3048 + 1945 - snapped
+  expect world.has_no_undo()
+}
+
+test "Undo passes over a loop whose twine has since been snapped" {
+  var world = World()
+  world.apply(:choose(:untie))
+  before = world.loops()
+  world.untie_by_hand(11)
+  world.untie_by_hand(0)
+  while world.spare() >= 1945 {
+    world.draw_across(:left_thigh, 380)
+    world.haul_until_snapped()
+    world.apply(:release)
+  }
+
+  // There's too little for the waist loop, but enough for the shin's.
+  world.take_back()
+  expect world.loops() == before[1..] and world.has_no_undo()
 }

@@ -7,6 +7,7 @@ import ../rules/bale
 import ../rules/twine { Loop }
 import ../street { project }
 import ./aim
+import ./history { History }
 
 // Any limb, large or small, takes about this many steps to cover.
 const steps_to_cover = 80
@@ -23,13 +24,20 @@ pub type Tool = heap | tie | untie | dance | watch
 pub type Mishap = no_straw | no_twine | snapped
 
 // An effort of 1 makes a loop as tight as it can be. It grows with the hand's distance from the
-// loop, and would be 0 at the distance `slack`.
-pub data Haul { index: Size, slack: F32 }
+// loop, and would be 0 at the distance `slack`. It `is_noted` once the history has this drag.
+pub data Haul { index: Size, slack: F32, is_noted: Bool = false }
 
 pub type Grasp = open | heaping | drawing(from: Vec2) | hauling(Haul) | leading
 
-// `at` is a place in the picture.
-pub type Hand { pub at: Vec2 = Vec2.zero(), pub readonly grasp: Grasp = :open }
+// `at` is a place in the picture. The hand `is_down` throughout a drag or a touch, even when it has
+// nothing in its grasp.
+pub type Hand {
+  pub at: Vec2 = Vec2.zero(),
+  pub readonly grasp: Grasp = :open,
+  pub readonly is_down: Bool = false,
+  pub readonly history: History = History(),
+}
+  claim @is_down or @grasp is :open
 
 pub fn Hand.new() -> Hand { Hand {} }
 
@@ -52,7 +60,12 @@ pub fn Hand.press(edit self, tool: Tool, edit bear: Bear) {
   claim bear.costume.seats == old bear.costume.seats
 
   touched = aim.loop_near(bear, @at)
-  if tool is :untie and touched is some(index) { bear.untie(index) }
+  if tool is :untie and touched is some(index) {
+    @history.note(:untied, bear.costume.twine.loops[index])
+    bear.untie(index)
+  }
+
+  @is_down = true
   @grasp = match tool {
     :heap => :heaping
     :tie => if touched is some(index) { @take_hold(index, bear) } else { :drawing(@at) }
@@ -61,7 +74,15 @@ pub fn Hand.press(edit self, tool: Tool, edit bear: Bear) {
   }
 }
 
-pub fn Hand.release(edit self) { @grasp = :open }
+pub fn Hand.release(edit self) { (@grasp, @is_down) = (:open, false) }
+
+pub fn Hand.forget(edit self) { @history = History() }
+
+pub fn Hand.undo(edit self, edit bear: Bear) {
+  proved require not @is_down
+
+  @history.undo(edit bear)
+}
 
 // Taking hold of a loop again goes on from the tightness that it has.
 fn Hand.take_hold(self, index: Size, bear: Bear) -> Grasp {
@@ -117,14 +138,16 @@ pub fn Hand.step(edit self, edit bear: Bear) -> Mishap? {
     :open | :leading => none
   }
 
-  if mishap is not none { @release() }
+  if @grasp is :leading { @forget() }
+  if mishap is not none { @grasp = :open }
   mishap
 }
 
-fn Hand.heap(self, edit bear: Bear) -> Mishap? {
+fn Hand.heap(edit self, edit bear: Bear) -> Mishap? {
   spot = try aim.spot_near(bear, @at)
   for _ in 0..spot.limb.load / steps_to_cover {
     if not bear.heap(spot.limb, spot.at) { return :no_straw }
+    @forget()
   }
 
   none
@@ -135,12 +158,20 @@ fn Hand.draw_twine(edit self, from: Vec2, edit bear: Bear) -> Mishap? {
   spot = try aim.spot_crossed(bear, from, @at)
   index = bear.costume.twine.loops.size
   if not bear.tie(spot.limb, spot.at) { return :no_twine }
-  @grasp = :hauling(Haul { index, slack: bear.bundle(spot.limb).radius() })
+  @history.note(:tied, bear.costume.twine.loops[index])
+  @grasp = :hauling(Haul { index, slack: bear.bundle(spot.limb).radius(), is_noted: true })
   none
 }
 
-fn Hand.pull_twine(self, haul: Haul, edit bear: Bear) -> Mishap? {
+fn Hand.pull_twine(edit self, haul: Haul, edit bear: Bear) -> Mishap? {
   effort = @effort(haul, bear)
   wanted = if effort < snapping_effort { min(effort, 1) } else { effort }
-  if bear.tighten(haul.index, wanted) is :snapped { :snapped } else { none }
+  cord = bear.costume.twine.loops[haul.index]
+  if bear.tighten(haul.index, wanted) is :snapped { return :snapped }
+  if not haul.is_noted and bear.costume.twine.loops[haul.index].length < cord.length {
+    @history.note(:pulled, cord)
+    @grasp = :hauling(Haul { ..haul, is_noted: true })
+  }
+
+  none
 }
