@@ -48,11 +48,15 @@ h1 { margin: 0; font: italic clamp(1rem, 2.6vw, 1.6rem) var(--font-heading); col
 .tally .lanterns { min-width: 3.7em; }
 .tally .purse { min-width: 4ch; }
 
-footer { bottom: 0; flex-direction: column; align-items: center; gap: 0.35rem; padding: 0.6rem; }
-.hint { margin: 0; padding: 0.2rem 0.9rem; border-radius: 1rem; background: var(--panel); text-align: center; }
+/* The tools are in the middle, under the bear, and Undo is to one side of both. */
+footer { bottom: 0; display: grid; grid-template: "hint hint hint" ". tools undo" / 1fr auto 1fr; place-items: end center; gap: 0.35rem; padding: 0.6rem; }
+.hint { grid-area: hint; margin: 0; padding: 0.2rem 0.9rem; border-radius: 1rem; background: var(--panel); text-align: center; }
 
-.toolbar { display: flex; gap: 0.15rem; padding: 0.3rem; border-radius: 0.9rem; background: var(--panel); pointer-events: auto; }
-.toolbar button { color: inherit; white-space: nowrap; }
+.toolbar, .undo { display: flex; border-radius: 0.9rem; background: var(--panel); pointer-events: auto; }
+.toolbar { grid-area: tools; align-self: stretch; align-items: center; gap: 0.15rem; padding: 0.3rem; }
+.undo { grid-area: undo; place-self: stretch start; }
+.undo button { min-width: 3rem; min-height: 2.75rem; height: auto; border-radius: inherit; touch-action: manipulation; }
+.toolbar button, .undo button { color: inherit; white-space: nowrap; }
 .toolbar button[aria-pressed="true"] { background: var(--gold); color: #2b1a08; }
 
 /* A figure's progress and the card are never shown together. In a wide window they go to one side
@@ -69,7 +73,7 @@ footer { bottom: 0; flex-direction: column; align-items: center; gap: 0.35rem; p
 
 @media (max-width: 48rem) {
   .hint { font-size: 0.8rem; }
-  .toolbar button { flex-direction: column; gap: 0.15rem; height: auto; padding: 0.4rem 0.55rem; font-size: 0.75rem; }
+  .toolbar button, .undo button { flex-direction: column; gap: 0.15rem; height: auto; padding: 0.4rem 0.55rem; font-size: 0.75rem; }
 }
 
 @media (max-width: 48rem) or (max-height: 30rem) {
@@ -90,4 +94,15 @@ footer { bottom: 0; flex-direction: column; align-items: center; gap: 0.35rem; p
   .tally { flex: 0 1 26rem; justify-content: space-between; gap: 0.3rem; }
   .news { min-height: 1.9rem; }
   .toasts { --toasts-inset: auto 1rem 4.4rem auto; }
+}
+
+/* Here the tools fill their row, so Undo goes beside the hint, and toasts leave room for it. */
+@media (max-width: 28rem) {
+  footer { grid-template: "hint undo" "tools tools" / minmax(0, 1fr) auto; }
+  .hint { padding-inline: 0.5rem; }
+  .undo { align-self: end; }
+}
+
+@media (max-aspect-ratio: 13/10) and (max-width: 28rem) {
+  .toasts { --toasts-inset: auto 4.1rem 4.4rem 0.6rem; max-width: calc(100vw - 4.7rem); }
 }

@@ -7,7 +7,7 @@ import widgets/shortcuts
 import widgets/toasts
 import widgets/tooltips
 import ./page/session
-import ./page/toolbar { Toolbar }
+import ./page/toolbar { Toolbar, UndoButton }
 import ./page/trail_map { TrailMap }
 import ./play/crowd
 import ./report { Report }
@@ -17,10 +17,13 @@ const config = site.Config { wasm: ["site/src/engine"] }
 view Page() {
   var listener = shortcuts.Listener()
 
-  <main
-    class="dark"
-    on.keydown={if @listener.press(event, toolbar.commands) is some(input) { session.send(input) }}
-  >
+  // There's no redo, so a key that's held down mustn't take everything back.
+  fn press_key(event: KeyEvent) {
+    input = @listener.press(event, toolbar.commands) else return
+    if not (input is :undo and event.repeat) { session.send(input) }
+  }
+
+  <main class="dark" on.keydown={press_key(event)}>
     <Stage/>
     <header>
       <h1>"The Straw Bear Dances"</h1>
@@ -38,6 +41,7 @@ view Page() {
       <footer>
         <p class="hint" role="status">{report.hint}</p>
         <Toolbar tool={report.tool}/>
+        <UndoButton can_undo={report.can_undo}/>
       </footer>
     }
     <dialog.ConfirmDialog/>

@@ -140,11 +140,11 @@ test "the player heaps straw on a bare figure, ties it, and snaps the twine" {
 }
 
 // A bare figure with the heaping tool, on a touch screen that draws nothing.
-fn open_bare_figure() -> BrowserTab {
+fn open_bare_figure(width: Int = 800, height: Int = 460) -> BrowserTab {
   tab = open_blank_tab()
   tab.add_gpu()
   tab.add_touch_screen()
-  tab.resize(800, 460)
+  tab.resize(width, height)
   tab.set_frame_rate(15)
   tab.set_gpu_drawing(false)
   tab.visit("/")
@@ -443,14 +443,15 @@ test "the tools and the tally fit a phone" {
 
 const windows: List<(Int, Int)> = [
   (740, 340), (568, 320), (667, 375), (844, 390), (600, 600), (700, 500), (360, 640), (390, 844),
-  (769, 1024), (1280, 720), (320, 568), (320, 640), (360, 700),
+  (769, 1024), (1280, 720), (320, 568), (320, 640), (360, 700), (448, 800), (449, 800),
 ]
 
 // Each figure of the tally is on one line, and nothing that's in the window overlaps anything else.
 fn expect_tidy(tab: BrowserTab, width: Int, height: Int) {
   expect tab.bounding_boxes(css(".tally dt, .tally dd")).all(box => box.height < 30)
-  boxes =
-    tab.bounding_boxes(css("h1, .trail-map, .tally div, .doorstep, .outcome, .hint, .toolbar"))
+  boxes = tab.bounding_boxes(
+    css("h1, .trail-map, .tally div, .doorstep, .outcome, .hint, .toolbar, .undo")
+  )
   for index, box in boxes {
     expect box.x >= 0 and box.x + box.width <= F64(width)
     expect box.y >= 0 and box.y + box.height <= F64(height)
@@ -642,4 +643,126 @@ test "with nonsense saved and no room to save, play goes on, and a new best outl
   tab.click("New bale")
   tab.click("Dance")
   expect spin_to_bonfire(tab) == "0p Best 14p"
+}
+
+// ## Undo
+
+fn twine_left(tab: BrowserTab) -> Text {
+  wait(200ms)
+  tally(tab)[2]
+}
+
+fn touch_at(tab: BrowserTab, x: Int, y: Int) {
+  hold_at(tab, x, y)
+  tab.pointer_up()
+  wait(100ms)
+}
+
+test "the button puts back the villagers' waist loop, and then there's nothing to take back" {
+  set_time_limit(5m)
+  tab = open_undrawn(1100, 640)
+  tab.click("Untie")
+  wait(2s)
+  expect twine_left(tab) == "3.0 m" and tab.is_disabled("Undo")
+  touch_at(tab, 550, 342)
+  touch_at(tab, 800, 120)
+  expect twine_left(tab) == "5.0 m"
+
+  tab.click("Undo")
+  expect twine_left(tab) == "3.0 m" and tab.is_disabled("Undo")
+  tab.press("z")
+  expect twine_left(tab) == "3.0 m" and tab.attribute("Untie", "aria-pressed") == "true"
+
+  // The keys still work, though the button that had the focus is disabled.
+  tab.press("n")
+  expect is_asking(tab)
+}
+
+test "Z waits for the answer about a new bale, and keeping the bear loses nothing" {
+  set_time_limit(5m)
+  tab = open_belted_figure()
+  before = tally(tab)
+  tab.click("New bale")
+  expect is_asking(tab)
+  tab.press("z")
+  expect is_asking(tab)
+  tab.click("Keep my bear")
+  expect not is_asking(tab) and tally(tab) == before and before[2] != "16.0 m"
+
+  tab.press("z")
+  expect twine_left(tab) == "16.0 m" and tally(tab)[0] == before[0]
+}
+
+test "Z does nothing in the middle of a pull, and holding it down takes back just one loop" {
+  set_time_limit(5m)
+  tab = open_belted_figure()
+  belted = twine_left(tab)
+  hold_at(tab, 380, 200)
+  tab.point_at(css("canvas"), 420, 200)
+  slack = twine_left(tab)
+  tab.press("z")
+  expect twine_left(tab) == slack and slack != belted and tab.is_disabled("Undo")
+  tab.point_at(css("canvas"), 510, 200)
+  wait(500ms)
+  expect tab.is_visible("That's tight! Let go before it snaps.")
+  tab.pointer_up()
+  expect twine_left(tab) > slack
+
+  tab.key_down("z")
+  for _ in 0..3 { tab.key_repeat("z") }
+  expect twine_left(tab) == belted and not tab.is_disabled("Undo")
+}
+
+test "whatever the window, Undo is easy to touch, and takes a loop off and does nothing else" {
+  set_time_limit(10m)
+  (width, height) = each((320, 640), (700, 340), (1100, 640))
+  (tab, canvas) = (open_bare_figure(width: width, height: height), css("canvas"))
+  meter = min(F64(height), F64(width) / 0.7) / 3.9
+  (middle, belly) = (F64(width) / 2, F64(height) * 0.77 - 1.05 * meter)
+  tab.finger_down(canvas, middle, belly)
+  wait(300ms)
+  tab.finger_up()
+  tab.tap("Tie")
+  wait(100ms)
+  before = tally(tab)
+  tab.finger_down(canvas, middle - 0.5 * meter, belly)
+  tab.finger_move(canvas, middle + 0.5 * meter, belly)
+  wait(500ms)
+  tab.finger_up()
+  expect twine_left(tab) != "16.0 m" and before[0] != "0"
+  expect_tidy(tab, width, height)
+
+  // A touch that got through to the canvas would lead the bear. The second finds Undo disabled.
+  tab.tap("Dance")
+  for _ in 0..2 {
+    tab.finger_down(css(".undo"), 24, 22)
+    wait(300ms)
+    tab.finger_up()
+    wait(300ms)
+    expect tally(tab) == before and tab.attribute(css(".trail-map circle"), "cx") == "0"
+    expect tab.is_disabled("Undo") and tab.attribute("Dance", "aria-pressed") == "true"
+  }
+}
+
+test "whatever the window's shape, Undo is large enough, and clear of the bear's loops and a toast" {
+  set_time_limit(10m)
+  tab = open_belted_figure()
+  hold_at(tab, 380, 200)
+  tab.point_at(css("canvas"), 700, 200)
+  wait(1s)
+  tab.pointer_up()
+  expect tab.is_visible("The twine snapped, and that length is lost.")
+  for (width, height) in windows + [(480, 320)] {
+    tab.resize(width, height)
+    box = tab.bounding_box("Undo")
+    expect box.width >= 44 and box.height >= 44
+    expect not box.overlaps(tab.bounding_box(css(".toasts")))
+
+    // The legs' loops reach about half a meter to the side. The arms' reach twice as far, but are
+    // well above the ground, even on the near side of the street.
+    meter = min(F64(height), F64(width) / 0.7) / 3.9
+    beside = (box.x - F64(width) / 2) / meter
+    above = (F64(height) * 0.77 - box.y) / meter
+    expect beside > 1.1 or (beside > 0.6 and above < 0.3)
+  }
 }

@@ -20,6 +20,7 @@ pub var latest: Report? = none
 var inputs: List<Input> = []
 
 pub fn send(input: Input) {
+  if input is :undo and ask_for_bale.running { return }
   if @has_gpu == true { @inputs.push(input) }
 }
 

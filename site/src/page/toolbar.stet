@@ -1,4 +1,4 @@
-// The row of tools, and their keys.
+// The row of tools, the Undo button, and their keys.
 import icons { Icon }
 import widgets/shortcuts { Command, Keys }
 import ../play/hand { Tool }
@@ -14,8 +14,13 @@ table Button | label: Str | keys: Keys | icon: icons.Drawing | input: Input {
   watch      | "Watch"    | "5"        | icons.eye           | :choose(:watch)
 }
 
-pub const commands: List<Command<Input>> =
-  Button.all.map(button => Command { id: button.input, label: button.label, keys: button.keys })
+const undo: Command<Input> = Command { id: :undo, label: "Undo", keys: "z" }
+
+pub const commands: List<Command<Input>> = Button.all.map(button => Command {
+  id: button.input,
+  label: button.label,
+  keys: button.keys,
+}) + [undo]
 
 pub view Toolbar(tool: Tool) {
   <div class="toolbar" role="group" aria-label="Tools">
@@ -31,5 +36,21 @@ pub view Toolbar(tool: Tool) {
         {button.label}
       </button>
     }
+  </div>
+}
+
+// It has a panel of its own, which keeps a touch from reaching the canvas while it's disabled.
+pub view UndoButton(can_undo: Bool) {
+  <div class="undo">
+    <button
+      class="ghost"
+      disabled={not can_undo}
+      data-tip={undo.label}
+      data-tip-keys={undo.keys}
+      on.click={session.send(undo.id)}
+    >
+      <Icon name={icons.undo_2}/>
+      {undo.label}
+    </button>
   </div>
 }
