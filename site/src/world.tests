@@ -1242,3 +1242,71 @@ test "Undo passes over a loop whose twine has since been snapped" {
   world.take_back()
   expect world.loops() == before[1..] and world.has_no_undo()
 }
+
+// A loop's number, limb, place and length.
+type Knot = (Int, Limb, Int, Int)
+
+fn World.knots(self) -> List<Knot> {
+  @loops().map(cord => (cord.number, cord.limb, Int(cord.at), Int(cord.length)))
+}
+
+// A plain account of Undo, which copies all of the knots before each drag that changes any.
+data Album { pages: List<List<Knot>> = [] }
+
+// A loop that has snapped was never there, so the drags that only changed it changed nothing.
+fn Album.strike_out(edit self, number: Int, now: List<Knot>) {
+  pages = @pages.map(page => page.filter(knot => knot.0 != number)) + [now]
+  @pages.clear()
+  for index, page in pages[..pages.size - 1] {
+    if page != pages[index + 1] { @pages.push(page) }
+  }
+}
+
+fn Album.watch_drag(edit self, edit world: World, edit rng: random.Rng) {
+  (before, was) = (world.knots(), copy world.bear.costume)
+  tool = [Tool.tie, :tie, :tie, :tie, :tie, :untie, :untie, :untie, :heap, :dance][rng.below(10)]
+  if before.is_empty() or rng.below(3) == 0 {
+    world.press_at(tool, street.project(world.bear.waist()) - vec2(0.6, F32(rng.float()) * 2 - 1))
+  } else {
+    world.press_loop(tool, rng.below(before.size))
+  }
+
+  world.point_at(world.hand.at + vec2(F32(rng.float()) * 1.3, 0))
+  for _ in 0..rng.between(1, 25) { world.step() }
+  world.apply(:release)
+
+  (now, costume) = (world.knots(), world.bear.costume)
+  is_heaped = List.filled_by(4000, id => was.seats[id] is none and costume.seats[id] is not none)
+  if tool is :dance or is_heaped.has(true) {
+    @pages.clear()
+  } else if costume.twine.snapped > was.twine.snapped {
+    if before.first_where(knot => not now.has(knot)) is some(gone) { @strike_out(gone.0, now) }
+  } else if now != before {
+    @pages.push(before)
+  }
+}
+
+test "whatever the player does, each Undo turns back one page of an album of the loops" {
+  set_time_limit(5m)
+  var rng = random.new(each(0..24)), world = World(), album = Album {}
+  world.apply(:choose(:tie))
+  for _ in 0..60 {
+    if rng.below(3) > 0 {
+      album.watch_drag(edit world, edit rng)
+      continue
+    }
+
+    // The album can't pass over a page that needs too much twine, so another test has that.
+    left = 16_000 - world.bear.costume.twine.snapped
+    if (album.pages.last()?.sum(knot => knot.3) else 0) > left { return }
+
+    if album.pages.pop() is some(page) {
+      seats = copy world.bear.costume.seats
+      world.take_back()
+      expect world.knots() == page and world.spare() == left - page.sum(knot => knot.3)
+      expect world.bear.costume.seats == seats
+    } else {
+      expect world.has_no_undo()
+    }
+  }
+}
