@@ -5,6 +5,7 @@ import ./motion/bear { Bear }
 import ./play/crowd { Crowd }
 import ./play/dresser { Dresser }
 import ./play/hand { Hand, Mishap, Tool }
+import ./play/history
 import ./play/lead
 import ./play/parade { Parade }
 import ./play/show { Show }
@@ -12,7 +13,7 @@ import ./rules/bale { Count }
 import ./rules/door { Door }
 import ./rules/purse
 import ./rules/score
-import ./rules/twine { Twine }
+import ./rules/twine { Loop, Twine }
 import ./street
 
 // The window shows this many meters from top to bottom.
@@ -68,6 +69,8 @@ pub type World {
   claim @tool is not :watch or @hand.grasp is :open
   // The villagers only ever dress a bear of their own.
   claim not (@tool is :watch and @show.act is :dressing(_) and (@has_dressed or @has_led))
+  // There's only anything to take back on a bear that the player has worked on, and still has.
+  claim @hand.history.changes.is_empty() or (@has_dressed and @tool is not :watch)
   // A straw that's off the bear never counts as having survived.
   claim every id, fate in @parade.score.fates {
     fate is not :kept or @bear.costume.seats[id] is not none
@@ -134,6 +137,31 @@ pub fn World.apply(edit self, input: Input) {
     :want_bale | :new_bale => opens_bale
   }
 
+  // Undo takes back the latest change that it can, unless there's a drag or a question under way.
+  claim if input is :undo {
+    if not (old @hand.is_down or old @must_ask)
+        and (old @hand.history).can_undo(old @bear.costume.twine) {
+      history.went_back(old @hand.history, old @bear.costume.twine, @hand.history, @bear.costume)
+    } else {
+      identical(self, old self)
+    }
+  }
+
+  // It moves no straw, wins back no snapped twine, and changes at most one loop and nothing else.
+  claim if input is :undo {
+    identical(self, World { ..old self, bear: @bear, hand: @hand })
+      and @bear.costume.seats == old @bear.costume.seats
+      and @bear.costume.twine.snapped == old @bear.costume.twine.snapped
+      and differ_by_one_loop(old @bear.costume.twine.loops, @bear.costume.twine.loops)
+  }
+
+  // Watch and a new bale leave nothing to take back, and the map and the other tools lose nothing.
+  claim if opens_bale or input is :choose(:watch) {
+    @hand.history.changes.is_empty()
+  } else {
+    input is :press | :release | :undo or @hand.history == old @hand.history
+  }
+
   // Any change to the straw or the twine makes the bear the player's, and it stays theirs.
   claim if not opens_bale {
     @has_dressed == (old @has_dressed or is_dressed_differently(old @bear, @bear))
@@ -156,9 +184,9 @@ pub fn World.apply(edit self, input: Input) {
         @tool = if @show.act is :dressing(_) { :heap } else { :dance }
       }
 
-      before = @outfit()
+      before = outfit_of(@bear)
       @hand.press(@tool, edit @bear)
-      if @outfit() != before { @has_dressed = true }
+      if outfit_of(@bear) != before { @has_dressed = true }
     }
     :release => {
       // A flick can begin and end between two steps, and should still count.
@@ -179,12 +207,21 @@ pub fn World.apply(edit self, input: Input) {
   }
 }
 
+spec fn differ_by_one_loop(before: [Loop], after: [Loop]) -> Bool {
+  before == after
+    or (any index in 0..after.size { after.without(index) == before })
+    or any index in 0..before.size {
+      after == before.without(index)
+        or (after.size == before.size and after.without(index) == before.without(index))
+    }
+}
+
 spec fn is_dressed_differently(before: Bear, after: Bear) -> Bool {
   after.costume.seats != before.costume.seats or after.costume.twine != before.costume.twine
 }
 
 // The hand takes no straw off, so this changes whenever it does anything to the costume.
-fn World.outfit(self) -> (Count, Twine) { (@bear.costume.worn, @bear.costume.twine) }
+fn outfit_of(wearer: Bear) -> (Count, Twine) { (wearer.costume.worn, wearer.costume.twine) }
 
 fn World.choose(edit self, tool: Tool) {
   @hand.release()
@@ -341,9 +378,9 @@ fn World.use_hand(edit self) {
   claim if old @hand.grasp is :open | :leading { identical(@bear, old @bear) }
 
   @hand.at = @camera.from_window(@pointer)
-  before = @outfit()
+  before = outfit_of(@bear)
   if @hand.step(edit @bear) is some(mishap) { @mishaps.push(mishap) }
-  if @outfit() != before { @has_dressed = true }
+  if outfit_of(@bear) != before { @has_dressed = true }
 }
 
 fn World.is_bear_led(self) -> Bool {

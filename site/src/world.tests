@@ -3,7 +3,6 @@ import ./motion/bone { meters }
 import ./motion/bundle
 import ./report { Report }
 import ./rules/body { Along, Limb }
-import ./rules/twine { Loop }
 import ./scene/straw
 
 fn World.run(edit self, seconds: Int) {

@@ -7,7 +7,7 @@ import ../rules/bale
 import ../rules/twine { Loop }
 import ../street { project }
 import ./aim
-import ./history { History }
+import ./history { History, has_noted }
 
 // Any limb, large or small, takes about this many steps to cover.
 const steps_to_cover = 80
@@ -59,6 +59,13 @@ pub fn Hand.press(edit self, tool: Tool, edit bear: Bear) {
   claim holds_real_loop(self, bear)
   claim bear.costume.seats == old bear.costume.seats
 
+  // A press is only remembered if it unties a loop.
+  claim if tool is :untie and pointed_at is some(index) {
+    has_noted(old @history, @history, :untied, (old bear.costume.twine.loops)[index])
+  } else {
+    @history == old @history
+  }
+
   touched = aim.loop_near(bear, @at)
   if tool is :untie and touched is some(index) {
     @history.note(:untied, bear.costume.twine.loops[index])
@@ -79,7 +86,7 @@ pub fn Hand.release(edit self) { (@grasp, @is_down) = (:open, false) }
 pub fn Hand.forget(edit self) { @history = History() }
 
 pub fn Hand.undo(edit self, edit bear: Bear) {
-  proved require not @is_down
+  proved require not @is_down and @history.can_undo(bear.costume.twine)
 
   @history.undo(edit bear)
 }
@@ -131,6 +138,25 @@ pub fn Hand.step(edit self, edit bear: Bear) -> Mishap? {
     }
   }
 
+  // Leading the bear or heaping any straw leaves nothing to take back. A drag with twine is
+  // remembered when it ties a loop, or first shortens one, and nothing else is.
+  claim match old @grasp {
+    :leading => @history.changes.is_empty()
+    :heaping if bear.costume.worn > old bear.costume.worn => @history.changes.is_empty()
+    :drawing(_) if @grasp is :hauling(haul) => haul.is_noted
+      and has_noted(old @history, @history, :tied, bear.costume.twine.loops[haul.index])
+    :hauling(held) if @grasp is :hauling(haul) => {
+      is_first = not held.is_noted and bear.costume.twine.loops != loops
+      haul.is_noted == (held.is_noted or is_first)
+        and if is_first {
+          has_noted(old @history, @history, :pulled, loops[held.index])
+        } else {
+          @history == old @history
+        }
+    }
+    else => @history == old @history
+  }
+
   mishap = match @grasp {
     :heaping => @heap(edit bear)
     :drawing(from) => @draw_twine(from, edit bear)
@@ -155,6 +181,8 @@ fn Hand.heap(edit self, edit bear: Bear) -> Mishap? {
 
 // As soon as the twine is drawn across a limb, it's thrown round it, and drawing on pulls it tight.
 fn Hand.draw_twine(edit self, from: Vec2, edit bear: Bear) -> Mishap? {
+  proved require @is_down
+
   spot = try aim.spot_crossed(bear, from, @at)
   index = bear.costume.twine.loops.size
   if not bear.tie(spot.limb, spot.at) { return :no_twine }
@@ -164,6 +192,8 @@ fn Hand.draw_twine(edit self, from: Vec2, edit bear: Bear) -> Mishap? {
 }
 
 fn Hand.pull_twine(edit self, haul: Haul, edit bear: Bear) -> Mishap? {
+  proved require @is_down
+
   effort = @effort(haul, bear)
   wanted = if effort < snapping_effort { min(effort, 1) } else { effort }
   cord = bear.costume.twine.loops[haul.index]
