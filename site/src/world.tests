@@ -1295,10 +1295,7 @@ test "whatever the player does, each Undo turns back one page of an album of the
       continue
     }
 
-    // The album can't pass over a page that needs too much twine, so another test has that.
     left = 16_000 - world.bear.costume.twine.snapped
-    if (album.pages.last()?.sum(knot => knot.3) else 0) > left { return }
-
     if album.pages.pop() is some(page) {
       seats = copy world.bear.costume.seats
       world.take_back()
