@@ -3,6 +3,7 @@ import ./motion/bone { meters }
 import ./motion/bundle
 import ./report { Report }
 import ./rules/body { Along, Limb }
+import ./scene/eye
 import ./scene/straw
 
 fn World.run(edit self, seconds: Int) {
@@ -1305,4 +1306,77 @@ test "whatever the player does, each Undo turns back one page of an album of the
       expect world.has_no_undo()
     }
   }
+}
+
+// ## Straw over a loop
+
+// These tests give places in pixels, in a window of this size.
+const desktop: Vec2 = vec2(1100, 640)
+
+fn new_bale_on_desktop() -> World {
+  var world = World()
+  world.camera.aspect = desktop.x / desktop.y
+  world.apply(:new_bale)
+  world.run(3)
+  world
+}
+
+// Presses at one pixel, holds at another, lets go, and waits for a second.
+fn World.drag(edit self, tool: Tool, from: Vec2, to: Vec2, steps: Int = 60) {
+  for input in [Input.choose(tool), :point(from / desktop), :press, :point(to / desktop)] {
+    @apply(input)
+  }
+
+  for _ in 0..steps { @step() }
+  @apply(:release)
+  @run(1)
+}
+
+fn World.touch(edit self, tool: Tool, pixel: Vec2, steps: Int = 60) {
+  @drag(tool, pixel, pixel, steps: steps)
+}
+
+fn World.twine_left(self) -> Text { "{(F64(@spare()) / 1000.0).to_fixed(1)} m" }
+
+fn World.warns_of_loose_straw(edit self) -> Bool {
+  @apply(:choose(:dance))
+  Report(self).hint == "Nothing is tied on, so the first stamps will shake it all off."
+}
+
+// The bare trunk was tied, and then about a thousand straws were heaped on it.
+fn heaped_over_loop() -> World {
+  var world = new_bale_on_desktop()
+  world.drag(:tie, vec2(500, 320), vec2(665, 320))
+  expect world.twine_left() == "15.3 m"
+  world.touch(:heap, vec2(550, 320))
+  expect world.bear.costume.worn == 1037
+  world
+}
+
+test "straw that's heaped over a loop is seen to lie over it, and it can be untied where it shows" {
+  var world = heaped_over_loop()
+  expect eye.band(world.bear, 0).is_buried()
+
+  speck = eye.specks(world.bear, 0).max_by(it => it.shown) else panic("a loop has pixels")
+  world.press_at(:untie, speck.at)
+  expect world.twine_left() == "16.0 m"
+}
+
+test "Dance warns that nothing is tied on, though there's a loop under the straw" {
+  var world = heaped_over_loop()
+  expect world.warns_of_loose_straw()
+}
+
+test "a belt is an unbroken band until more is heaped, and so is a second loop round it all" {
+  var world = new_bale_on_desktop()
+  world.touch(:heap, vec2(550, 320), steps: 30)
+  world.drag(:tie, vec2(460, 320), vec2(680, 320))
+  expect world.bear.costume.worn == 527 and eye.band(world.bear, 0).is_unbroken()
+
+  world.touch(:heap, vec2(550, 320), steps: 39)
+  expect world.bear.costume.worn == 1207 and eye.band(world.bear, 0).is_buried()
+  expect not world.warns_of_loose_straw()
+
+  world.drag(:tie, vec2(440, 320), vec2(700, 320))
+  expect eye.band(world.bear, 1).is_unbroken() and eye.band(world.bear, 0).is_buried()
 }
