@@ -2,10 +2,13 @@
 import ./play/hand { Tool }
 import ./play/parade { Verdict }
 import ./rules/bale
+import ./rules/grip
 import ./rules/purse { Purse }
 import ./rules/twine
 import ./street
 import ./world { World }
+
+const loose_straw_warning = "Nothing is tied on, so the first stamps will shake it all off."
 
 // `spare_twine` is in millimeters, and `progress` runs from 0 to 1 along the street. Each door has
 // an entry in `gifts`, and `doorstep` says how things stand at the one where the bear is.
@@ -36,6 +39,13 @@ pub fn Report.new(world: World) -> Report {
   claim result.verdict == world.parade.verdict
   claim result.best == world.best
   claim result.purse == world.parade.purse.total() and result.gifts == world.parade.purse.gifts
+
+  // Dance warns just when the bear wears straw, and none of it is inside a loop.
+  spec is_any_tied = any cord in world.bear.costume.twine.loops {
+    any place in world.bear.costume.seats { place is some(seat) and grip.goes_round(cord, seat) }
+  }
+
+  claim (result.hint == loose_straw_warning) == (world.tool is :dance and worn > 0 and not is_any_tied)
 
   costume = world.bear.costume
   Report {
@@ -90,8 +100,7 @@ fn hint_for(world: World) -> Str {
     :untie => "Touch a loop to take its twine back."
     :dance if world.parade.verdict is not none =>
       "Dance on, or take a new bale and try to do better."
-    :dance if world.bear.costume.worn > 0 and world.bear.costume.twine.loops.is_empty() =>
-      "Nothing is tied on, so the first stamps will shake it all off."
+    :dance if world.bear.costume.worn > 0 and world.bear.costume.twine.loops.is_empty() => loose_straw_warning
     :dance if world.parade.purse.asker()?.move == :stamp =>
       "Drag up toward the houses, and hold, to stamp on the spot."
     :dance if world.parade.purse.asker()?.move == :spin =>
