@@ -89,6 +89,11 @@ fn takings_of(earned: Purse) -> Text? {
 }
 
 fn hint_for(world: World) -> Str {
+  costume = world.bear.costume
+  if world.tool is :dance and costume.worn > 0 and costume.twine.loops.all(cord => cord.held == 0) {
+    return loose_straw_warning
+  }
+
   if world.hand.grasp is :hauling(haul) {
     is_tight = world.hand.effort(haul, world.bear) >= 1
     return if is_tight { "That's tight! Let go before it snaps." } else { "Keep pulling…" }
@@ -100,7 +105,6 @@ fn hint_for(world: World) -> Str {
     :untie => "Touch a loop to take its twine back."
     :dance if world.parade.verdict is not none =>
       "Dance on, or take a new bale and try to do better."
-    :dance if world.bear.costume.worn > 0 and world.bear.costume.twine.loops.is_empty() => loose_straw_warning
     :dance if world.parade.purse.asker()?.move == :stamp =>
       "Drag up toward the houses, and hold, to stamp on the spot."
     :dance if world.parade.purse.asker()?.move == :spin =>

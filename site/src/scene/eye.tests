@@ -46,14 +46,14 @@ fn is_beside(cover: Stroke, from: Vec2, to: Vec2) -> Bool {
 }
 
 // What's seen of the front of a loop: the share of its pixels that are mostly twine, and how many
-// times they're broken by ones that aren't.
+// runs there are of ones that aren't.
 pub data Band { shown: F32, breaks: Int }
 
 pub fn band(bear: Bear, index: Size) -> Band {
   seen = specks(bear, index).filter(speck => speck.is_in_front).map(speck => speck.shown > 0.5)
   Band {
     shown: F32(seen.count(it => it)) / F32(seen.size),
-    breaks: List.filled_by(seen.size - 1, k => seen[k] and not seen[k + 1]).count(it => it),
+    breaks: List.filled_by(seen.size, k => not seen[k] and (k == 0 or seen[k - 1])).count(it => it),
   }
 }
 

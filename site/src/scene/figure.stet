@@ -3,6 +3,8 @@ import shading { Rgb, Vec3, direction, saturate, smoothstep, srgb, vec3 }
 import ../motion/bear { Bear }
 import ../motion/bone { meters }
 import ../motion/bundle
+import ../motion/stalk { Stalk }
+import ../rules/bale
 import ../rules/body { Limb }
 import ../rules/twine { Loop }
 import ../street { project, up }
@@ -10,6 +12,7 @@ import ./layers { Layers }
 import ./mask
 import ./straw
 import ./stroke { Stroke }
+import ./veil
 
 const coat = srgb(0x1f6b62)
 const trousers = srgb(0x3c3550)
@@ -17,6 +20,9 @@ const leather = srgb(0x33211f)
 const wool = srgb(0xb8322c)
 pub const slack_twine = srgb(0xeee9e0)
 const taut_twine = srgb(0xe01820)
+
+// Twine is painted just outside a bundle's outermost layer, which is 1.
+const loop_layer: F32 = 1.1
 
 // The bear, and the straws that are in the air around it.
 pub fn strokes(bear: Bear) -> List<Stroke> {
@@ -29,19 +35,31 @@ pub fn strokes(bear: Bear) -> List<Stroke> {
   face_depth =
     depth_of(bear, :head) + depth_in_bundle(bear.bone(:head).front + vec3(0, 0, 0.25), 1.2)
   for part in mask.strokes(bear) { layers.add(face_depth, part) }
-  for cord in bear.costume.twine.loops { add_loop(edit layers, bear, cord) }
-  add_straws(edit layers, bear)
+
+  var is_painted = List.filled(bale.size, false)
+  for index, straws in veil.veils(bear) {
+    cord = bear.costume.twine.loops[index]
+    add_loop(edit layers, bear, cord)
+    for id in straws {
+      add_over_loop(edit layers, bear, cord, bear.stalks[id])
+      is_painted[id] = true
+    }
+  }
+
+  add_straws(edit layers, bear, is_painted)
   layers.far_to_near()
 }
 
-fn add_straws(edit layers: Layers, bear: Bear) {
+fn add_straws(edit layers: Layers, bear: Bear, is_painted: [Bool]) {
   bones = Limb.all.map(limb => bear.bone(limb))
   depths = Limb.all.map(limb => depth_of(bear, limb))
   for id, stalk in bear.stalks {
+    if is_painted[id] { continue }
     if bear.costume.seats[id] is some(seat) {
       outward = bones[Int(seat.limb)].direction(Vec3.of(stalk.grain.around, 0))
       depth = depths[Int(seat.limb)] + depth_in_bundle(outward, stalk.grain.layer)
-      layers.add(depth, straw.stroke_of(stalk, straw.light_in_bundle(stalk, outward)))
+      light = straw.light_in_bundle(stalk, outward, stalk.grain.layer)
+      layers.add(depth, straw.stroke_of(stalk, light))
     } else if not stalk.is_lying {
       layers.add(depth_at(stalk.pose.center), straw.stroke_of(stalk, 1.1))
     }
@@ -104,7 +122,14 @@ fn add_loop(edit layers: Layers, bear: Bear, cord: Loop) {
     to = ring[(k + 1) % ring.size]
     outward = (from.mix(to, 0.5) - ring[(k + ring.size / 2) % ring.size]).normalize_or_zero()
     color = twine_color(cord) * (0.5 + 0.5 * saturate(outward.z))
-    depth = depth_of(bear, cord.limb) + depth_in_bundle(outward, 1.1)
+    depth = depth_of(bear, cord.limb) + depth_in_bundle(outward, loop_layer)
     layers.add(depth, stroke.line(project(from), project(to), 0.013, color, :twine))
   }
+}
+
+// At the same depth as the loop, the straw covers it, and is covered by any that's added later.
+fn add_over_loop(edit layers: Layers, bear: Bear, cord: Loop, lying: Stalk) {
+  outward = bear.bone(cord.limb).direction(Vec3.of(lying.grain.around, 0))
+  depth = depth_of(bear, cord.limb) + depth_in_bundle(outward, loop_layer)
+  layers.add(depth, straw.stroke_of(lying, straw.light_in_bundle(lying, outward, 1)))
 }

@@ -43,3 +43,13 @@ test "even a handful of straw is seen over a loop, and a whole bale doesn't hide
   heap_on(edit bear, :trunk, 4000 - 17, 300)
   expect eye.band(bear, 0).is_buried()
 }
+
+test "a straw that's painted over a loop is still painted just once" {
+  var bear = Bear()
+  for at in [200, 300] {
+    expect bear.tie(:trunk, at)
+    heap_on(edit bear, :trunk, 500, 300)
+  }
+
+  expect strokes(bear).count(it => it.finish is :straw | :ear) == 1000
+}

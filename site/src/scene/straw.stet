@@ -24,10 +24,10 @@ pub fn stroke_of(stalk: Stalk, light: F32) -> Stroke {
   }
 }
 
-// The light on a straw that faces `outward` from a bundle.
-pub fn light_in_bundle(stalk: Stalk, outward: Vec3) -> F32 {
+// The light on a straw that faces `outward` from this `layer` of a bundle.
+pub fn light_in_bundle(stalk: Stalk, outward: Vec3, layer: F32) -> F32 {
   facing = saturate(0.62 + 0.55 * outward.dot(toward_light))
-  mix(1, facing * mix(0.15, 1.1, stalk.grain.layer * stalk.grain.layer), stalk.arrival)
+  mix(1, facing * mix(0.15, 1.1, layer * layer), stalk.arrival)
 }
 
 // The heap and the trail. The heap's outermost straws come first in the bale, so they go on last.
