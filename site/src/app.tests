@@ -713,6 +713,23 @@ test "Z does nothing in the middle of a pull, and holding it down takes back jus
   expect twine_left(tab) == belted and not tab.is_disabled("Undo")
 }
 
+test "the Undo after a snap says that it can't be taken back, and leaves the belt on" {
+  set_time_limit(5m)
+  tab = open_belted_figure()
+  belted = twine_left(tab)
+  hold_at(tab, 380, 200)
+  tab.point_at(css("canvas"), 700, 200)
+  wait(1s)
+  tab.pointer_up()
+  snapped = twine_left(tab)
+  expect snapped < belted and not tab.is_visible("A snap can't be taken back.")
+
+  tab.click("Undo")
+  expect twine_left(tab) == snapped and tab.is_visible("A snap can't be taken back.")
+  tab.click("Undo")
+  expect twine_left(tab) > snapped and tab.is_disabled("Undo")
+}
+
 test "whatever the window, Undo is easy to touch, and takes a loop off and does nothing else" {
   set_time_limit(10m)
   (width, height) = each((320, 640), (700, 340), (1100, 640))

@@ -45,7 +45,8 @@ pub fn Report.new(world: World) -> Report {
     any place in world.bear.costume.seats { place is some(seat) and grip.goes_round(cord, seat) }
   }
 
-  claim (result.hint == loose_straw_warning) == (world.tool is :dance and worn > 0 and not is_any_tied)
+  claim (result.hint == loose_straw_warning)
+    == (world.tool is :dance and worn > 0 and not is_any_tied)
 
   costume = world.bear.costume
   Report {

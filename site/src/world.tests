@@ -1201,16 +1201,65 @@ test "a touch with nothing in its grasp still holds Undo back until it's lifted"
   expect not world.has_no_undo()
 }
 
+// Undo can be pressed, but changes nothing on the bear, and has one thing to say.
+fn World.meet_snap(edit self) {
+  before = copy @bear
+  @take_back()
+  expect @bear.costume.twine == before.costume.twine and @bear == before
+  expect @take_mishaps().size == 1
+}
+
+// The belt is on, and a second loop has snapped above it.
+fn snapped_above_belt() -> World {
+  var world = belted_by_hand()
+  world.draw_across(:trunk, 150)
+  world.haul_until_snapped()
+  world.apply(:release)
+  expect world.bear.costume.twine.snapped == 1042 and world.spare() == 13_067
+  world
+}
+
+test "a snap counts as one Undo, which leaves the belt on, and the next takes the belt off" {
+  var world = snapped_above_belt()
+  world.meet_snap()
+  expect world.loops().size == 1 and world.spare() == 13_067
+  world.take_back()
+  expect world.loops().is_empty() and world.spare() == 14_958 and world.has_no_undo()
+}
+
+test "Undo meets a snap in its turn, between the drags before and after it" {
+  var world = snapped_above_belt()
+  world.pull_by_hand(0, 1720)
+  expect world.spare() == 13_238
+  world.take_back()
+  expect world.loops()[0].length == 1891 and world.spare() == 13_067
+  world.meet_snap()
+  world.take_back()
+  expect world.loops().is_empty() and world.has_no_undo()
+}
+
+test "whatever leaves nothing to take back forgets a snap too" {
+  var world = snapped_above_belt()
+  match each(Tool.heap, :dance, :watch) {
+    :heap => world.heap_by_hand(0)
+    :dance => world.touch(:dance, vec2(550, 320), steps: 1)
+    else => world.apply(each(Input.choose(:watch), :new_bale))
+  }
+
+  expect world.has_no_undo()
+}
+
 test "a snap can't be taken back, and nor can what was done to that loop before" {
   var world = belted_by_hand()
-  world.pull_by_hand(0, 1800)
+  if each(false, true) { world.pull_by_hand(0, 1800) }
   world.press_loop(:tie, 0)
   world.haul_until_snapped()
   world.apply(:release)
+  world.meet_snap()
   expect world.bear.costume.twine.snapped > 1600 and world.has_no_undo()
 }
 
-test "Undo passes over a snap, and finds the loop before it though that has moved up the list" {
+test "Undo goes on from a snap, and finds the loop before it though that has moved up the list" {
   var world = World()
   world.apply(:choose(:tie))
   before = world.loops()
@@ -1221,6 +1270,7 @@ test "Undo passes over a snap, and finds the loop before it though that has move
 
   world.apply(:release)
   snapped = world.bear.costume.twine.snapped
+  world.meet_snap()
   world.take_back()
   expect world.loops() == before[1..] and world.spare() == 3048 + 1945 - snapped
   expect world.has_no_undo()
@@ -1232,11 +1282,15 @@ test "Undo passes over a loop whose twine has since been snapped" {
   before = world.loops()
   world.untie_by_hand(11)
   world.untie_by_hand(0)
+  var snaps = 0
   while world.spare() >= 1945 {
     world.draw_across(:left_thigh, 380)
     world.haul_until_snapped()
     world.apply(:release)
+    snaps += 1
   }
+
+  for _ in 0..snaps { world.meet_snap() }
 
   // There's too little for the waist loop, but enough for the shin's.
   world.take_back()

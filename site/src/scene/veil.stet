@@ -17,7 +17,8 @@ data Front { limb: Limb, from: Vec2, to: Vec2, room: F32 }
 
 fn Front.new(bear: Bear, cord: Loop) -> Front {
   ring = bundle.ring(cord, bear.bone(cord.limb))
-  nearest = List.filled_by(ring.size, k => k).max_by(k => ring[k].z) else panic("a ring is never empty")
+  nearest =
+    List.filled_by(ring.size, k => k).max_by(k => ring[k].z) else panic("a ring is never empty")
   from = project(ring[(nearest + ring.size / 5) % ring.size])
   to = project(ring[(nearest + ring.size - ring.size / 5) % ring.size])
   Front { limb: cord.limb, from, to, room: (to - from).length() * density }
