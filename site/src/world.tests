@@ -1304,15 +1304,19 @@ fn World.knots(self) -> List<Knot> {
   @loops().map(cord => (cord.number, cord.limb, Int(cord.at), Int(cord.length)))
 }
 
-// A plain account of Undo, which copies all of the knots before each drag that changes any.
-data Album { pages: List<List<Knot>> = [] }
+data Page { knots: List<Knot>, is_snap: Bool = false }
 
-// A loop that has snapped was never there, so the drags that only changed it changed nothing.
+// A plain account of Undo, which copies all of the knots before each drag that changes any.
+data Album { pages: List<Page> = [] }
+
+// A loop that has snapped was never there, so the drags that only changed it changed nothing. But
+// each snap keeps its page.
 fn Album.strike_out(edit self, number: Int, now: List<Knot>) {
-  pages = @pages.map(page => page.filter(knot => knot.0 != number)) + [now]
+  pages = @pages.map(page => Page { ..page, knots: page.knots.filter(knot => knot.0 != number) })
+    + [Page { knots: now }]
   @pages.clear()
   for index, page in pages[..pages.size - 1] {
-    if page != pages[index + 1] { @pages.push(page) }
+    if page.is_snap or page.knots != pages[index + 1].knots { @pages.push(page) }
   }
 }
 
@@ -1335,8 +1339,9 @@ fn Album.watch_drag(edit self, edit world: World, edit rng: random.Rng) {
     @pages.clear()
   } else if costume.twine.snapped > was.twine.snapped {
     if before.first_where(knot => not now.has(knot)) is some(gone) { @strike_out(gone.0, now) }
+    @pages.push(Page { knots: now, is_snap: true })
   } else if now != before {
-    @pages.push(before)
+    @pages.push(Page { knots: before })
   }
 }
 
@@ -1353,8 +1358,10 @@ test "whatever the player does, each Undo turns back one page of an album of the
     left = 16_000 - world.bear.costume.twine.snapped
     if album.pages.pop() is some(page) {
       seats = copy world.bear.costume.seats
+      _ = world.take_mishaps()
       world.take_back()
-      expect world.knots() == page and world.spare() == left - page.sum(knot => knot.3)
+      expect world.knots() == page.knots and world.spare() == left - page.knots.sum(knot => knot.3)
+      expect world.take_mishaps().size == Int(page.is_snap)
       expect world.bear.costume.seats == seats
     } else {
       expect world.has_no_undo()
