@@ -149,10 +149,20 @@ pub fn World.apply(edit self, input: Input) {
 
   // It moves no straw, wins back no snapped twine, and changes at most one loop and nothing else.
   claim if input is :undo {
-    identical(self, World { ..old self, bear: @bear, hand: @hand })
+    identical(self, World { ..old self, bear: @bear, hand: @hand, mishaps: @mishaps })
       and @bear.costume.seats == old @bear.costume.seats
       and @bear.costume.twine.snapped == old @bear.costume.twine.snapped
       and differ_by_one_loop(old @bear.costume.twine.loops, @bear.costume.twine.loops)
+  }
+
+  // The Undo that meets a snap changes nothing on the bear, and it's the only one that says
+  // anything.
+  claim if input is :undo and old @can_undo() {
+    if (old @hand.history.changes)[@hand.history.changes.size].deed is :snapped {
+      identical(@bear, old @bear) and @mishaps == old @mishaps + [:snap_stays]
+    } else {
+      @mishaps == old @mishaps
+    }
   }
 
   // Watch and a new bale leave nothing to take back, and the map and the other tools lose nothing.
@@ -195,7 +205,7 @@ pub fn World.apply(edit self, input: Input) {
     }
     :look_at(x) => @gaze = x
     :choose(tool) => @choose(tool)
-    :undo => if @can_undo() { @hand.undo(edit @bear) }
+    :undo => if @can_undo() and @hand.undo(edit @bear) is some(mishap) { @mishaps.push(mishap) }
     :want_bale if @has_dressed and @parade.verdict is none => {
       @hand.release()
       @must_ask = true

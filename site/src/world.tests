@@ -1201,12 +1201,12 @@ test "a touch with nothing in its grasp still holds Undo back until it's lifted"
   expect not world.has_no_undo()
 }
 
-// Undo can be pressed, but changes nothing on the bear, and has one thing to say.
+// Undo can be pressed, but changes nothing on the bear, and says why.
 fn World.meet_snap(edit self) {
   before = copy @bear
   @take_back()
   expect @bear.costume.twine == before.costume.twine and @bear == before
-  expect @take_mishaps().size == 1
+  expect @take_mishaps() == [:snap_stays]
 }
 
 // The belt is on, and a second loop has snapped above it.

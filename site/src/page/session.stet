@@ -90,7 +90,8 @@ action ask_for_bale() {
 }
 
 table explain(mishap: Mishap) -> Str {
-  :no_straw => "There's no straw left within reach."
-  :no_twine => "There isn't enough twine for that loop."
-  :snapped  => "The twine snapped, and that length is lost."
+  :no_straw   => "There's no straw left within reach."
+  :no_twine   => "There isn't enough twine for that loop."
+  :snapped    => "The twine snapped, and that length is lost."
+  :snap_stays => "A snap can't be taken back."
 }

@@ -21,7 +21,7 @@ pub const snapping_effort: F32 = 1.9
 pub type Tool = heap | tie | untie | dance | watch
 
 // Something that didn't work, which the player should be told.
-pub type Mishap = no_straw | no_twine | snapped
+pub type Mishap = no_straw | no_twine | snapped | snap_stays
 
 // An effort of 1 makes a loop as tight as it can be. It grows with the hand's distance from the
 // loop, and would be 0 at the distance `slack`. It `is_noted` once the history has this drag.
@@ -85,10 +85,10 @@ pub fn Hand.release(edit self) { (@grasp, @is_down) = (:open, false) }
 
 pub fn Hand.forget(edit self) { @history = History() }
 
-pub fn Hand.undo(edit self, edit bear: Bear) {
+pub fn Hand.undo(edit self, edit bear: Bear) -> Mishap? {
   proved require not @is_down and @history.can_undo(bear.costume.twine)
 
-  @history.undo(edit bear)
+  if @history.undo(edit bear) is :snapped { :snap_stays } else { none }
 }
 
 // Taking hold of a loop again goes on from the tightness that it has.
@@ -139,12 +139,14 @@ pub fn Hand.step(edit self, edit bear: Bear) -> Mishap? {
   }
 
   // Leading the bear or heaping any straw leaves nothing to take back. A drag with twine is
-  // remembered when it ties a loop, or first shortens one, and nothing else is.
+  // remembered when it ties a loop, first shortens one or snaps one, and nothing else is.
   claim match old @grasp {
     :leading => @history.changes.is_empty()
     :heaping if bear.costume.worn > old bear.costume.worn => @history.changes.is_empty()
     :drawing(_) if @grasp is :hauling(haul) => haul.is_noted
       and has_noted(old @history, @history, :tied, bear.costume.twine.loops[haul.index])
+    :hauling(held) if result == :snapped =>
+      has_noted(old @history, @history, :snapped, loops[held.index])
     :hauling(held) if @grasp is :hauling(haul) => {
       is_first = not held.is_noted and bear.costume.twine.loops != loops
       haul.is_noted == (held.is_noted or is_first)
@@ -197,7 +199,11 @@ fn Hand.pull_twine(edit self, haul: Haul, edit bear: Bear) -> Mishap? {
   effort = @effort(haul, bear)
   wanted = if effort < snapping_effort { min(effort, 1) } else { effort }
   cord = bear.costume.twine.loops[haul.index]
-  if bear.tighten(haul.index, wanted) is :snapped { return :snapped }
+  if bear.tighten(haul.index, wanted) is :snapped {
+    @history.note(:snapped, cord)
+    return :snapped
+  }
+
   if not haul.is_noted and bear.costume.twine.loops[haul.index].length < cord.length {
     @history.note(:pulled, cord)
     @grasp = :hauling(Haul { ..haul, is_noted: true })

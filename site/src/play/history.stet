@@ -3,7 +3,7 @@ import ../motion/bear { Bear }
 import ../rules/costume { Costume }
 import ../rules/twine { Loop, Twine }
 
-pub type Deed = tied | pulled | untied
+pub type Deed = tied | pulled | untied | snapped
 
 // What one drag or touch did. `cord` is the loop as it was when the hand first had it. It's found
 // again by its number, since a snap may have moved it up the twine's list.
@@ -14,9 +14,11 @@ fn Change.position_in(self, now: Twine) -> Size? {
 }
 
 // Snapped twine never comes back, so a snap may have left no loop to change, or too little twine.
+// The snap itself always takes its turn, though that changes nothing.
 fn Change.can_be_undone(self, now: Twine) -> Bool {
   // Nothing else stands in the way.
   spec is_on = any cord in now.loops { cord.number == @cord.number }
+  claim if @deed is :snapped { result }
   claim if @deed is :tied { result == is_on }
   claim if @deed is :untied { result == (@cord.length <= now.spare) }
   claim if @deed is :pulled and not result {
@@ -25,13 +27,14 @@ fn Change.can_be_undone(self, now: Twine) -> Bool {
     }
   }
 
+  if @deed is :snapped { return true }
   if @deed is :untied { return @cord.length <= now.spare }
   index = @position_in(now) else return false
   @deed is :tied or @cord.length <= now.spare + now.loops[index].length
 }
 
-// All that taking a change back does to the twine. A loop that was tied is off, and any other is
-// as it was, round those of its straws that are left.
+// All that taking a change back does to the twine. A snap stays snapped, a loop that was tied is
+// off, and any other is as it was, round those of its straws that are left.
 pub spec fn was_undone(change: Change, before: Twine, after: Costume) -> Bool {
   fitted = costume.refitted(change.cord, after.seats)
   after.twine.snapped == before.snapped and any index in 0..=before.loops.size {
@@ -40,6 +43,7 @@ pub spec fn was_undone(change: Change, before: Twine, after: Costume) -> Bool {
       :tied => is_there and twine.was_untied(before, after.twine, index)
       :pulled => is_there and after.twine.loops == before.loops.with_item_at(index, fitted)
       :untied => twine.was_put_back(before, after.twine, index, fitted)
+      :snapped => after.twine == before
     }
   }
 }
@@ -49,6 +53,7 @@ fn Change.undo(self, edit bear: Bear) {
   claim bear.costume.seats == old bear.costume.seats
   claim was_undone(self, old bear.costume.twine, bear.costume)
 
+  if @deed is :snapped { return }
   if @deed is :untied {
     // The loops stay in the order that they were tied.
     bear.put_back(bear.costume.twine.loops.count(cord => cord.number < @cord.number), @cord)
@@ -92,12 +97,15 @@ pub spec fn went_back(before: History, was: Twine, after: History, now: Costume)
     }
 }
 
-pub fn History.undo(edit self, edit bear: Bear) {
+// Returns what the drag or touch had done.
+pub fn History.undo(edit self, edit bear: Bear) -> Deed {
   proved require @can_undo(bear.costume.twine)
   claim bear.costume.seats == old bear.costume.seats
   claim went_back(old self, old bear.costume.twine, self, bear.costume)
 
   latest = @latest(bear.costume.twine) else panic("there should be something to take back")
-  @changes[latest].undo(edit bear)
+  change = @changes[latest]
+  change.undo(edit bear)
   @changes.truncate(latest)
+  change.deed
 }
