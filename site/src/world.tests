@@ -1441,3 +1441,33 @@ test "a belt is an unbroken band until more is heaped, and so is a second loop r
   world.drag(:tie, vec2(440, 320), vec2(700, 320))
   expect eye.band(world.bear, 1).is_unbroken() and eye.band(world.bear, 0).is_buried()
 }
+
+// ## Hidden loops
+
+// A thigh has a loop, which the trunk's straw hides, and the trunk has a belt just above that.
+fn belted_over_thigh() -> World {
+  var world = new_bale_on_desktop()
+  world.touch(:heap, vec2(518, 385))
+  world.drag(:tie, vec2(450, 355), vec2(620, 355))
+  world.touch(:heap, vec2(550, 320))
+  world.drag(:tie, vec2(440, 340), vec2(680, 340))
+  expect world.loops().map(cord => cord.limb) == [:right_thigh, :trunk]
+  expect world.twine_left() == "13.5 m" and eye.band(world.bear, 0).shown == 0
+  world
+}
+
+test "a touch below a belt unties it, and not the thigh's loop that's hidden there" {
+  var world = belted_over_thigh()
+  hidden = world.loops()[0]
+  world.touch(:untie, vec2(520, 354))
+  expect world.twine_left() == "15.3 m"
+  world.touch(:untie, vec2(520, 358))
+  expect world.loops() == [hidden]
+}
+
+test "a hard pull from over a hidden loop leaves it just as it was" {
+  var world = belted_over_thigh()
+  hidden = world.loops()[0]
+  world.drag(:tie, vec2(520, 359), vec2(720, 359))
+  expect world.loops()[0] == hidden
+}
