@@ -1,5 +1,7 @@
 import math { pi, tau }
+import random
 import shading { cos, sin, vec2 }
+import ../scene/eye { Speck }
 import ./dresser
 
 type Straws = Int where 0 <= it <= 2400
@@ -64,5 +66,67 @@ test "each of the villagers' loops is found from its nearest place to the viewer
     ring = bundle.ring(cord, bear.bone(cord.limb))
     front = ring.max_by(place => place.z) else panic("a ring is never empty")
     expect loop_near(bear, project(front)) == index
+  }
+}
+
+// Limbs are heaped and tied in any order, and at any place. The bear may be in the middle of a
+// spin.
+fn dressed_anyhow(edit rng: random.Rng) -> Bear {
+  var bear = Bear()
+  for _ in 0..20 {
+    limb = Limb.all[rng.below(Limb.all.size)]
+    (at, index, tightness) = (rng.below(limb.length), bear.costume.twine.loops.size, rng.float())
+    if rng.below(2) == 0 {
+      for _ in 0..rng.below(limb.load) { _ = bear.heap(limb, at) }
+    } else if bear.tie(limb, at) {
+      while bear.tighten(index, F32(tightness)) is :pulling {}
+    }
+  }
+
+  bear.settle()
+  if rng.below(3) == 0 {
+    for _ in 0..rng.below(40) { _ = bear.step(vec2(1, 0)) }
+  }
+
+  bear
+}
+
+fn gap_to(places: [Vec2], point: Vec2) -> F32 {
+  places.map(at => (at - point).length()).min_by(gap => gap) else 9
+}
+
+// The middle of each run of five pixels on the front of a loop that nothing lies over.
+fn in_plain_sight(specks: [Speck]) -> List<Vec2> {
+  var places = List<Vec2>()
+  for k in 0..specks.size - 4 {
+    if specks[k..k + 5].all(it => it.is_in_front and it.shown > 0.9) {
+      places.push(specks[k + 2].at)
+    }
+  }
+
+  places
+}
+
+test "however the bear is dressed, a touch takes a loop that's in the picture there, and the nearest" {
+  set_time_limit(5m)
+  var rng = random.new(each(0..30))
+  bear = dressed_anyhow(edit rng)
+  rings = List.filled_by(bear.costume.twine.loops.size, index => eye.specks(bear, index))
+  seen = rings.map(specks => specks.filter(it => it.shown > 0.5).map(it => it.at))
+  plain = rings.flat_map(specks => in_plain_sight(specks))
+  for specks in rings {
+    for _ in 0..8 {
+      miss = vec2(F32(rng.float()) - 0.5, F32(rng.float()) - 0.5) * 0.12
+      point = specks[rng.below(specks.size)].at + miss
+
+      // The straws that lie over a buried loop can put its nearest pixel a little beyond the reach.
+      match loop_near(bear, point) {
+        some(index) => {
+          expect gap_to(seen[index], point) < 0.06 + 0.025
+          expect gap_to(rings[index].map(it => it.at), point) < gap_to(plain, point) + eye.pixel
+        }
+        none => expect gap_to(plain, point) > 0.06 - eye.pixel
+      }
+    }
   }
 }
