@@ -5,11 +5,23 @@ import ../motion/bone { Bone, meters }
 import ../motion/bundle
 import ../rules/body { Along, Limb }
 import ../rules/twine { Loop }
+import ../scene/figure
+import ../scene/stroke { Stroke }
 import ../street { project }
 
 // A pointer can miss by this many meters.
 const limb_margin: F32 = 0.25
 const loop_margin: F32 = 0.06
+
+// Twine is looked for a `speck` at a time, within a `glance` of the pointer. Inside a bundle's
+// outline it may still peep through chinks, so it takes `least_glimpse` of it to count as showing,
+// or a quarter of what's there if the loop is tiny.
+const speck: F32 = 0.002
+const glance: F32 = loop_margin + 0.02
+const least_glimpse: F32 = 0.015
+
+// What can be touched doesn't depend on the window, so it's judged at one size of pixel.
+const usual_pixel: F32 = 0.006
 
 pub data Spot { limb: Limb, at: Along }
 
@@ -61,25 +73,70 @@ pub fn spot_crossed(bear: Bear, from: Vec2, to: Vec2) -> Spot? {
   first
 }
 
-// The position in the twine's list of the loop that can be seen under the point.
+// The position in the twine's list of the nearest loop that can be seen from the point.
 pub fn loop_near(bear: Bear, point: Vec2) -> Size? {
   claim if result is some(index) { index < bear.costume.twine.loops.size }
 
-  var nearest: Size? = none, least_gap = loop_margin
-  for index, cord in bear.costume.twine.loops {
-    bone = bear.bone(cord.limb)
-    ring = bundle.ring(cord, bone)
-    for k, start in ring {
-      end = ring[(k + 1) % ring.size]
-      if is_behind_bundle(start.mix(end, 0.5), cord, bone) { continue }
+  nearby = bear.costume.twine.loops.map(cord => pieces_near(bear, cord, point))
+  if nearby.all(pieces => pieces.is_empty()) { return none }
 
-      (from, to) = (project(start), project(end))
-      gap = (point - from.mix(to, share_along(from, to, point))).length()
-      if gap < least_gap { (nearest, least_gap) = (index, gap) }
-    }
+  painted = figure.strokes(bear).filter(it => it.gap_to(point) < glance)
+  var nearest: Size? = none, least_gap = loop_margin
+  for index, pieces in nearby {
+    gap = gap_to_shown(pieces, painted, point) else continue
+    if gap < least_gap { (nearest, least_gap) = (index, gap) }
   }
 
   nearest
+}
+
+// The ends, in the picture, of each piece of a loop that comes within a glance of the point.
+fn pieces_near(bear: Bear, cord: Loop, point: Vec2) -> List<(Vec2, Vec2)> {
+  bone = bear.bone(cord.limb)
+  ring = bundle.ring(cord, bone)
+  var pieces = List<(Vec2, Vec2)>()
+  for k, start in ring {
+    end = ring[(k + 1) % ring.size]
+    if is_behind_bundle(start.mix(end, 0.5), cord, bone) { continue }
+
+    (from, to) = (project(start), project(end))
+    gap = (point - from.mix(to, share_along(from, to, point))).length()
+    if gap < glance { pieces.push((from, to)) }
+  }
+
+  pieces
+}
+
+// How far it is to the nearest twine that isn't painted over, if there's enough of that to
+// see.
+fn gap_to_shown(pieces: [(Vec2, Vec2)], painted: [Stroke], point: Vec2) -> F32? {
+  var least_gap = glance, shown: F32 = 0, whole: F32 = 0
+  for (from, to) in pieces {
+    position = painted.find_where(it => it.finish is :twine and (it.from, it.to) == (from, to))
+      else panic("each piece of a loop should be painted")
+    covers = painted[position..].filter(it => it.finish is not :twine)
+    count = ((to - from).length() / speck).ceil().to_int_clamped()
+    for step in 0..count {
+      (at, length) =
+        (from.mix(to, (F32(step) + 0.5) / F32(count)), (to - from).length() / F32(count))
+      gap = (at - point).length()
+      if gap >= glance { continue }
+
+      whole += length
+      if share_shown(at, covers) > 0.5 {
+        (least_gap, shown) = (min(least_gap, gap), shown + length)
+      }
+    }
+  }
+
+  if shown > min(least_glimpse, whole / 4) { least_gap } else { none }
+}
+
+// How much of a pixel's color is left once these are painted over it.
+fn share_shown(at: Vec2, covers: [Stroke]) -> F32 {
+  var share: F32 = 1
+  for cover in covers { share *= 1 - cover.color_at(at, usual_pixel).a }
+  share
 }
 
 // The far side of a loop is hidden by what it goes round, unless it's slack and hangs clear.

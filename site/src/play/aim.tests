@@ -109,7 +109,7 @@ fn in_plain_sight(specks: [Speck]) -> List<Vec2> {
 
 test "however the bear is dressed, a touch takes a loop that's in the picture there, and the nearest" {
   set_time_limit(5m)
-  var rng = random.new(each(0..30))
+  var rng = random.new(each(0..120))
   bear = dressed_anyhow(edit rng)
   rings = List.filled_by(bear.costume.twine.loops.size, index => eye.specks(bear, index))
   seen = rings.map(specks => specks.filter(it => it.shown > 0.5).map(it => it.at))
@@ -119,7 +119,7 @@ test "however the bear is dressed, a touch takes a loop that's in the picture th
       miss = vec2(F32(rng.float()) - 0.5, F32(rng.float()) - 0.5) * 0.12
       point = specks[rng.below(specks.size)].at + miss
 
-      // The straws that lie over a buried loop can put its nearest pixel a little beyond the reach.
+      // A stretch of twine that's less than a pixel long can fall between two of them.
       match loop_near(bear, point) {
         some(index) => {
           expect gap_to(seen[index], point) < 0.06 + 0.025
@@ -129,4 +129,22 @@ test "however the bear is dressed, a touch takes a loop that's in the picture th
       }
     }
   }
+}
+
+test "a loop of any size that's buried in its own limb's straw can still be touched" {
+  set_time_limit(5m)
+  var bear = Bear()
+  (limb, at) = each(
+    (Limb.head, 0),
+    (Limb.head, 200),
+    (Limb.trunk, 300),
+    (Limb.left_arm, 600),
+    (Limb.left_shin, 300),
+  )
+  expect bear.tie(limb, at)
+  while bear.tighten(0, 1) is :pulling {}
+  for _ in 0..each(20, 100, 240, 600, 2000) { expect bear.heap(limb, at) }
+  bear.settle()
+  specks = eye.specks(bear, 0).filter(it => it.is_in_front)
+  expect specks.size > 0 and specks.all(it => loop_near(bear, it.at) == 0)
 }

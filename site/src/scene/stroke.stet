@@ -37,6 +37,12 @@ pub fn Stroke.quad(self, pixel_size: F32) -> Quad {
   }
 }
 
+// How far a place is outside the stroke's edge. Inside, that's negative.
+pub fn Stroke.gap_to(self, at: Vec2) -> F32 {
+  along = saturate((at - @from).dot(@heading()) / max((@to - @from).length(), 0.0001))
+  (at - @from.mix(@to, along)).length() - mix(@radius, @end_radius, along)
+}
+
 pub fn Stroke.color_at(self, at: Vec2, pixel_size: F32) -> Rgba {
   length = max((@to - @from).length(), 0.0001)
   along = saturate((at - @from).dot(@heading()) / length)
