@@ -1471,3 +1471,23 @@ test "a hard pull from over a hidden loop leaves it just as it was" {
   world.drag(:tie, vec2(520, 359), vec2(720, 359))
   expect world.loops()[0] == hidden
 }
+
+// ## A drag after a look
+
+test "just after a look along the map, dancing on the spot still finishes the door's figure" {
+  set_time_limit(5m)
+  var world = World()
+  world.camera.aspect = desktop.x / desktop.y
+  world.stroll_to(5.4)
+  world.hold(0.5, 200 / desktop.y)
+  while Report(world).doorstep != "5 of 8 stamps" { world.step() }
+  world.apply(:release)
+  world.run(2)
+
+  world.apply(:look_at(street.length))
+  world.run(2)
+  world.apply(:look_at(none))
+  for _ in 0..each(0, 30, 60) { world.step() }
+  world.touch(:dance, vec2(550, 200), steps: 180)
+  expect world.bear.dancer.at.x.is_near(5.4, 0.05) and Report(world).doorstep == "Paid 36p"
+}
