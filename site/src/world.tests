@@ -1491,3 +1491,46 @@ test "just after a look along the map, dancing on the spot still finishes the do
   world.touch(:dance, vec2(550, 200), steps: 180)
   expect world.bear.dancer.at.x.is_near(5.4, 0.05) and Report(world).doorstep == "Paid 36p"
 }
+
+type Moments = Int where 0 <= it <= 40
+
+// The pointer may still be on the map when the drag begins, as a second finger can be.
+test "whenever and wherever the player has looked, the same drag is the same dance" (
+  place: u8,
+  looking: Moments,
+  waiting: Moments?,
+  x: u8,
+  y: u8,
+) {
+  set_time_limit(5m)
+  var world = World()
+  world.apply(:choose(:dance))
+
+  var distracted = copy world
+  distracted.apply(:look_at(F32(place) / 8))
+  for step in 0..looking + (waiting else 0) + 20 {
+    if step == looking and waiting is not none { distracted.apply(:look_at(none)) }
+    if step == looking + (waiting else 0) {
+      world.hold(F32(x) / 255, F32(y) / 255)
+      distracted.hold(F32(x) / 255, F32(y) / 255)
+    }
+
+    world.step()
+    distracted.step()
+  }
+
+  expect distracted.bear.dancer == world.bear.dancer
+}
+
+test "while the villagers look back along the trail, a drag above the bear dances it on the spot" {
+  set_time_limit(5m)
+  var world = World()
+  _ = world.watch_to_bonfire()
+  world.run(10)
+  x = world.bear.dancer.at.x
+  expect not world.camera.can_see(x)
+
+  world.hold(0.5, 0.3)
+  world.run(3)
+  expect world.bear.dancer.at.x.is_near(x, 0.01) and world.bear.dancer.vigor > 0.5
+}
