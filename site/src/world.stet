@@ -42,7 +42,8 @@ pub type Input =
 // The show only goes on while the tool is `watch`. `darkness` fades the picture between parades.
 // `has_dressed` is whether the player has heaped, tied, pulled or untied anything on this bear, and
 // `has_led` whether they've led it. It `was_helped` if the villagers have had it beyond the head
-// start. `best` is in pence, and is 0 until there is one.
+// start. `best` is in pence, and is 0 until there is one. The `escort` is where the camera would be
+// if it never looked away from the bear.
 pub type World {
   pub readonly bear: Bear,
   pub readonly hand: Hand = Hand(),
@@ -55,6 +56,7 @@ pub type World {
   pub readonly best: Size = 0,
   pub readonly has_set_best: Bool = false,
   pub camera: Camera = Camera { height: parade_view },
+  escort: Camera = Camera { height: parade_view },
   pointer: Vec2 = Vec2.zero(),
   gaze: F32? = none,
   bales_opened: u32 = 1,
@@ -251,7 +253,7 @@ fn World.start_over(edit self) {
   (@bear, @parade, @crowd) = (Bear(), Parade(), Crowd())
   (@has_dressed, @has_led, @was_helped, @has_set_best) = (false, false, false, false)
   @show = Show(:dressing(Dresser(@bales_opened)))
-  (@camera.x, @darkness) = (0, 1)
+  (@camera.x, @escort.x, @darkness) = (0, 0, 1)
 }
 
 pub fn World.step(edit self) {
@@ -400,13 +402,16 @@ fn World.is_bear_led(self) -> Bool {
 fn World.tug(self) -> Vec2 {
   if @tool is :watch { return @show.tug(@bear, @parade.purse.asker()) }
   if @hand.grasp is not :leading { return Vec2.zero() }
-  lead.tug(@hand.at, street.project(@bear.waist()), @camera.size().x)
+
+  // The drag goes by its place in the window, even if the view is still on its way back.
+  view = Camera { ..@escort, aspect: @camera.aspect }
+  lead.tug(view.from_window(@pointer), street.project(@bear.waist()), view.size().x)
 }
 
 // The camera carries the hand with it, so it holds still for twine, and the map has to wait until
 // the hand is open.
 fn World.move_camera(edit self) {
-  claim identical(self, World { ..old self, camera: @camera })
+  claim identical(self, World { ..old self, camera: @camera, escort: @escort })
   claim if @hand.grasp is :drawing(_) | :hauling(_) { identical(@camera, old @camera) }
 
   if @hand.grasp is :drawing(_) | :hauling(_) { return }
@@ -414,6 +419,7 @@ fn World.move_camera(edit self) {
   pointed_at = if @hand.grasp is :open { @gaze } else { none }
   shown = if @tool is :watch { @show.gaze() } else { none }
   @camera.glide_to(pointed_at else shown else @bear.dancer.at.x, @view_height())
+  @escort.glide_to(@bear.dancer.at.x, @view_height())
 }
 
 // The camera draws back if the tally or the card would hide the bear. In a parade it leaves room
