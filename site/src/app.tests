@@ -525,6 +525,34 @@ test "in a short window, the camera draws back to keep the bear below the header
   expect count_along(tab, (145, bottom + 45), (175, bottom + 45), is_golden) >= 5
 }
 
+// The villagers' bear has been led toward the viewer for five seconds, and the tool is Untie.
+fn open_on_near_side(width: Int, height: Int) -> BrowserTab {
+  tab = open_undrawn(width, height)
+  tab.press("4")
+  hold_at(tab, width / 2, height * 245 / 340)
+  wait(5s)
+  tab.pointer_up()
+  tab.press("3")
+  pass_time(tab, 3s)
+  tab
+}
+
+test "on a small phone, a shin's loop is clear of the hint and the tools, and a touch unties it" {
+  set_time_limit(20m)
+  (width, height) = each((700, 340), (480, 320), (320, 480))
+  tab = open_on_near_side(width, height)
+  expect tally(tab)[2] == "3.0 m"
+
+  // That's the lowest twine in the picture, on the leg that's to the left.
+  var x = width / 2 - 14, y = height - 1
+  while not is_red(tab.color_at(css("canvas"), F64(x), F64(y))) { y -= 1 }
+  expect tab.bounding_boxes(css(".hint, .toolbar, .undo")).all(box => box.y > F64(y))
+
+  tab.set_gpu_drawing(false)
+  touch_at(tab, x, y)
+  expect twine_left(tab) == "3.9 m" and tab.attribute("Untie", "aria-pressed") == "true"
+}
+
 // ## The doors
 
 // A window that draws nothing, in which the villagers have just set off.
