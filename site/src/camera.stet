@@ -6,8 +6,15 @@ import ./street { step_seconds }
 const street_level: F32 = 0.77
 
 // `x` is the middle of the window, and `height` is how many meters it shows from top to bottom.
-// `aspect` is its width over its height, and the page's words have `covered` that share of its top.
-pub data Camera { x: F32 = 0, height: F32, aspect: F32 = 1.6, covered: F32 = 0 }
+// `aspect` is its width over its height. The page's words have `covered` that share of its top, and
+// the hint and the tools have `covered_below` that share of its bottom.
+pub data Camera {
+  x: F32 = 0,
+  height: F32,
+  aspect: F32 = 1.6,
+  covered: F32 = 0,
+  covered_below: F32 = 0,
+}
 
 // A narrow window shows more height, so that the bear's arms still fit.
 pub fn Camera.size(self) -> Vec2 { vec2(@aspect, 1) * (@height * max(0.7 / @aspect, 1)) }

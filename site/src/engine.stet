@@ -15,15 +15,18 @@ export fn Engine.new() -> Engine { Engine { world: World() } }
 
 export fn Engine.recall_best(edit self, saved: Size) { @world.recall_best(saved) }
 
-// `aspect` is the window's width over its height, and the header has `covered` that share of it.
+// `aspect` is the window's width over its height. The header has `covered` that share of it, and
+// the footer has `covered_below` that share.
 export fn Engine.advance(
   edit self,
   aspect: F32,
   inputs: [Input],
   steps: Size,
   covered: F32 = 0,
+  covered_below: F32 = 0,
 ) -> Update {
   (@world.camera.aspect, @world.camera.covered) = (aspect, covered)
+  @world.camera.covered_below = covered_below
   for input in inputs { @world.apply(input) }
   for _ in 0..steps { @world.step() }
   mishaps = @world.take_mishaps()

@@ -4,6 +4,7 @@ import ./motion/bundle
 import ./report { Report }
 import ./rules/body { Along, Limb }
 import ./scene/eye
+import ./scene/figure
 import ./scene/straw
 
 fn World.run(edit self, seconds: Int) {
@@ -948,6 +949,106 @@ test "the whole bear stays below the page's words, and the drag that spins it is
       expect world.bear.costume.seats[id] is none or straw.stroke_of(stalk, 1).from.y > words
     }
   }
+}
+
+// The window's size, and the heights of its header and its footer, in pixels.
+fn World.set_window(edit self, size: Vec2, header: F32, footer: F32) {
+  @camera.aspect = size.x / size.y
+  (@camera.covered, @camera.covered_below) = (header / size.y, footer / size.y)
+}
+
+// Leads the bear across the street for five seconds. A `side` of 1 is toward the viewer.
+fn World.cross_street(edit self, side: F32) {
+  @apply(:choose(:dance))
+  if side == 0 { return }
+
+  @apply(:press)
+  for _ in 0..5 * 60 {
+    @point_at(street.project(@bear.waist()) + vec2(0, side * 0.5))
+    @step()
+  }
+
+  @apply(:release)
+}
+
+// No twine is under the footer, and no straw that's worn is under the header.
+fn World.expect_in_clear(self) {
+  top = @camera.from_window(vec2(0, @camera.covered)).y
+  bottom = @camera.from_window(vec2(0, 1 - @camera.covered_below)).y
+  for painted in figure.strokes(@bear) {
+    if painted.finish is :twine { expect painted.from.y + painted.radius < bottom }
+  }
+
+  for id, stalk in @bear.stalks {
+    expect @bear.costume.seats[id] is none or straw.stroke_of(stalk, 1).from.y > top
+  }
+}
+
+// These are the page's own measurements.
+test "in each window, wherever the bear stands, all twelve loops are clear and can be untied" {
+  set_time_limit(10m)
+  var world = World()
+  (size, header, footer) = each<(Vec2, F32, F32)>(
+    (vec2(700, 340), 44, 106),
+    (vec2(480, 320), 65, 106),
+    (vec2(568, 320), 71, 106),
+    (vec2(667, 375), 43, 106),
+    (vec2(320, 480), 123, 127),
+    (vec2(1100, 640), 54, 96),
+  )
+
+  world.set_window(size, header, footer)
+  world.cross_street(each(F32(1), 0, -1))
+  world.apply(:choose(:untie))
+  world.run(3)
+  world.expect_in_clear()
+
+  for index in reverse 0..12 {
+    others = world.loops()[..index].list()
+    seen = eye.specks(world.bear, index).filter(speck => speck.is_in_front and speck.shown > 0.5)
+    world.press_at(:untie, seen[seen.size / 2].at)
+    world.apply(:release)
+    expect world.loops() == others
+    for _ in 0..10 { world.step() }
+  }
+
+  expect world.twine_left() == "16.0 m"
+}
+
+test "in any window, even the lowest and slackest loop is clear of the hint and the tools" {
+  set_time_limit(10m)
+  var rng = random.new(each(0..12)), world = World()
+  (least_width, least_height) = if rng.below(2) == 0 { (480, 320) } else { (320, 480) }
+  size = vec2(F32(least_width + rng.below(400)), F32(least_height + rng.below(200)))
+  world.set_window(size, F32(rng.between(40, 150)), F32(rng.between(90, 130)))
+
+  // A loop round an overfull ankle hangs down to the snow once its straw has gone.
+  for _ in 0..280 { expect world.bear.heap(:left_shin, 440) }
+  expect world.bear.tie(:left_shin, rng.between(300, 440))
+  world.hold(0.5, 0)
+  world.run(rng.below(4))
+  world.cross_street(F32(rng.float()) * 1.5 - 0.5)
+  world.apply(:choose([Tool.heap, :tie, :untie][rng.below(3)]))
+  world.run(3)
+  world.expect_in_clear()
+}
+
+test "the room that the tools need makes no difference to a dance, even one that's begun at once" {
+  var world = World()
+  world.set_window(vec2(700, 340), 44, 0)
+  var cramped = copy world
+  cramped.set_window(vec2(700, 340), 44, 106)
+  for tool in [Tool.untie, :dance] {
+    for input in [Input.choose(tool), :point(vec2(0.65, 0.5)), :press] {
+      world.apply(input)
+      cramped.apply(input)
+    }
+
+    world.run(1)
+    cramped.run(1)
+  }
+
+  expect cramped.bear.dancer == world.bear.dancer and world.bear.dancer.at.x > 0.3
 }
 
 // ## Undo

@@ -59,7 +59,13 @@ pub fn play(canvas: HTMLCanvasElement) {
     // The world waits for an answer, so that declining leaves it as it was.
     if ask_for_bale.running { steps = 0 }
     engine.recall_best(best.saved)
-    update = engine.advance(aspect, replace(edit @inputs, []), steps, covered: covered_by_header())
+    update = engine.advance(
+      aspect,
+      replace(edit @inputs, []),
+      steps,
+      covered: covered_by(page.rect("header")),
+      covered_below: covered_by(page.rect("footer")),
+    )
 
     best.keep(update.report.best)
     if update.must_ask { ask_for_bale() }
@@ -69,9 +75,10 @@ pub fn play(canvas: HTMLCanvasElement) {
   }
 }
 
-fn covered_by_header() -> F32 {
-  (some(header), some(window)) = (page.rect("header"), page.rect("canvas")) else return 0
-  F32(header.height / max(window.height, 1.0))
+// The share of the window's height that a part of the page takes.
+fn covered_by(part: page.Rect?) -> F32 {
+  (some(box), some(window)) = (part, page.rect("canvas")) else return 0
+  F32(box.height / max(window.height, 1.0))
 }
 
 action ask_for_bale() {
