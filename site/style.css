@@ -48,7 +48,8 @@ h1 { margin: 0; font: italic clamp(1rem, 2.6vw, 1.6rem) var(--font-heading); col
 .tally .lanterns { min-width: 3.7em; }
 .tally .purse { min-width: 4ch; }
 
-/* The tools are in the middle, under the bear, and Undo is to one side of both. */
+/* The tools are in the middle, under the bear, and Undo is to one side of both. For dressing, the
+   camera keeps the bear above this whole box. */
 footer { bottom: 0; display: grid; grid-template: "hint hint hint" ". tools undo" / 1fr auto 1fr; place-items: end center; gap: 0.35rem; padding: 0.6rem; }
 .hint { grid-area: hint; margin: 0; padding: 0.2rem 0.9rem; border-radius: 1rem; background: var(--panel); text-align: center; }
 

@@ -2,6 +2,7 @@
 import shading { Vec2, vec2 }
 import ./camera { Camera }
 import ./motion/bear { Bear }
+import ./motion/bundle
 import ./play/crowd { Crowd }
 import ./play/dresser { Dresser }
 import ./play/hand { Hand, Mishap, Tool }
@@ -23,6 +24,9 @@ const dressing_view: F32 = 3.9
 // The straw on the bear's hat reaches this high, at the top of a hop.
 const bear_height: F32 = 2.5
 
+// While the bear is dressed, there's this much of the picture between it and the footer.
+const foot_room: F32 = 0.05
+
 // The player has this many meters in which to take a bear over, and still set the best with it.
 const head_start: F32 = 4
 
@@ -43,7 +47,7 @@ pub type Input =
 // `has_dressed` is whether the player has heaped, tied, pulled or untied anything on this bear, and
 // `has_led` whether they've led it. It `was_helped` if the villagers have had it beyond the head
 // start. `best` is in pence, and is 0 until there is one. The `escort` is where the camera would be
-// if it never looked away from the bear.
+// if it never looked away from the bear, or made room for the tools.
 pub type World {
   pub readonly bear: Bear,
   pub readonly hand: Hand = Hand(),
@@ -404,8 +408,13 @@ fn World.tug(self) -> Vec2 {
   if @hand.grasp is not :leading { return Vec2.zero() }
 
   // The drag goes by its place in the window, even if the view is still on its way back.
-  view = Camera { ..@escort, aspect: @camera.aspect }
+  view = @escort_in_window()
   lead.tug(view.from_window(@pointer), street.project(@bear.waist()), view.size().x)
+}
+
+// The page only tells the real camera about the window.
+fn World.escort_in_window(self) -> Camera {
+  Camera { ..@escort, aspect: @camera.aspect, covered: @camera.covered }
 }
 
 // The camera carries the hand with it, so it holds still for twine, and the map has to wait until
@@ -418,8 +427,24 @@ fn World.move_camera(edit self) {
 
   pointed_at = if @hand.grasp is :open { @gaze } else { none }
   shown = if @tool is :watch { @show.gaze() } else { none }
-  @camera.glide_to(pointed_at else shown else @bear.dancer.at.x, @view_height())
+  x = pointed_at else shown else @bear.dancer.at.x
   @escort.glide_to(@bear.dancer.at.x, @view_height())
+  if @tool is :dance | :watch { return @camera.glide_to(x, @view_height()) }
+
+  top = street.project(@bear.dancer.at).y - bear_height
+  @camera.glide_to_fit(x, @view_height(), top, lowest_of(@bear) + foot_room)
+}
+
+// How far down the picture the bear reaches. A slack loop can hang below its feet.
+fn lowest_of(wearer: Bear) -> F32 {
+  var lowest = street.project(wearer.dancer.at).y
+  for cord in wearer.costume.twine.loops {
+    for place in bundle.ring(cord, wearer.bone(cord.limb)) {
+      lowest = max(lowest, street.project(place).y)
+    }
+  }
+
+  lowest
 }
 
 // The camera draws back if the tally or the card would hide the bear. In a parade it leaves room
@@ -427,6 +452,6 @@ fn World.move_camera(edit self) {
 fn World.view_height(self) -> F32 {
   is_parading = @tool is :dance | :watch
   z = if is_parading { -street.half_width } else { @bear.dancer.at.z }
-  clear = @camera.height_to_show(bear_height - z * street.foreshortening)
+  clear = @escort_in_window().height_to_show(bear_height - z * street.foreshortening)
   max(if is_parading { parade_view } else { dressing_view }, clear)
 }

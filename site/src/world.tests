@@ -1,6 +1,5 @@
 import random
 import ./motion/bone { meters }
-import ./motion/bundle
 import ./report { Report }
 import ./rules/body { Along, Limb }
 import ./scene/eye
