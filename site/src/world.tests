@@ -1014,6 +1014,24 @@ test "in each window, wherever the bear stands, all twelve loops are clear and c
   expect world.twine_left() == "16.0 m"
 }
 
+test "in whatever order the villagers' loops are untied, the loosened straw hides none of the rest" {
+  set_time_limit(5m)
+  var rng = random.new(each(0..12)), world = World()
+  world.cross_street(F32(rng.below(3) - 1))
+  world.apply(:choose(:untie))
+  world.run(3)
+  for left in reverse 1..=12 {
+    index = rng.below(left)
+    number = world.loops()[index].number
+    seen = eye.specks(world.bear, index).filter(speck => speck.is_in_front and speck.shown > 0.5)
+    expect not seen.is_empty()
+    world.press_at(:untie, seen[seen.size / 2].at)
+    world.apply(:release)
+    expect world.loops().size == left - 1 and world.loops().all(cord => cord.number != number)
+    for _ in 0..20 { world.step() }
+  }
+}
+
 test "in any window, even the lowest and slackest loop is clear of the hint and the tools" {
   set_time_limit(10m)
   var rng = random.new(each(0..12)), world = World()
