@@ -161,8 +161,7 @@ pub fn World.apply(edit self, input: Input) {
       and differ_by_one_loop(old @bear.costume.twine.loops, @bear.costume.twine.loops)
   }
 
-  // The Undo that meets a snap changes nothing on the bear, and it's the only one that says
-  // anything.
+  // The Undo that meets a snap changes nothing on the bear, and no other says anything.
   claim if input is :undo and old @can_undo() {
     if (old @hand.history.changes)[@hand.history.changes.size].deed is :snapped {
       identical(@bear, old @bear) and @mishaps == old @mishaps + [:snap_stays]

@@ -73,7 +73,7 @@ pub fn spot_crossed(bear: Bear, from: Vec2, to: Vec2) -> Spot? {
   first
 }
 
-// The position in the twine's list of the nearest loop that can be seen from the point.
+// The position in the twine's list of the nearest loop that shows within reach of the point.
 pub fn loop_near(bear: Bear, point: Vec2) -> Size? {
   claim if result is some(index) { index < bear.costume.twine.loops.size }
 
@@ -107,8 +107,7 @@ fn pieces_near(bear: Bear, cord: Loop, point: Vec2) -> List<(Vec2, Vec2)> {
   pieces
 }
 
-// How far it is to the nearest twine that isn't painted over, if there's enough of that to
-// see.
+// How far it is to the nearest twine that isn't painted over, if there's enough of that to see.
 fn gap_to_shown(pieces: [(Vec2, Vec2)], painted: [Stroke], point: Vec2) -> F32? {
   var least_gap = glance, shown: F32 = 0, whole: F32 = 0
   for (from, to) in pieces {
@@ -116,9 +115,9 @@ fn gap_to_shown(pieces: [(Vec2, Vec2)], painted: [Stroke], point: Vec2) -> F32? 
       else panic("each piece of a loop should be painted")
     covers = painted[position..].filter(it => it.finish is not :twine)
     count = ((to - from).length() / speck).ceil().to_int_clamped()
+    length = (to - from).length() / F32(count)
     for step in 0..count {
-      (at, length) =
-        (from.mix(to, (F32(step) + 0.5) / F32(count)), (to - from).length() / F32(count))
+      at = from.mix(to, (F32(step) + 0.5) / F32(count))
       gap = (at - point).length()
       if gap >= glance { continue }
 

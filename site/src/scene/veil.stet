@@ -41,6 +41,7 @@ pub fn veils(bear: Bear) -> List<List<StrawId>> {
   var is_chosen = List.filled(bale.size, false)
   for index, cord in reverse loops {
     for id, place in bear.costume.seats {
+      if fronts[index].room < 1 { break }
       seat = place else continue
       if seat.first_loop <= cord.number or is_chosen[id] { continue }
 
