@@ -336,6 +336,7 @@ fn World.move_bear(edit self) {
     @parade.score.fates[id] == score.fate_after(before, is_led_in, is_worn)
   }
 
+  claim bear.keeps_fallen_straw(old @bear, @bear)
   claim purse.keeps_payments(old @parade.purse, @parade.purse)
   claim purse.pays_for_no_fallen_straw(old @parade.purse, @bear.costume, @parade.purse)
   claim old @parade.verdict is not none or parade.has_followers_gift(@parade, @crowd.following)
