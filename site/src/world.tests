@@ -10,20 +10,21 @@ fn World.run(edit self, seconds: Int) {
   for _ in 0..seconds * 60 { @step() }
 }
 
-// Points at a place in the picture.
-fn World.point_at(edit self, place: Vec2) {
+// A place in the picture is in meters, and stays put as the camera moves.
+fn World.point_in_picture(edit self, place: Vec2) {
   view = @camera.view()
   @apply(:point((place - view.top_left) / view.size))
 }
 
-fn World.hold(edit self, x: F32, y: F32) {
+// A place in the window runs from (0, 0) to (1, 1).
+fn World.press_in_window(edit self, x: F32, y: F32) {
   @apply(:point(vec2(x, y)))
   @apply(:press)
 }
 
 test "a touch takes the bear over, and it follows the pointer until it's let go" {
   var world = World()
-  world.hold(0.7, 0.55)
+  world.press_in_window(0.7, 0.55)
   world.run(3)
   expect world.tool == :dance and world.bear.dancer.at.x > 2
 
@@ -50,10 +51,7 @@ test "left alone, the villagers parade a bear, look back along its trail, and dr
 
 // Holds the heaping tool over the trunk.
 fn World.heap_by_hand(edit self, steps: Int) {
-  view = @camera.view()
-  place = (street.project(@bear.waist()) - view.top_left) / view.size
-  @apply(:choose(:heap))
-  @hold(place.x, place.y)
+  @press_in_picture(:heap, street.project(@bear.waist()))
   for _ in 0..steps { @step() }
   @apply(:release)
 }
@@ -64,7 +62,7 @@ const spinning: F32 = 0.9
 
 fn World.lead_to(edit self, x: F32, pointer: F32) {
   @apply(:choose(:dance))
-  @hold(pointer, 0.52)
+  @press_in_window(pointer, 0.52)
   for _ in 0..90 * 60 {
     if @bear.dancer.at.x >= x { break }
     @step()
@@ -137,7 +135,7 @@ test "a bear that's mended on the way is scored out of every straw that it was l
 // A hard tug toward the houses spins the bear where it is.
 fn World.spin_until_bare(edit self) {
   @apply(:choose(:dance))
-  @hold(0.5, 0)
+  @press_in_window(0.5, 0)
   @run(3)
   @apply(:release)
   @run(3)
@@ -185,14 +183,18 @@ fn Onlooker.watch_turn(edit self, edit world: World, turn: Turn, steps: Int) {
   match turn {
     :heap => {
       world.apply(:choose(:heap))
-      world.hold(0.5, 0.5)
+      world.press_in_window(0.5, 0.5)
     }
     :belt => if world.bear.costume.twine.spare > 5000 { world.belt() }
     :untie => if not world.bear.costume.twine.loops.is_empty() { world.bear.untie(0) }
     :stand => world.apply(:choose(:tie))
     :walk | :spin => {
       world.apply(:choose(:dance))
-      if turn is :walk { world.hold(walking, 0.52) } else { world.hold(0.5, 0) }
+      if turn is :walk {
+        world.press_in_window(walking, 0.52)
+      } else {
+        world.press_in_window(0.5, 0)
+      }
     }
     :hand_over => world.apply(:choose(:watch))
   }
@@ -234,7 +236,7 @@ fn World.walk_in(edit self, seconds: Int) -> Int {
       return verdict.percent()
     }
 
-    @point_at(street.project(@bear.waist()) + ahead)
+    @point_in_picture(street.project(@bear.waist()) + ahead)
     @step()
   }
 
@@ -309,7 +311,7 @@ test "a touch while the villagers are dressing a bear takes over the heaping" {
   world.apply(:choose(:watch))
   expect world.show.act is :dressing(_)
 
-  world.hold(0.9, 0.1)
+  world.press_in_window(0.9, 0.1)
   world.run(1)
   expect world.tool == :heap and world.bear.costume.worn == worn
 }
@@ -375,9 +377,8 @@ test "wherever they're interrupted, they finish just if the player left the bear
 test "they dance it as it is if the player heaped, tied, pulled, untied or led it" {
   // By now they've heaped all of the straw, and are pulling on the belt.
   var world = interrupted(325, :heap)
-  [belt] = world.bear.costume.twine.loops else panic("there should be one loop")
-  front = bundle.ring(belt, world.bear.bone(:trunk)).max_by(at => at.z) else panic("it's empty")
-  (knot, waist) = (street.project(front), street.project(world.bear.waist()))
+  expect world.loops().size == 1
+  (knot, waist) = (eye.front_of(world.bear, 0), street.project(world.bear.waist()))
   (tool, from, to) = each(
     (Tool.heap, waist, waist),
     (Tool.tie, waist - vec2(1, 0.3), waist + vec2(0.3, -0.3)),
@@ -386,10 +387,8 @@ test "they dance it as it is if the player heaped, tied, pulled, untied or led i
     (Tool.dance, waist, waist + vec2(0.3, 0)),
   )
 
-  world.apply(:choose(tool))
-  world.point_at(from)
-  world.apply(:press)
-  world.point_at(to)
+  world.press_in_picture(tool, from)
+  world.point_in_picture(to)
   world.step()
   world.apply(:choose(:watch))
   expect world.show.act is :dancing
@@ -463,10 +462,8 @@ test "whatever made a bear the player's, the villagers never replace it" {
 
   // That's on the villagers' belt, if there is one.
   start = street.project(world.bear.bone(:trunk).along(0.45)) + vec2(0.1, 0.1)
-  world.apply(:choose(tool))
-  world.point_at(start)
-  world.apply(:press)
-  world.point_at(start - vec2(0.3, 0))
+  world.press_in_picture(tool, start)
+  world.point_in_picture(start - vec2(0.3, 0))
   world.step()
 
   bale_number = world.bales_opened
@@ -509,7 +506,7 @@ test "heaping far from any straw is reported, once" {
 test "the bear can be made to spin in a phone's narrow window" {
   var world = World()
   world.camera.aspect = 0.45
-  world.hold(0.98, 0.6)
+  world.press_in_window(0.98, 0.6)
   world.run(3)
   expect world.bear.dancer.spin > 8
 }
@@ -537,7 +534,7 @@ fn ready_to_tie() -> World {
 
 test "a touch on the map doesn't snap the twine that's in hand" {
   var world = ready_to_tie()
-  world.hold(0.4, 0.5)
+  world.press_in_window(0.4, 0.5)
   world.apply(:point(vec2(0.6, 0.5)))
   world.run(1)
   before = world.bear.costume.twine
@@ -553,7 +550,7 @@ test "a pointer that's held still ties nothing while the camera comes back from 
   world.apply(:look_at(3))
   world.run(2)
   world.apply(:look_at(none))
-  world.hold(0.2, 0.5)
+  world.press_in_window(0.2, 0.5)
   world.run(2)
   expect world.bear.costume.twine.spare == 16_000
 
@@ -565,7 +562,7 @@ test "a pointer that's held still ties nothing while the camera comes back from 
 test "a new bale or another tool takes the twine out of the player's hand" {
   var world = World()
   world.apply(:choose(:tie))
-  world.hold(0.5, 0.55)
+  world.press_in_window(0.5, 0.55)
   world.apply(:point(vec2(0.52, 0.55)))
   world.step()
   expect world.hand.grasp is :hauling(_)
@@ -633,7 +630,7 @@ fn World.stroll_to(edit self, x: F32) {
   @apply(:choose(:dance))
   @apply(:press)
   while (x - @bear.dancer.at.x).abs() > 0.1 {
-    @point_at(street.project(@bear.waist()) + vec2((x - @bear.dancer.at.x).sign() * 0.6, 0))
+    @point_in_picture(street.project(@bear.waist()) + vec2((x - @bear.dancer.at.x).sign() * 0.6, 0))
     @step()
   }
 
@@ -644,7 +641,7 @@ fn World.stroll_to(edit self, x: F32) {
 // Holds the pointer above the bear, at the height for a move, until the report is as wanted.
 fn World.dance_until(edit self, move: door.Move, is_done: fn(Report) -> Bool) {
   @apply(:choose(:dance))
-  @hold(0.5, if move is :stamp { 0.3 } else { 0.15 })
+  @press_in_window(0.5, if move is :stamp { 0.3 } else { 0.15 })
   for _ in 0..10 * 60 {
     if is_done(Report(self)) { return @apply(:release) }
     @step()
@@ -679,7 +676,7 @@ test "the first door counts firm stamps, pays at the eighth, and never again" {
 
   for x in [F32(5), 6.5, 5] {
     world.stroll_to(x)
-    world.hold(0.5, 0.3)
+    world.press_in_window(0.5, 0.3)
     world.run(5)
   }
 
@@ -730,7 +727,7 @@ test "a skipped door can be gone back to, until the bonfire closes the purse" {
     == "{from_doors}p from 4 doors and {from_lanterns}p from {arrived.lanterns} lanterns."
 
   world.stroll_to(29)
-  world.hold(0.5, 0.15)
+  world.press_in_window(0.5, 0.15)
   world.run(8)
   later = Report(world)
   expect later.lanterns > arrived.lanterns and later.doorstep is none
@@ -784,7 +781,9 @@ test "held just below the tally, the bear makes three spins on the spot in five 
 
   // It's still coasting, and the camera hasn't caught up with it.
   world.lead_to(10.8, 0.66)
-  world.point_at(vec2(world.bear.dancer.at.x, world.camera.from_window(vec2(0, below_tally)).y))
+  world.point_in_picture(
+    vec2(world.bear.dancer.at.x, world.camera.from_window(vec2(0, below_tally)).y)
+  )
   world.apply(:press)
   for step in 0..5 * 60 {
     world.step()
@@ -848,7 +847,7 @@ test "wherever they're handed it, and however it's moving, they dance the doors 
   var world = World()
   world.apply(:new_bale)
   world.lead_to(each(F32(3.2), 4.6, 11.2, 16.5, 18.3, 23.4, 28.8, 30.5), spinning)
-  world.hold(each(F32(0.1), 0.41, 0.9), each(F32(0.1), 0.9))
+  world.press_in_window(each(F32(0.1), 0.41, 0.9), each(F32(0.1), 0.9))
   world.run(1)
   (x, before) = (world.bear.dancer.at.x, Report(world).gifts)
 
@@ -935,7 +934,7 @@ test "the whole bear stays below the page's words, and the drag that spins it is
 
   world.apply(:choose(:dance))
   world.run(2)
-  world.hold(0.5, world.camera.covered + 0.02)
+  world.press_in_window(0.5, world.camera.covered + 0.02)
   for step in 0..4 * 60 {
     if step == 120 {
       expect world.bear.dancer.spin > 8
@@ -963,7 +962,7 @@ fn World.cross_street(edit self, side: F32) {
 
   @apply(:press)
   for _ in 0..5 * 60 {
-    @point_at(street.project(@bear.waist()) + vec2(0, side * 0.5))
+    @point_in_picture(street.project(@bear.waist()) + vec2(0, side * 0.5))
     @step()
   }
 
@@ -981,6 +980,14 @@ fn World.expect_in_clear(self) {
   for id, stalk in @bear.stalks {
     expect @bear.costume.seats[id] is none or straw.stroke_of(stalk, 1).from.y > top
   }
+}
+
+// Touches the middle of what shows of a loop's front.
+fn World.untie_where_seen(edit self, index: Size) {
+  seen = eye.specks(@bear, index).filter(speck => speck.is_in_front and speck.shown > 0.5)
+  expect not seen.is_empty()
+  @press_in_picture(:untie, seen[seen.size / 2].at)
+  @apply(:release)
 }
 
 // These are the page's own measurements.
@@ -1004,9 +1011,7 @@ test "in each window, wherever the bear stands, all twelve loops are clear and c
 
   for index in reverse 0..12 {
     others = world.loops()[..index].list()
-    seen = eye.specks(world.bear, index).filter(speck => speck.is_in_front and speck.shown > 0.5)
-    world.press_at(:untie, seen[seen.size / 2].at)
-    world.apply(:release)
+    world.untie_where_seen(index)
     expect world.loops() == others
     for _ in 0..10 { world.step() }
   }
@@ -1023,10 +1028,7 @@ test "in whatever order the villagers' loops are untied, the loosened straw hide
   for left in reverse 1..=12 {
     index = rng.below(left)
     number = world.loops()[index].number
-    seen = eye.specks(world.bear, index).filter(speck => speck.is_in_front and speck.shown > 0.5)
-    expect not seen.is_empty()
-    world.press_at(:untie, seen[seen.size / 2].at)
-    world.apply(:release)
+    world.untie_where_seen(index)
     expect world.loops().size == left - 1 and world.loops().all(cord => cord.number != number)
     for _ in 0..20 { world.step() }
   }
@@ -1042,7 +1044,7 @@ test "in any window, even the lowest and slackest loop is clear of the hint and 
   // A loop round an overfull ankle hangs down to the snow once its straw has gone.
   for _ in 0..280 { expect world.bear.heap(:left_shin, 440) }
   expect world.bear.tie(:left_shin, rng.between(300, 440))
-  world.hold(0.5, 0)
+  world.press_in_window(0.5, 0)
   world.run(rng.below(4))
   world.cross_street(F32(rng.float()) * 1.5 - 0.5)
   world.apply(:choose([Tool.heap, :tie, :untie][rng.below(3)]))
@@ -1074,17 +1076,15 @@ fn World.loops(self) -> List<Loop> { @bear.costume.twine.loops }
 
 fn World.spare(self) -> Int { @bear.costume.twine.spare }
 
-fn World.press_at(edit self, tool: Tool, place: Vec2) {
+fn World.press_in_picture(edit self, tool: Tool, place: Vec2) {
   @apply(:choose(tool))
-  @point_at(place)
+  @point_in_picture(place)
   @apply(:press)
 }
 
 // Presses on the front of a loop.
 fn World.press_loop(edit self, tool: Tool, index: Size) {
-  cord = @loops()[index]
-  front = bundle.ring(cord, @bear.bone(cord.limb)).max_by(at => at.z) else panic("it's empty")
-  @press_at(tool, street.project(front))
+  @press_in_picture(tool, eye.front_of(@bear, index))
 }
 
 fn World.untie_by_hand(edit self, index: Size) {
@@ -1097,8 +1097,8 @@ fn World.draw_across(edit self, limb: Limb, at: Along) {
   limb_bone = @bear.bone(limb)
   middle = street.project(limb_bone.along(meters(at)))
   across = street.project(limb_bone.axis).perpendicular().normalize_or_zero()
-  @press_at(:tie, middle - across * 0.15)
-  @point_at(middle + across * 0.01)
+  @press_in_picture(:tie, middle - across * 0.15)
+  @point_in_picture(middle + across * 0.01)
   @step()
   expect @hand.grasp is :hauling(haul) and haul.is_noted
 }
@@ -1107,7 +1107,7 @@ fn World.draw_across(edit self, limb: Limb, at: Along) {
 fn World.haul_to(edit self, length: Int) {
   :hauling(haul) = @hand.grasp else panic("there should be a loop in hand")
   while @loops()[haul.index].length > length {
-    @point_at(@hand.at + vec2(0.001, 0))
+    @point_in_picture(@hand.at + vec2(0.001, 0))
     @step()
   }
 
@@ -1128,7 +1128,7 @@ fn World.pull_by_hand(edit self, index: Size, length: Int) {
 
 // Goes on with a drag until the loop in hand snaps, and doesn't let go.
 fn World.haul_until_snapped(edit self) {
-  @point_at(@hand.at + vec2(3, 0))
+  @point_in_picture(@hand.at + vec2(3, 0))
   @run(1)
   expect @take_mishaps() == [:snapped]
 }
@@ -1186,7 +1186,7 @@ test "one Undo puts back an untied loop, whatever changed nothing since, and the
   world.press_loop(:tie, 0)
   world.run(1)
   for tool in [Tool.heap, :tie, :untie] {
-    world.press_at(tool, vec2(2, -3))
+    world.press_in_picture(tool, vec2(2, -3))
     world.step()
     world.apply(:release)
   }
@@ -1360,7 +1360,7 @@ test "whatever leaves nothing to take back forgets a snap too" {
   var world = snapped_above_belt()
   match each(Tool.heap, :dance, :watch) {
     :heap => world.heap_by_hand(0)
-    :dance => world.touch(:dance, vec2(550, 320), steps: 1)
+    :dance => world.hold_at_pixel(:dance, vec2(550, 320), steps: 1)
     else => world.apply(each(Input.choose(:watch), :new_bale))
   }
 
@@ -1442,12 +1442,15 @@ fn Album.watch_drag(edit self, edit world: World, edit rng: random.Rng) {
   (before, was) = (world.knots(), copy world.bear.costume)
   tool = [Tool.tie, :tie, :tie, :tie, :tie, :untie, :untie, :untie, :heap, :dance][rng.below(10)]
   if before.is_empty() or rng.below(3) == 0 {
-    world.press_at(tool, street.project(world.bear.waist()) - vec2(0.6, F32(rng.float()) * 2 - 1))
+    world.press_in_picture(
+      tool,
+      street.project(world.bear.waist()) - vec2(0.6, F32(rng.float()) * 2 - 1),
+    )
   } else {
     world.press_loop(tool, rng.below(before.size))
   }
 
-  world.point_at(world.hand.at + vec2(F32(rng.float()) * 1.3, 0))
+  world.point_in_picture(world.hand.at + vec2(F32(rng.float()) * 1.3, 0))
   for _ in 0..rng.between(1, 25) { world.step() }
   world.apply(:release)
 
@@ -1501,7 +1504,7 @@ fn new_bale_on_desktop() -> World {
 }
 
 // Presses at one pixel, holds at another, lets go, and waits for a second.
-fn World.drag(edit self, tool: Tool, from: Vec2, to: Vec2, steps: Int = 60) {
+fn World.drag_between_pixels(edit self, tool: Tool, from: Vec2, to: Vec2, steps: Int = 60) {
   for input in [Input.choose(tool), :point(from / desktop), :press, :point(to / desktop)] {
     @apply(input)
   }
@@ -1511,8 +1514,8 @@ fn World.drag(edit self, tool: Tool, from: Vec2, to: Vec2, steps: Int = 60) {
   @run(1)
 }
 
-fn World.touch(edit self, tool: Tool, pixel: Vec2, steps: Int = 60) {
-  @drag(tool, pixel, pixel, steps: steps)
+fn World.hold_at_pixel(edit self, tool: Tool, pixel: Vec2, steps: Int = 60) {
+  @drag_between_pixels(tool, pixel, pixel, steps: steps)
 }
 
 fn World.twine_left(self) -> Text { "{(F64(@spare()) / 1000.0).to_fixed(1)} m" }
@@ -1525,9 +1528,9 @@ fn World.warns_of_loose_straw(edit self) -> Bool {
 // The bare trunk was tied, and then about a thousand straws were heaped on it.
 fn heaped_over_loop() -> World {
   var world = new_bale_on_desktop()
-  world.drag(:tie, vec2(500, 320), vec2(665, 320))
+  world.drag_between_pixels(:tie, vec2(500, 320), vec2(665, 320))
   expect world.twine_left() == "15.3 m"
-  world.touch(:heap, vec2(550, 320))
+  world.hold_at_pixel(:heap, vec2(550, 320))
   expect world.bear.costume.worn == 1037
   world
 }
@@ -1537,7 +1540,7 @@ test "straw that's heaped over a loop is seen to lie over it, and it can be unti
   expect eye.band(world.bear, 0).is_buried()
 
   speck = eye.specks(world.bear, 0).max_by(it => it.shown) else panic("a loop has pixels")
-  world.press_at(:untie, speck.at)
+  world.press_in_picture(:untie, speck.at)
   expect world.twine_left() == "16.0 m"
 }
 
@@ -1548,15 +1551,15 @@ test "Dance warns that nothing is tied on, though there's a loop under the straw
 
 test "a belt is an unbroken band until more is heaped, and so is a second loop round it all" {
   var world = new_bale_on_desktop()
-  world.touch(:heap, vec2(550, 320), steps: 30)
-  world.drag(:tie, vec2(460, 320), vec2(680, 320))
+  world.hold_at_pixel(:heap, vec2(550, 320), steps: 30)
+  world.drag_between_pixels(:tie, vec2(460, 320), vec2(680, 320))
   expect world.bear.costume.worn == 527 and eye.band(world.bear, 0).is_unbroken()
 
-  world.touch(:heap, vec2(550, 320), steps: 39)
+  world.hold_at_pixel(:heap, vec2(550, 320), steps: 39)
   expect world.bear.costume.worn == 1207 and eye.band(world.bear, 0).is_buried()
   expect not world.warns_of_loose_straw()
 
-  world.drag(:tie, vec2(440, 320), vec2(700, 320))
+  world.drag_between_pixels(:tie, vec2(440, 320), vec2(700, 320))
   expect eye.band(world.bear, 1).is_unbroken() and eye.band(world.bear, 0).is_buried()
 }
 
@@ -1565,10 +1568,10 @@ test "a belt is an unbroken band until more is heaped, and so is a second loop r
 // A thigh has a loop, which the trunk's straw hides, and the trunk has a belt just above that.
 fn belted_over_thigh() -> World {
   var world = new_bale_on_desktop()
-  world.touch(:heap, vec2(518, 385))
-  world.drag(:tie, vec2(450, 355), vec2(620, 355))
-  world.touch(:heap, vec2(550, 320))
-  world.drag(:tie, vec2(440, 340), vec2(680, 340))
+  world.hold_at_pixel(:heap, vec2(518, 385))
+  world.drag_between_pixels(:tie, vec2(450, 355), vec2(620, 355))
+  world.hold_at_pixel(:heap, vec2(550, 320))
+  world.drag_between_pixels(:tie, vec2(440, 340), vec2(680, 340))
   expect world.loops().map(cord => cord.limb) == [:right_thigh, :trunk]
   expect world.twine_left() == "13.5 m" and eye.band(world.bear, 0).shown == 0
   world
@@ -1577,16 +1580,16 @@ fn belted_over_thigh() -> World {
 test "a touch below a belt unties it, and not the thigh's loop that's hidden there" {
   var world = belted_over_thigh()
   hidden = world.loops()[0]
-  world.touch(:untie, vec2(520, 354))
+  world.hold_at_pixel(:untie, vec2(520, 354))
   expect world.twine_left() == "15.3 m"
-  world.touch(:untie, vec2(520, 358))
+  world.hold_at_pixel(:untie, vec2(520, 358))
   expect world.loops() == [hidden]
 }
 
 test "a hard pull from over a hidden loop leaves it just as it was" {
   var world = belted_over_thigh()
   hidden = world.loops()[0]
-  world.drag(:tie, vec2(520, 359), vec2(720, 359))
+  world.drag_between_pixels(:tie, vec2(520, 359), vec2(720, 359))
   expect world.loops()[0] == hidden
 }
 
@@ -1597,7 +1600,7 @@ test "just after a look along the map, dancing on the spot still finishes the do
   var world = World()
   world.camera.aspect = desktop.x / desktop.y
   world.stroll_to(5.4)
-  world.hold(0.5, 200 / desktop.y)
+  world.press_in_window(0.5, 200 / desktop.y)
   while Report(world).doorstep != "5 of 8 stamps" { world.step() }
   world.apply(:release)
   world.run(2)
@@ -1606,7 +1609,7 @@ test "just after a look along the map, dancing on the spot still finishes the do
   world.run(2)
   world.apply(:look_at(none))
   for _ in 0..each(0, 30, 60) { world.step() }
-  world.touch(:dance, vec2(550, 200), steps: 180)
+  world.hold_at_pixel(:dance, vec2(550, 200), steps: 180)
   expect world.bear.dancer.at.x.is_near(5.4, 0.05) and Report(world).doorstep == "Paid 36p"
 }
 
@@ -1629,8 +1632,8 @@ test "whenever and wherever the player has looked, the same drag is the same dan
   for step in 0..looking + (waiting else 0) + 20 {
     if step == looking and waiting is not none { distracted.apply(:look_at(none)) }
     if step == looking + (waiting else 0) {
-      world.hold(F32(x) / 255, F32(y) / 255)
-      distracted.hold(F32(x) / 255, F32(y) / 255)
+      world.press_in_window(F32(x) / 255, F32(y) / 255)
+      distracted.press_in_window(F32(x) / 255, F32(y) / 255)
     }
 
     world.step()
@@ -1648,7 +1651,7 @@ test "while the villagers look back along the trail, a drag above the bear dance
   x = world.bear.dancer.at.x
   expect not world.camera.can_see(x)
 
-  world.hold(0.5, 0.3)
+  world.press_in_window(0.5, 0.3)
   world.run(3)
   expect world.bear.dancer.at.x.is_near(x, 0.01) and world.bear.dancer.vigor > 0.5
 }

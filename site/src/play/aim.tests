@@ -62,10 +62,8 @@ test "the far side of a slack loop can be touched where it hangs clear of the li
 
 test "each of the villagers' loops is found from its nearest place to the viewer" {
   bear = dresser.dressed_bear(1)
-  for index, cord in bear.costume.twine.loops {
-    ring = bundle.ring(cord, bear.bone(cord.limb))
-    front = ring.max_by(place => place.z) else panic("a ring is never empty")
-    expect loop_near(bear, project(front)) == index
+  for index in 0..bear.costume.twine.loops.size {
+    expect loop_near(bear, eye.front_of(bear, index)) == index
   }
 }
 

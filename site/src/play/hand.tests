@@ -1,6 +1,7 @@
 import shading { vec2 }
 import ../rules/body { Along, Limb }
 import ../rules/twine
+import ../scene/eye
 
 // The figure stands at x = 0. Its trunk is from 0.9 to 1.46 meters up, and y runs down.
 const belly: Vec2 = vec2(0, -1.05)
@@ -68,11 +69,7 @@ test "a loop can be taken up again and tightened, or untied" {
 fn thrice_belted() -> (Bear, List<Vec2>) {
   var bear = padded()
   for at in [80, 280, 480] { expect bear.tie(:trunk, at) }
-  knots = bear.costume.twine.loops.map(cord => {
-    front = bundle.ring(cord, bear.bone(:trunk)).max_by(place => place.z) else panic("it's empty")
-    project(front)
-  })
-
+  knots = List.filled_by(3, index => eye.front_of(bear, index))
   (bear, knots)
 }
 

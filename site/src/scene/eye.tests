@@ -9,6 +9,13 @@ import ./stroke { Stroke }
 // That's in meters, while a bear is being dressed in a window that's 640 pixels high.
 pub const pixel: F32 = 3.9 / 640.0
 
+// The place in the picture where a loop comes nearest to the viewer.
+pub fn front_of(bear: Bear, index: Size) -> Vec2 {
+  cord = bear.costume.twine.loops[index]
+  ring = bundle.ring(cord, bear.bone(cord.limb))
+  project(ring.max_by(place => place.z) else panic("a ring is never empty"))
+}
+
 // A pixel on the middle of a loop's twine. `shown` is the share of its color that's the twine's.
 pub data Speck { at: Vec2, shown: F32, is_in_front: Bool }
 
