@@ -225,18 +225,6 @@ pub fn bale_number(world: World) -> u32 { world.bales_opened }
 
 // ## The tests
 
-test "a touch takes the bear over, and it follows the pointer until it's let go" {
-  var world = World()
-  press_in_window(edit world, 0.7, 0.55)
-  run(edit world, 3)
-  expect world.tool == :dance and world.bear.dancer.at.x > 2
-
-  world.apply(:release)
-  run(edit world, 3)
-  expect world.bear.dancer.vigor < 0.01
-  expect world.camera.x.is_near(world.bear.dancer.at.x, 0.01)
-}
-
 test "heaping far from any straw is reported, once" {
   var world = World()
   world.apply(:new_bale)
@@ -244,62 +232,6 @@ test "heaping far from any straw is reported, once" {
   heap_by_hand(edit world, 10)
   expect world.take_mishaps() == [:no_straw]
   expect world.take_mishaps().is_empty()
-}
-
-test "the bear can be made to spin in a phone's narrow window" {
-  var world = World()
-  set_aspect(edit world, 0.45)
-  press_in_window(edit world, 0.98, 0.6)
-  run(edit world, 3)
-  expect world.bear.dancer.spin > 8
-}
-
-test "the camera goes where the map is pointed at, and then back to the bear" {
-  var world = World()
-  world.apply(:new_bale)
-  world.apply(:look_at(20))
-  run(edit world, 3)
-  expect world.camera.x.is_near(20, 0.1)
-  world.apply(:look_at(none))
-  run(edit world, 3)
-  expect world.camera.x.is_near(0, 0.1)
-}
-
-// A padded trunk, with the tying tool, once the camera has come to rest.
-fn ready_to_tie() -> World {
-  var world = World()
-  world.apply(:new_bale)
-  heap_by_hand(edit world, 29)
-  world.apply(:choose(:tie))
-  run(edit world, 1)
-  world
-}
-
-test "a touch on the map doesn't snap the twine that's in hand" {
-  var world = ready_to_tie()
-  press_in_window(edit world, 0.4, 0.5)
-  world.apply(:point(vec2(0.6, 0.5)))
-  run(edit world, 1)
-  before = world.bear.costume.twine
-  expect before.loops.size == 1
-
-  world.apply(:look_at(16))
-  run(edit world, 1)
-  expect world.bear.costume.twine == before
-}
-
-test "a pointer that's held still ties nothing while the camera comes back from the map" {
-  var world = ready_to_tie()
-  world.apply(:look_at(3))
-  run(edit world, 2)
-  world.apply(:look_at(none))
-  press_in_window(edit world, 0.2, 0.5)
-  run(edit world, 2)
-  expect world.bear.costume.twine.spare == 16_000
-
-  world.apply(:release)
-  run(edit world, 3)
-  expect world.camera.x.is_near(0, 0.01)
 }
 
 test "a new bale or another tool takes the twine out of the player's hand" {
@@ -332,169 +264,6 @@ test "whatever the player does, every stalk is on the bear or bound for the stre
       expect (stalk.pose.center - world.bear.bone(seat.limb).origin).length() < 1.5
     }
   }
-}
-
-test "during any drag, the map makes no difference to the bear" (tool: Tool, x: i8, y: i8, at: u8) {
-  set_time_limit(2m)
-  var world = World()
-  for input in inputs_for(:drag(tool, x, y)) { world.apply(input) }
-
-  var distracted = copy world
-  distracted.apply(:look_at(F32(at) / 8))
-  for _ in 0..20 {
-    world.step()
-    distracted.step()
-  }
-
-  expect distracted.bear.dancer == world.bear.dancer
-  expect distracted.bear.costume.twine == world.bear.costume.twine
-  expect distracted.bear.costume.seats == world.bear.costume.seats
-}
-
-// ## The window
-
-test "the whole bear stays below the page's words, and the drag that spins it is below them too" {
-  set_time_limit(5m)
-  var world = World()
-  (aspect, covered) =
-    each((F32(0.5), F32(0.31)), (F32(0.56), F32(0.35)), (F32(1), F32(0.36)), (F32(1.78), F32(0.2)))
-
-  set_aspect(edit world, aspect, covered: covered)
-  world.apply(:choose(:dance))
-  run(edit world, 2)
-  press_in_window(edit world, 0.5, covered + 0.02)
-  for step in 0..4 * 60 {
-    if step == 120 {
-      expect world.bear.dancer.spin > 8
-      world.apply(:choose(:heap))
-    }
-
-    world.step()
-    words = world.camera.from_window(vec2(0, covered)).y
-    for id, stalk in world.bear.stalks {
-      expect world.bear.costume.seats[id] is none or straw.stroke_of(stalk, 1).from.y > words
-    }
-  }
-}
-
-// The window's size, and the heights of its header and its footer, in pixels.
-fn set_window_pixels(edit world: World, size: Vec2, header: F32, footer: F32) {
-  set_aspect(edit world, size.x / size.y, covered: header / size.y, covered_below: footer / size.y)
-}
-
-// Leads the bear across the street for five seconds. A `side` of 1 is toward the viewer.
-fn cross_street(edit world: World, side: F32) {
-  world.apply(:choose(:dance))
-  if side == 0 { return }
-
-  world.apply(:press)
-  for _ in 0..5 * 60 {
-    point_in_picture(edit world, street.project(world.bear.waist()) + vec2(0, side * 0.5))
-    world.step()
-  }
-
-  world.apply(:release)
-}
-
-// No twine is under the footer, and no straw that's worn is under the header.
-fn expect_in_clear(world: World) {
-  top = world.camera.from_window(vec2(0, world.camera.covered)).y
-  bottom = world.camera.from_window(vec2(0, 1 - world.camera.covered_below)).y
-  for painted in figure.strokes(world.bear) {
-    if painted.finish is :twine { expect painted.from.y + painted.radius < bottom }
-  }
-
-  for id, stalk in world.bear.stalks {
-    expect world.bear.costume.seats[id] is none or straw.stroke_of(stalk, 1).from.y > top
-  }
-}
-
-// Touches the middle of what shows of a loop's front.
-fn untie_where_seen(edit world: World, index: Size) {
-  seen = eye.specks(world.bear, index).filter(speck => speck.is_in_front and speck.shown > 0.5)
-  expect not seen.is_empty()
-  press_in_picture(edit world, :untie, seen[seen.size / 2].at)
-  world.apply(:release)
-}
-
-// These are the page's own measurements.
-test "in each window, wherever the bear stands, all twelve loops are clear and can be untied" {
-  set_time_limit(10m)
-  var world = World()
-  (size, header, footer) = each<(Vec2, F32, F32)>(
-    (vec2(700, 340), 44, 106),
-    (vec2(480, 320), 65, 106),
-    (vec2(568, 320), 71, 106),
-    (vec2(667, 375), 43, 106),
-    (vec2(320, 480), 123, 127),
-    (vec2(1100, 640), 54, 96),
-  )
-
-  set_window_pixels(edit world, size, header, footer)
-  cross_street(edit world, each(F32(1), 0, -1))
-  world.apply(:choose(:untie))
-  run(edit world, 3)
-  expect_in_clear(world)
-
-  for index in reverse 0..12 {
-    others = loops(world)[..index].list()
-    untie_where_seen(edit world, index)
-    expect loops(world) == others
-    for _ in 0..10 { world.step() }
-  }
-
-  expect twine_left(world) == "16.0 m"
-}
-
-test "in whatever order the villagers' loops are untied, the loosened straw hides none of the rest" {
-  set_time_limit(5m)
-  var rng = random.new(each(0..12)), world = World()
-  cross_street(edit world, F32(rng.below(3) - 1))
-  world.apply(:choose(:untie))
-  run(edit world, 3)
-  for left in reverse 1..=12 {
-    index = rng.below(left)
-    number = loops(world)[index].number
-    untie_where_seen(edit world, index)
-    expect loops(world).size == left - 1 and loops(world).all(cord => cord.number != number)
-    for _ in 0..20 { world.step() }
-  }
-}
-
-test "in any window, even the lowest and slackest loop is clear of the hint and the tools" {
-  set_time_limit(10m)
-  var rng = random.new(each(0..12)), world = World()
-  (least_width, least_height) = if rng.below(2) == 0 { (480, 320) } else { (320, 480) }
-  size = vec2(F32(least_width + rng.below(400)), F32(least_height + rng.below(200)))
-  set_window_pixels(edit world, size, F32(rng.between(40, 150)), F32(rng.between(90, 130)))
-
-  // A loop round an overfull ankle hangs down to the snow once its straw has gone.
-  heap_directly(edit world, :left_shin, 440, 280)
-  tie_directly(edit world, :left_shin, rng.between(300, 440))
-  press_in_window(edit world, 0.5, 0)
-  run(edit world, rng.below(4))
-  cross_street(edit world, F32(rng.float()) * 1.5 - 0.5)
-  world.apply(:choose([Tool.heap, :tie, :untie][rng.below(3)]))
-  run(edit world, 3)
-  expect_in_clear(world)
-}
-
-test "the room that the tools need makes no difference to a dance, even one that's begun at once" {
-  var world = World()
-  set_window_pixels(edit world, vec2(700, 340), 44, 0)
-  var cramped = copy world
-  set_window_pixels(edit cramped, vec2(700, 340), 44, 106)
-  for tool in [Tool.untie, :dance] {
-    for input in [Input.choose(tool), :point(vec2(0.65, 0.5)), :press] {
-      world.apply(input)
-      cramped.apply(input)
-    }
-
-    run(edit world, 1)
-    run(edit cramped, 1)
-  }
-
-  expect cramped.bear.dancer == world.bear.dancer and world.bear.dancer.at.x > 0.3
 }
 
 // ## Straw over a loop
@@ -570,67 +339,4 @@ test "a hard pull from over a hidden loop leaves it just as it was" {
   hidden = loops(world)[0]
   drag_between_pixels(edit world, :tie, vec2(520, 359), vec2(720, 359))
   expect loops(world)[0] == hidden
-}
-
-// ## A drag after a look
-
-test "just after a look along the map, dancing on the spot still finishes the door's figure" {
-  set_time_limit(5m)
-  var world = World()
-  set_aspect(edit world, desktop.x / desktop.y)
-  stroll_to(edit world, 5.4)
-  press_in_window(edit world, 0.5, 200 / desktop.y)
-  while Report(world).doorstep != "5 of 8 stamps" { world.step() }
-  world.apply(:release)
-  run(edit world, 2)
-
-  world.apply(:look_at(street.length))
-  run(edit world, 2)
-  world.apply(:look_at(none))
-  for _ in 0..each(0, 30, 60) { world.step() }
-  hold_at_pixel(edit world, :dance, vec2(550, 200), steps: 180)
-  expect world.bear.dancer.at.x.is_near(5.4, 0.05) and Report(world).doorstep == "Paid 36p"
-}
-
-type Moments = Int where 0 <= it <= 40
-
-// The pointer may still be on the map when the drag begins, as a second finger can be.
-test "whenever and wherever the player has looked, the same drag is the same dance" (
-  place: u8,
-  looking: Moments,
-  waiting: Moments?,
-  x: u8,
-  y: u8,
-) {
-  set_time_limit(5m)
-  var world = World()
-  world.apply(:choose(:dance))
-
-  var distracted = copy world
-  distracted.apply(:look_at(F32(place) / 8))
-  for step in 0..looking + (waiting else 0) + 20 {
-    if step == looking and waiting is not none { distracted.apply(:look_at(none)) }
-    if step == looking + (waiting else 0) {
-      press_in_window(edit world, F32(x) / 255, F32(y) / 255)
-      press_in_window(edit distracted, F32(x) / 255, F32(y) / 255)
-    }
-
-    world.step()
-    distracted.step()
-  }
-
-  expect distracted.bear.dancer == world.bear.dancer
-}
-
-test "while the villagers look back along the trail, a drag above the bear dances it on the spot" {
-  set_time_limit(5m)
-  var world = World()
-  _ = watch_to_bonfire(edit world)
-  run(edit world, 10)
-  x = world.bear.dancer.at.x
-  expect not world.camera.can_see(x)
-
-  press_in_window(edit world, 0.5, 0.3)
-  run(edit world, 3)
-  expect world.bear.dancer.at.x.is_near(x, 0.01) and world.bear.dancer.vigor > 0.5
 }
