@@ -156,6 +156,16 @@ pub fn stroll_to(edit world: World, x: F32) {
   run(edit world, 1)
 }
 
+// A hard tug toward the houses spins the bear where it is.
+pub fn spin_until_bare(edit world: World) {
+  world.apply(:choose(:dance))
+  press_in_window(edit world, 0.5, 0)
+  run(edit world, 3)
+  world.apply(:release)
+  run(edit world, 3)
+  expect world.bear.costume.worn == 0
+}
+
 // Holds the pointer above the bear, at the height for a move, until the report is as wanted.
 pub fn dance_until(edit world: World, move: door.Move, is_done: fn(Report) -> Bool) {
   world.apply(:choose(:dance))

@@ -1,10 +1,11 @@
 // The figures at the doors and the purse, danced by the player and by the villagers.
 import shading { vec2 }
+import ../play/parade { Verdict }
 import ../report { Report }
 import ../rules/door { Door }
 import ../street
 import ../world {
-  World, belt_directly, dance_at, dance_until, heap_by_hand, lead_to, point_in_picture,
+  World, belt_directly, dance_at, dance_until, desktop, heap_by_hand, lead_to, point_in_picture,
   press_in_window, run, set_aspect, spinning, stroll_to, tighten_directly, untie_directly, walk_in,
   walking, watch_to_bonfire,
 }
@@ -52,6 +53,32 @@ test "the first door counts firm stamps, pays at the eighth, and never again" {
   }
 
   expect Report(world).purse == pence
+}
+
+test "each door's progress counts up by ones from 0, and nothing is paid until it's all danced" {
+  set_time_limit(5m)
+  var world = World()
+  set_aspect(edit world, desktop.x / desktop.y)
+  (x, move, asked) = each<(F32, door.Move, Int)>(
+    (5, :stamp, 8),
+    (11, :spin, 3),
+    (17, :stamp, 12),
+    (23, :spin, 4),
+    (29, :spin, 6),
+  )
+
+  stroll_to(edit world, x)
+  var shown = List<Text>()
+  dance_until(edit world, move, report => {
+    words = report.doorstep else panic("the bear should stay on the doorstep")
+    if words.starts_with("Paid") { return true }
+    expect report.purse == 0
+    if shown.last() != words { shown.push(words) }
+    false
+  })
+
+  expect shown == List.filled_by(asked, done => "{done} of {asked} {move.name}s")
+  expect Report(world).purse > 0
 }
 
 test "a figure outlasts a pause and a change of tools, but not leaving the doorstep" {
@@ -156,6 +183,17 @@ test "left alone, the villagers stop and dance all five figures, and set no best
   expect watch_to_bonfire(edit world) < 0.01
   expect Report(world).gifts.all(gift => (gift else 0) > 0)
   expect world.best == 0 and Report(world).standing() is none
+}
+
+test "the villagers' first parade earns 102p, down to the straw and the penny" {
+  set_time_limit(5m)
+  var world = World()
+  set_aspect(edit world, desktop.x / desktop.y)
+  run(edit world, 53)
+  report = Report(world)
+  expect report.gifts == [35, 23, 16, 10, 4] and report.purse == 102
+  expect report.verdict == Verdict { kept: 403, counted: 3720, stamps: 107, spins: 34 }
+  expect report.takings == "88p from 5 doors and 14p from 36 lanterns."
 }
 
 test "handed a bare figure at 14 meters, they dance the last three for nothing" {

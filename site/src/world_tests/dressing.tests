@@ -1,10 +1,11 @@
 // Heaping, tying and untying by hand, and the loops that straw lies over or hides.
 import shading { vec2 }
 import ../report { Report }
+import ../rules/body { Limb }
 import ../scene/eye
 import ../world {
   Input, Move, World, drag_between_pixels, heap_by_hand, hold_at_pixel, inputs_for, lead_to, loops,
-  new_bale_on_desktop, press_in_picture, press_in_window, twine_left, walking,
+  new_bale_on_desktop, press_in_picture, press_in_window, run, stroll_to, twine_left, walking,
 }
 
 fn warns_of_loose_straw(edit world: World) -> Bool {
@@ -41,6 +42,32 @@ test "heaping far from any straw is reported, once" {
   heap_by_hand(edit world, 10)
   expect world.take_mishaps() == [:no_straw]
   expect world.take_mishaps().is_empty()
+}
+
+test "at the first doorstep, the heap is out of reach" {
+  var world = new_bale_on_desktop()
+  stroll_to(edit world, 5)
+  world.apply(:choose(:heap))
+  run(edit world, 3)
+  heap_by_hand(edit world, 60)
+  expect world.take_mishaps() == [:no_straw] and Report(world).worn == 0
+}
+
+test "a loop is refused once the twine has run out, and Undo goes back to the one before" {
+  set_time_limit(2m)
+  var world = new_bale_on_desktop()
+  hold_at_pixel(edit world, :heap, vec2(550, 320), steps: 59)
+  expect world.bear.costume.worn == 1020
+  for _ in 0..7 {
+    drag_between_pixels(edit world, :tie, vec2(440, 320), vec2(560, 320))
+  }
+
+  expect world.take_mishaps().is_empty() and twine_left(world) == "0.3 m"
+
+  drag_between_pixels(edit world, :tie, vec2(440, 320), vec2(560, 320))
+  expect world.take_mishaps() == [:no_twine] and twine_left(world) == "0.3 m"
+  world.apply(:undo)
+  expect twine_left(world) == "2.6 m"
 }
 
 test "a new bale or another tool takes the twine out of the player's hand" {
@@ -117,4 +144,20 @@ test "a hard pull from over a hidden loop leaves it just as it was" {
   hidden = loops(world)[0]
   drag_between_pixels(edit world, :tie, vec2(520, 359), vec2(720, 359))
   expect loops(world)[0] == hidden
+}
+
+test "a loop that's tied behind the mask or the trunk's straw can't be untied, but can be undone" {
+  var world = new_bale_on_desktop()
+  (limb, from, to, touched) = each(
+    (Limb.head, vec2(500, 215), vec2(560, 215), vec2(550, 218)),
+    (Limb.right_thigh, vec2(450, 355), vec2(540, 355), vec2(525, 358)),
+  )
+
+  if limb is :right_thigh { hold_at_pixel(edit world, :heap, vec2(550, 320)) }
+  drag_between_pixels(edit world, :tie, from, to)
+  expect loops(world).map(cord => cord.limb) == [limb] and twine_left(world) == "15.6 m"
+  hold_at_pixel(edit world, :untie, touched)
+  expect twine_left(world) == "15.6 m"
+  world.apply(:undo)
+  expect twine_left(world) == "16.0 m"
 }

@@ -3,18 +3,8 @@ import random
 import ../report { Report }
 import ../street
 import ../world {
-  World, belt_directly, heap_by_hand, lead_to, press_in_window, run, spinning, untie_directly,
-  walk_in, walking,
-}
-
-// A hard tug toward the houses spins the bear where it is.
-fn spin_until_bare(edit world: World) {
-  world.apply(:choose(:dance))
-  press_in_window(edit world, 0.5, 0)
-  run(edit world, 3)
-  world.apply(:release)
-  run(edit world, 3)
-  expect world.bear.costume.worn == 0
+  World, belt_directly, heap_by_hand, lead_to, press_in_window, run, spin_until_bare, spinning,
+  untie_directly, walk_in, walking,
 }
 
 // An onlooker's own record of the straws that the bear was led in, and of those that then fell.
