@@ -37,7 +37,7 @@ pub fn Report.new(world: World) -> Report {
   claim result.spare_twine
     == twine.given - world.bear.costume.twine.in_loops() - world.bear.costume.twine.snapped
   claim result.verdict == world.parade.verdict
-  claim result.best == world.best
+  claim result.best == world.contest.best
   claim result.purse == world.parade.purse.total() and result.gifts == world.parade.purse.gifts
 
   // Dance warns just when the bear wears straw, and none of it is inside a loop.
@@ -64,8 +64,8 @@ pub fn Report.new(world: World) -> Report {
     hint: hint_for(world),
     verdict: world.parade.verdict,
     takings: takings_of(world.parade.purse),
-    best: world.best,
-    has_set_best: world.has_set_best,
+    best: world.contest.best,
+    has_set_best: world.contest.has_set_best,
   }
 }
 

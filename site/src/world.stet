@@ -3,6 +3,7 @@ import shading { Vec2, vec2 }
 import ./camera { Camera }
 import ./motion/bear { Bear }
 import ./motion/bundle
+import ./play/contest { Contest }
 import ./play/crowd { Crowd }
 import ./play/dresser { Dresser }
 import ./play/hand { Hand, Mishap, Tool }
@@ -27,9 +28,6 @@ const bear_height: F32 = 2.5
 // While the bear is dressed, there's this much of the picture between it and the footer.
 const foot_room: F32 = 0.05
 
-// The player has this many meters in which to take a bear over, and still set the best with it.
-const head_start: F32 = 4
-
 // A place runs from (0, 0) to (1, 1) across the window. `want_bale` is a `new_bale`, unless the
 // player has to be asked first.
 pub type Input =
@@ -45,9 +43,8 @@ pub type Input =
 // `pointer` is a place in the window, so a hand that's held still moves along with the camera.
 // The show only goes on while the tool is `watch`. `darkness` fades the picture between parades.
 // `has_dressed` is whether the player has heaped, tied, pulled or untied anything on this bear, and
-// `has_led` whether they've led it. It `was_helped` if the villagers have had it beyond the head
-// start. `best` is in pence, and is 0 until there is one. The `escort` is where the camera would be
-// if it never looked away from the bear, or made room for the tools.
+// `has_led` whether they've led it. The `escort` is where the camera would be if it never looked
+// away from the bear, or made room for the tools.
 pub type World {
   pub readonly bear: Bear,
   pub readonly hand: Hand = Hand(),
@@ -57,8 +54,7 @@ pub type World {
   pub readonly crowd: Crowd = Crowd(),
   pub readonly darkness: F32 = 0,
   pub readonly time: F64 = 0,
-  pub readonly best: Size = 0,
-  pub readonly has_set_best: Bool = false,
+  pub readonly contest: Contest = Contest(),
   pub camera: Camera = Camera { height: parade_view },
   escort: Camera = Camera { height: parade_view },
   pointer: Vec2 = Vec2.zero(),
@@ -66,7 +62,6 @@ pub type World {
   bales_opened: u32 = 1,
   has_dressed: Bool = false,
   has_led: Bool = false,
-  was_helped: Bool = false,
   mishaps: List<Mishap> = [],
   must_ask: Bool = false,
 }
@@ -83,7 +78,7 @@ pub type World {
   }
   // Nor can a door pay for it in the figure that's under way.
   claim purse.counts_only_worn(@parade.purse, @bear.costume)
-  claim every method { @best >= old @best }
+  claim every method { @contest.best >= old @contest.best }
 
 pub fn World.new() -> World { World { bear: dresser.dressed_bear(1) } }
 
@@ -101,9 +96,12 @@ pub fn World.take_question(edit self) -> Bool { replace(edit @must_ask, false) }
 
 // Takes in a best that was saved by an earlier visit, or by another tab.
 pub fn World.recall_best(edit self, saved: Size) {
-  claim identical(self, World { ..old self, best: max(old @best, saved) })
+  claim identical(self, World { ..old self, contest: @contest })
+  claim @contest.best == max(old @contest.best, saved)
+  claim @contest.was_helped == old @contest.was_helped
+  claim @contest.has_set_best == old @contest.has_set_best
 
-  @best = max(@best, saved)
+  @contest.recall(saved)
 }
 
 pub fn World.apply(edit self, input: Input) {
@@ -125,13 +123,13 @@ pub fn World.apply(edit self, input: Input) {
   }
 
   // A new bale empties the purse and reopens the doors, but keeps the best.
-  claim @best == old @best
+  claim @contest.best == old @contest.best
   claim if opens_bale {
     @parade.purse.total() == 0
       and every door: Door { @parade.purse.is_asking(door) }
-      and not (@was_helped or @has_set_best)
+      and not (@contest.was_helped or @contest.has_set_best)
   } else {
-    @was_helped == old @was_helped and @has_set_best == old @has_set_best
+    identical(@contest, old @contest)
   }
 
   // The twine only changes in the player's hand, or when there's a new bale.
@@ -254,7 +252,8 @@ fn World.start_over(edit self) {
   @hand.forget()
   @bales_opened += 1
   (@bear, @parade, @crowd) = (Bear(), Parade(), Crowd())
-  (@has_dressed, @has_led, @was_helped, @has_set_best) = (false, false, false, false)
+  (@has_dressed, @has_led) = (false, false)
+  @contest.start_over()
   @show = Show(:dressing(Dresser(@bales_opened)))
   (@camera.x, @escort.x, @darkness) = (0, 0, 1)
 }
@@ -308,14 +307,18 @@ pub fn World.step(edit self) {
   }
 
   // The villagers never set the best, and once they've had a bear at 4 meters, nor does the player.
-  claim if @tool is :watch or old @was_helped { @best == old @best }
+  claim if @tool is :watch or old @contest.was_helped { @contest.best == old @contest.best }
 
   @time += street.step_seconds
   @darkness = max(@darkness - 2 * street.step_seconds, 0)
   @use_hand()
   if @hand.grasp is :leading { @has_led = true }
   if @tool is :watch { @run_show() }
-  @move_bear()
+
+  (was_open, was_at) = (@parade.verdict is none, @bear.dancer.at.x)
+  @move_parade()
+  if @tool is :watch { @contest.note_help(was_at, @bear.dancer.at.x) }
+  if was_open and @parade.verdict is not none { @contest.judge(@parade.purse.total()) }
   @move_camera()
 }
 
@@ -323,13 +326,15 @@ pub fn World.step(edit self) {
 spec fn judges_best(before: World, after: World) -> Bool {
   is_helped = after.tool is :watch and (before.bear.dancer.at.x >= 4 or after.bear.dancer.at.x >= 4)
   is_closed = before.parade.verdict is none and after.parade.verdict is not none
-  is_beaten = is_closed and not after.was_helped and after.parade.purse.total() > before.best
-  after.was_helped == (before.was_helped or is_helped)
-    and after.has_set_best == (before.has_set_best or is_beaten)
-    and after.best == if is_beaten { after.parade.purse.total() } else { before.best }
+  (was, now, pence) = (before.contest, after.contest, after.parade.purse.total())
+  is_beaten = is_closed and not now.was_helped and pence > was.best
+  now.was_helped == (was.was_helped or is_helped)
+    and now.has_set_best == (was.has_set_best or is_beaten)
+    and now.best == if is_beaten { pence } else { was.best }
 }
 
-fn World.move_bear(edit self) {
+// The bear takes a step, the crowd answers it, and the record takes in both.
+fn World.move_parade(edit self) {
   claim every id, before in old @parade.score.fates {
     is_led_in = old @is_bear_led() and (old @bear.costume.seats)[id] is not none
     is_worn = @bear.costume.seats[id] is not none
@@ -340,36 +345,24 @@ fn World.move_bear(edit self) {
   claim purse.keeps_payments(old @parade.purse, @parade.purse)
   claim purse.pays_for_no_fallen_straw(old @parade.purse, @bear.costume, @parade.purse)
   claim old @parade.verdict is not none or parade.has_followers_gift(@parade, @crowd.following)
-  claim judges_best(old self, self)
-  claim if @tool is :watch { @best == old @best }
 
-  (was_open, was_at) = (@parade.verdict is none, @bear.dancer.at.x)
   if @is_bear_led() { @parade.note_costume(@bear) }
   stamp = @bear.step(@tug())
   @crowd.step(@bear)
   @parade.note(@bear, stamp, @crowd.following)
-
-  if @tool is :watch and (was_at >= head_start or @bear.dancer.at.x >= head_start) {
-    @was_helped = true
-  }
-
-  has_closed = was_open and @parade.verdict is not none
-  if has_closed and not @was_helped and @parade.purse.total() > @best {
-    (@best, @has_set_best) = (@parade.purse.total(), true)
-  }
 }
 
 fn World.run_show(edit self) {
   proved require @tool is :watch
   claim if @bales_opened == old @bales_opened {
     identical(@parade, old @parade)
-      and (@was_helped, @has_set_best) == (old @was_helped, old @has_set_best)
+      and identical(@contest, old @contest)
       and identical(@bear.dancer, old @bear.dancer)
       and hand.keeps_straws_on(old @bear, @bear)
       and (old @show.act is :dressing(_) or identical(@bear, old @bear))
   }
 
-  claim @best == old @best
+  claim @contest.best == old @contest.best
   claim if old @is_players_bear() { identical(self, World { ..old self, show: @show }) }
 
   @show.step(edit @bear)

@@ -182,7 +182,7 @@ test "left alone, the villagers stop and dance all five figures, and set no best
   var world = World()
   expect watch_to_bonfire(edit world) < 0.01
   expect Report(world).gifts.all(gift => (gift else 0) > 0)
-  expect world.best == 0 and Report(world).standing() is none
+  expect world.contest.best == 0 and Report(world).standing() is none
 }
 
 test "the villagers' first parade earns 102p, down to the straw and the penny" {
