@@ -46,12 +46,12 @@ pub fn Report.new(world: World) -> Report {
   }
 
   claim (result.hint == loose_straw_warning)
-    == (world.tool is :dance and worn > 0 and not is_any_tied)
+    == (world.player.tool is :dance and worn > 0 and not is_any_tied)
 
   costume = world.bear.costume
   Report {
-    tool: world.tool,
-    can_undo: world.can_undo(),
+    tool: world.player.tool,
+    can_undo: world.player.can_undo(world.bear),
     worn: costume.worn,
     on_street: costume.on_street,
     spare_twine: costume.twine.spare,
@@ -91,16 +91,18 @@ fn takings_of(earned: Purse) -> Text? {
 
 fn hint_for(world: World) -> Str {
   costume = world.bear.costume
-  if world.tool is :dance and costume.worn > 0 and costume.twine.loops.all(cord => cord.held == 0) {
+  if world.player.tool is :dance
+      and costume.worn > 0
+      and costume.twine.loops.all(cord => cord.held == 0) {
     return loose_straw_warning
   }
 
-  if world.hand.grasp is :hauling(haul) {
-    is_tight = world.hand.effort(haul, world.bear) >= 1
+  if world.player.hand.grasp is :hauling(haul) {
+    is_tight = world.player.hand.effort(haul, world.bear) >= 1
     return if is_tight { "That's tight! Let go before it snaps." } else { "Keep pulling…" }
   }
 
-  match world.tool {
+  match world.player.tool {
     :heap => "Hold and rub over the figure to heap straw on it. Then tie it on."
     :tie => "Draw twine across a limb and pull. Drag a pale loop to tighten it again."
     :untie => "Touch a loop to take its twine back."

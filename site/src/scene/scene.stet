@@ -58,6 +58,6 @@ fn strokes_in_front(world: World, time: F32) -> List<Stroke> {
   strokes.append(figure.strokes(world.bear))
   strokes.append(doors.pennies(world.parade, world.bear))
   strokes.append(snow.flakes(world.camera.view(), time))
-  strokes.append(held.strokes(world.hand, world.bear, time))
+  strokes.append(held.strokes(world.player.hand, world.bear, time))
   strokes
 }

@@ -76,11 +76,11 @@ test "a new bale or another tool takes the twine out of the player's hand" {
   press_in_window(edit world, 0.5, 0.55)
   world.apply(:point(vec2(0.52, 0.55)))
   world.step()
-  expect world.hand.grasp is :hauling(_)
+  expect world.player.hand.grasp is :hauling(_)
 
   world.apply(each(Input.new_bale, Input.choose(:untie), Input.choose(:watch)))
   world.step()
-  expect world.hand.grasp is :open
+  expect world.player.hand.grasp is :open
 }
 
 test "whatever the player does, every stalk is on the bear or bound for the street" (

@@ -14,7 +14,7 @@ test "a touch takes the bear over, and it follows the pointer until it's let go"
   var world = World()
   press_in_window(edit world, 0.7, 0.55)
   run(edit world, 3)
-  expect world.tool == :dance and world.bear.dancer.at.x > 2
+  expect world.player.tool == :dance and world.bear.dancer.at.x > 2
 
   world.apply(:release)
   run(edit world, 3)

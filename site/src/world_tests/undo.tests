@@ -32,14 +32,14 @@ fn draw_across(edit world: World, limb: Limb, at: Along) {
   press_in_picture(edit world, :tie, middle - across * 0.15)
   point_in_picture(edit world, middle + across * 0.01)
   world.step()
-  expect world.hand.grasp is :hauling(haul) and haul.is_noted
+  expect world.player.hand.grasp is :hauling(haul) and haul.is_noted
 }
 
 // Goes on with a drag, a millimeter at a time, until the loop in hand has this length.
 fn haul_to(edit world: World, length: Int) {
-  :hauling(haul) = world.hand.grasp else panic("there should be a loop in hand")
+  :hauling(haul) = world.player.hand.grasp else panic("there should be a loop in hand")
   while loops(world)[haul.index].length > length {
-    point_in_picture(edit world, world.hand.at + vec2(0.001, 0))
+    point_in_picture(edit world, world.player.hand.at + vec2(0.001, 0))
     world.step()
   }
 
@@ -60,7 +60,7 @@ fn pull_by_hand(edit world: World, index: Size, length: Int) {
 
 // Goes on with a drag until the loop in hand snaps, and doesn't let go.
 fn haul_until_snapped(edit world: World) {
-  point_in_picture(edit world, world.hand.at + vec2(3, 0))
+  point_in_picture(edit world, world.player.hand.at + vec2(3, 0))
   run(edit world, 1)
   expect world.take_mishaps() == [:snapped]
 }
@@ -71,7 +71,7 @@ fn has_no_undo(world: World) -> Bool {
   asked.apply(:undo)
   not Report(world).can_undo
     and asked.bear.costume == world.bear.costume
-    and asked.hand == world.hand
+    and asked.player.hand == world.player.hand
 }
 
 fn take_back(edit world: World) {
@@ -146,7 +146,7 @@ fn Album.watch_drag(edit self, edit world: World, edit rng: random.Rng) {
     press_loop(edit world, tool, rng.below(before.size))
   }
 
-  point_in_picture(edit world, world.hand.at + vec2(F32(rng.float()) * 1.3, 0))
+  point_in_picture(edit world, world.player.hand.at + vec2(F32(rng.float()) * 1.3, 0))
   for _ in 0..rng.between(1, 25) { world.step() }
   world.apply(:release)
 
@@ -196,7 +196,7 @@ test "one Undo puts back an untied loop, whatever changed nothing since, and the
   }
 
   take_back(edit world)
-  expect world.bear.costume.twine == before and world.tool == :untie and has_no_undo(world)
+  expect world.bear.costume.twine == before and world.player.tool == :untie and has_no_undo(world)
   world.apply(:want_bale)
   expect world.take_question()
 }

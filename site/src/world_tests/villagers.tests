@@ -49,7 +49,7 @@ test "a touch while the villagers are dressing a bear takes over the heaping" {
 
   press_in_window(edit world, 0.9, 0.1)
   run(edit world, 1)
-  expect world.tool == :heap and world.bear.costume.worn == worn
+  expect world.player.tool == :heap and world.bear.costume.worn == worn
 }
 
 test "the villagers finish dressing a bear that the player didn't touch" {
@@ -71,7 +71,7 @@ test "wherever they're interrupted, they finish just if the player left the bear
     for input in inputs_for(:drag(tool, x, y)) { world.apply(input) }
   }
 
-  is_led = world.hand.grasp is :leading
+  is_led = world.player.hand.grasp is :leading
   if tool is not :watch { world.step() }
   world.apply(:release)
   handed = copy world.bear.costume
