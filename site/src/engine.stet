@@ -1,5 +1,6 @@
 // The page's one way in to the world. This module and all that it imports run as WebAssembly, where
 // thousands of small vectors cost much less than they do in JavaScript.
+import ./camera { Window }
 import ./play/hand { Mishap }
 import ./report { Report }
 import ./scene/scene { Scene }
@@ -25,8 +26,7 @@ export fn Engine.advance(
   covered: F32 = 0,
   covered_below: F32 = 0,
 ) -> Update {
-  (@world.camera.aspect, @world.camera.covered) = (aspect, covered)
-  @world.camera.covered_below = covered_below
+  @world.set_window(Window { aspect, covered, covered_below })
   for input in inputs { @world.apply(input) }
   for _ in 0..steps { @world.step() }
   mishaps = @world.take_mishaps()

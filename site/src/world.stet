@@ -1,8 +1,9 @@
 // Everything that moves. It has nothing on the GPU, so it outlives one that's lost.
 import shading { Vec2, vec2 }
-import ./camera { Camera }
+import ./camera { Camera, Window }
 import ./motion/bear { Bear }
 import ./motion/bundle
+import ./play/cameras { Cameras }
 import ./play/contest { Contest }
 import ./play/crowd { Crowd }
 import ./play/dresser { Dresser }
@@ -17,16 +18,6 @@ import ./rules/score
 import ./rules/twine { Loop }
 import ./street
 
-// The window shows this many meters from top to bottom.
-const parade_view: F32 = 4.6
-const dressing_view: F32 = 3.9
-
-// The straw on the bear's hat reaches this high, at the top of a hop.
-const bear_height: F32 = 2.5
-
-// While the bear is dressed, there's this much of the picture between it and the footer.
-const foot_room: F32 = 0.05
-
 // A place runs from (0, 0) to (1, 1) across the window. `want_bale` is a `new_bale`, unless the
 // player has to be asked first.
 pub type Input =
@@ -40,20 +31,16 @@ pub type Input =
   | look_at(F32?)
 
 // The show only goes on while the tool is `watch`. `darkness` fades the picture between parades.
-// The `escort` is where the camera would be if it never looked away from the bear, or made room for
-// the tools.
 pub type World {
   pub readonly bear: Bear,
   pub readonly player: Player = Player(),
   pub readonly show: Show = Show(:dancing),
   pub readonly parade: Parade = Parade(),
   pub readonly crowd: Crowd = Crowd(),
+  pub readonly contest: Contest = Contest(),
+  cameras: Cameras = Cameras(),
   pub readonly darkness: F32 = 0,
   pub readonly time: F64 = 0,
-  pub readonly contest: Contest = Contest(),
-  pub camera: Camera = Camera { height: parade_view },
-  escort: Camera = Camera { height: parade_view },
-  gaze: F32? = none,
   bales_opened: u32 = 1,
 }
   claim hand.holds_real_loop(@player.hand, @bear)
@@ -68,6 +55,10 @@ pub type World {
   claim every method { @contest.best >= old @contest.best }
 
 pub fn World.new() -> World { World { bear: dresser.dressed_bear(1) } }
+
+pub fn World.camera(self) -> Camera { @cameras.main() }
+
+pub fn World.set_window(edit self, window: Window) { @cameras.window = window }
 
 // Returns what has gone wrong since it was last asked.
 pub fn World.take_mishaps(edit self) -> List<Mishap> { @player.take_mishaps() }
@@ -181,7 +172,7 @@ pub fn World.apply(edit self, input: Input) {
   }
 
   match input {
-    :point(place) => @player.point(place, @camera)
+    :point(place) => @player.point(place, @camera())
     :press => {
       if @player.tool is :watch {
         @choose(if @show.act is :dressing(_) { :heap } else { :dance })
@@ -189,8 +180,8 @@ pub fn World.apply(edit self, input: Input) {
 
       @player.press(edit @bear)
     }
-    :release => @player.release(edit @bear, @camera)
-    :look_at(x) => @gaze = x
+    :release => @player.release(edit @bear, @camera())
+    :look_at(x) => @cameras.gaze = x
     :choose(tool) => @choose(tool)
     :undo => @player.undo(edit @bear)
     :want_bale if @player.has_dressed and @parade.verdict is none => @player.ask_about_bale()
@@ -225,12 +216,13 @@ fn World.start_over(edit self) {
   @player.start_over()
   @contest.start_over()
   @show = Show(:dressing(Dresser(@bales_opened)))
-  (@camera.x, @escort.x, @darkness) = (0, 0, 1)
+  @cameras.cut_to_start()
+  @darkness = 1
 }
 
 pub fn World.step(edit self) {
   // The camera never draws twine for the player, or pulls on it.
-  claim if @player.hand.grasp is :drawing(_) | :hauling(_) { identical(@camera, old @camera) }
+  claim if @player.hand.grasp is :drawing(_) | :hauling(_) { identical(@cameras, old @cameras) }
 
   // A straw joins the count just when the bear is led in it, by the player or the villagers. This
   // leaves out the one step in which they both finish dressing it and set off.
@@ -282,14 +274,14 @@ pub fn World.step(edit self) {
 
   @time += street.step_seconds
   @darkness = max(@darkness - 2 * street.step_seconds, 0)
-  @player.step(edit @bear, @camera)
+  @player.step(edit @bear, @camera())
   if @player.tool is :watch { @run_show() }
 
   (was_open, was_at) = (@parade.verdict is none, @bear.dancer.at.x)
   @move_parade()
   if @player.tool is :watch { @contest.note_help(was_at, @bear.dancer.at.x) }
   if was_open and @parade.verdict is not none { @contest.judge(@parade.purse.total()) }
-  @move_camera()
+  @cameras.follow(@bear, @player, @show)
 }
 
 // The best goes up just when a larger purse is closed, unless the villagers have helped.
@@ -349,51 +341,5 @@ fn World.is_bear_led(self) -> Bool {
 
 fn World.tug(self) -> Vec2 {
   if @player.tool is :watch { return @show.tug(@bear, @parade.purse.asker()) }
-
-  // A drag goes by its place in the window, even if the view is still on its way back.
-  @player.tug(@bear, @escort_in_window())
-}
-
-// The page only tells the real camera about the window.
-fn World.escort_in_window(self) -> Camera {
-  Camera { ..@escort, aspect: @camera.aspect, covered: @camera.covered }
-}
-
-// The camera carries the hand with it, so it holds still for twine, and the map has to wait until
-// the hand is open.
-fn World.move_camera(edit self) {
-  claim identical(self, World { ..old self, camera: @camera, escort: @escort })
-  claim if @player.hand.grasp is :drawing(_) | :hauling(_) { identical(@camera, old @camera) }
-
-  if @player.hand.grasp is :drawing(_) | :hauling(_) { return }
-
-  pointed_at = if @player.hand.grasp is :open { @gaze } else { none }
-  shown = if @player.tool is :watch { @show.gaze() } else { none }
-  x = pointed_at else shown else @bear.dancer.at.x
-  @escort.glide_to(@bear.dancer.at.x, @view_height())
-  if @player.tool is :dance | :watch { return @camera.glide_to(x, @view_height()) }
-
-  top = street.project(@bear.dancer.at).y - bear_height
-  @camera.glide_to_fit(x, @view_height(), top, lowest_of(@bear) + foot_room)
-}
-
-// How far down the picture the bear reaches. A slack loop can hang below its feet.
-fn lowest_of(wearer: Bear) -> F32 {
-  var lowest = street.project(wearer.dancer.at).y
-  for cord in wearer.costume.twine.loops {
-    for place in bundle.ring(cord, wearer.bone(cord.limb)) {
-      lowest = max(lowest, street.project(place).y)
-    }
-  }
-
-  lowest
-}
-
-// The camera draws back if the tally or the card would hide the bear. In a parade it leaves room
-// for the far side of the street, so that it doesn't zoom as the bear crosses.
-fn World.view_height(self) -> F32 {
-  is_parading = @player.tool is :dance | :watch
-  z = if is_parading { -street.half_width } else { @bear.dancer.at.z }
-  clear = @escort_in_window().height_to_show(bear_height - z * street.foreshortening)
-  max(if is_parading { parade_view } else { dressing_view }, clear)
+  @player.tug(@bear, @cameras.escort())
 }

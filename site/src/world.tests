@@ -3,13 +3,7 @@
 import ./report { Report }
 import ./rules/body { Along, Limb }
 
-// ## The window, and the three kinds of place in it
-
-// The header has `covered` that share of the window, and the footer has `covered_below` that share.
-pub fn set_aspect(edit world: World, aspect: F32, covered: F32 = 0, covered_below: F32 = 0) {
-  (world.camera.aspect, world.camera.covered, world.camera.covered_below) =
-    (aspect, covered, covered_below)
-}
+// ## Pressing, by three kinds of place
 
 // A place in the window runs from (0, 0) to (1, 1).
 pub fn press_in_window(edit world: World, x: F32, y: F32) {
@@ -19,7 +13,7 @@ pub fn press_in_window(edit world: World, x: F32, y: F32) {
 
 // A place in the picture is in meters, and stays put as the camera moves.
 pub fn point_in_picture(edit world: World, place: Vec2) {
-  view = world.camera.view()
+  view = world.camera().view()
   world.apply(:point((place - view.top_left) / view.size))
 }
 
@@ -32,9 +26,14 @@ pub fn press_in_picture(edit world: World, tool: Tool, place: Vec2) {
 // A pixel is a place in a window of this size.
 pub const desktop: Vec2 = vec2(1100, 640)
 
-pub fn new_bale_on_desktop() -> World {
+pub fn on_desktop() -> World {
   var world = World()
-  set_aspect(edit world, desktop.x / desktop.y)
+  world.set_window(Window { aspect: desktop.x / desktop.y })
+  world
+}
+
+pub fn new_bale_on_desktop() -> World {
+  var world = on_desktop()
   world.apply(:new_bale)
   run(edit world, 3)
   world

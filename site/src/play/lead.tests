@@ -1,4 +1,4 @@
-import ../camera { Camera }
+import ../camera { Camera, Shot, Window }
 import ../motion/dancer { Dancer }
 
 // The least spin that there was, the most, and the weakest stamp.
@@ -7,7 +7,7 @@ data Danced { dancer: Dancer, least_spin: F32 = 99, most_spin: F32 = -99, weakes
 // Holds the hand at a pixel for five seconds, while the camera follows a dancer who starts at the
 // near side of the street, the middle or the far side.
 fn hold(window: Vec2, pixel: Vec2, side: F32) -> Danced {
-  var camera = Camera { height: 4.6, aspect: window.x / window.y }
+  var camera = Camera { window: Window { aspect: window.x / window.y }, shot: Shot { height: 4.6 } }
   var danced = Danced { dancer: Dancer() }
   for step in 0..480 {
     _ = danced.dancer.step(vec2(0, if step < 300 { side * 0.3 } else { 0 }))
@@ -16,7 +16,7 @@ fn hold(window: Vec2, pixel: Vec2, side: F32) -> Danced {
   for _ in 0..300 {
     waist = street.project(danced.dancer.bone(:trunk).along(0.42))
     stamp = danced.dancer.step(tug(camera.from_window(pixel / window), waist, camera.size().x))
-    camera.glide_to(danced.dancer.at.x, 4.6)
+    camera.shot.glide_to(Shot { x: danced.dancer.at.x, height: 4.6 })
     danced.weakest = min(danced.weakest, stamp?.strength else 1)
     danced.least_spin = min(danced.least_spin, danced.dancer.spin)
     danced.most_spin = max(danced.most_spin, danced.dancer.spin)

@@ -17,7 +17,12 @@ const night = srgb(0x0c0e2c)
 pub fn draw(scene: Scene, canvas: HTMLCanvasElement) {
   frame = Frame.new(canvas)
   camera = scene.camera
-  view = View { x: camera.x, pixel_size: camera.size().y / F32(frame.height), time: scene.time }
+  view = View {
+    x: camera.shot.x,
+    pixel_size: camera.size().y / F32(frame.height),
+    time: scene.time,
+  }
+
   frame.render_to_screen(night, (edit pass) => {
     pass.camera = camera.view()
     draw_village(edit pass, view)

@@ -28,7 +28,7 @@ pub data Scene {
 pub fn Scene.new(world: World) -> Scene {
   time = F32(world.time)
   Scene {
-    camera: world.camera,
+    camera: world.camera(),
     time,
     darkness: world.darkness,
     bear_at: street.project(world.bear.dancer.at),
@@ -48,7 +48,8 @@ fn strokes_behind(world: World, time: F32) -> List<Stroke> {
   strokes.append(people.strokes(world.crowd, time, world.parade.since_stamp))
   strokes.append(snow.footprints(world.parade))
   strokes.append(straw.lying(world.bear.stalks))
-  strokes.retain(stroke => world.camera.can_see(stroke.from.x, margin: 0.6))
+  camera = world.camera()
+  strokes.retain(stroke => camera.can_see(stroke.from.x, margin: 0.6))
   strokes
 }
 
@@ -57,7 +58,7 @@ fn strokes_in_front(world: World, time: F32) -> List<Stroke> {
   strokes.append(snow.powder(world.parade))
   strokes.append(figure.strokes(world.bear))
   strokes.append(doors.pennies(world.parade, world.bear))
-  strokes.append(snow.flakes(world.camera.view(), time))
+  strokes.append(snow.flakes(world.camera().view(), time))
   strokes.append(held.strokes(world.player.hand, world.bear, time))
   strokes
 }

@@ -4,7 +4,7 @@ test "a scene has the footprints, the powder and the snowflakes" {
   scene = Scene(world)
   expect scene.behind.has(snow.footprints(world.parade)[0])
   expect scene.in_front.has(snow.powder(world.parade)[0])
-  expect scene.in_front.has(snow.flakes(world.camera.view(), scene.time)[0])
+  expect scene.in_front.has(snow.flakes(world.camera().view(), scene.time)[0])
 }
 
 test "while they're all in view, each straw of the bale is painted once" {

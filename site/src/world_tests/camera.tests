@@ -1,6 +1,7 @@
 // Where the camera looks, and the room that it leaves for the page's words and tools.
 import random
 import shading { Vec2, vec2 }
+import ../camera { Window }
 import ../play/hand { Tool }
 import ../scene/eye
 import ../scene/figure
@@ -8,7 +9,7 @@ import ../scene/straw
 import ../street
 import ../world {
   Input, World, heap_by_hand, heap_directly, loops, point_in_picture, press_in_picture,
-  press_in_window, run, set_aspect, tie_directly, twine_left,
+  press_in_window, run, tie_directly, twine_left,
 }
 
 // A padded trunk, with the tying tool, once the camera has come to rest.
@@ -22,8 +23,8 @@ fn ready_to_tie() -> World {
 }
 
 // The window's size, and the heights of its header and its footer, in pixels.
-fn set_window_pixels(edit world: World, size: Vec2, header: F32, footer: F32) {
-  set_aspect(edit world, size.x / size.y, covered: header / size.y, covered_below: footer / size.y)
+fn window_of(size: Vec2, header: F32, footer: F32) -> Window {
+  Window { aspect: size.x / size.y, covered: header / size.y, covered_below: footer / size.y }
 }
 
 // Leads the bear across the street for five seconds. A `side` of 1 is toward the viewer.
@@ -42,8 +43,8 @@ fn cross_street(edit world: World, side: F32) {
 
 // No twine is under the footer, and no straw that's worn is under the header.
 fn expect_in_clear(world: World) {
-  top = world.camera.from_window(vec2(0, world.camera.covered)).y
-  bottom = world.camera.from_window(vec2(0, 1 - world.camera.covered_below)).y
+  top = world.camera().from_window(vec2(0, world.camera().window.covered)).y
+  bottom = world.camera().from_window(vec2(0, 1 - world.camera().window.covered_below)).y
   for painted in figure.strokes(world.bear) {
     if painted.finish is :twine { expect painted.from.y + painted.radius < bottom }
   }
@@ -66,10 +67,10 @@ test "the camera goes where the map is pointed at, and then back to the bear" {
   world.apply(:new_bale)
   world.apply(:look_at(20))
   run(edit world, 3)
-  expect world.camera.x.is_near(20, 0.1)
+  expect world.camera().shot.x.is_near(20, 0.1)
   world.apply(:look_at(none))
   run(edit world, 3)
-  expect world.camera.x.is_near(0, 0.1)
+  expect world.camera().shot.x.is_near(0, 0.1)
 }
 
 test "a touch on the map doesn't snap the twine that's in hand" {
@@ -96,7 +97,7 @@ test "a pointer that's held still ties nothing while the camera comes back from 
 
   world.apply(:release)
   run(edit world, 3)
-  expect world.camera.x.is_near(0, 0.01)
+  expect world.camera().shot.x.is_near(0, 0.01)
 }
 
 test "the whole bear stays below the page's words, and the drag that spins it is below them too" {
@@ -105,7 +106,7 @@ test "the whole bear stays below the page's words, and the drag that spins it is
   (aspect, covered) =
     each((F32(0.5), F32(0.31)), (F32(0.56), F32(0.35)), (F32(1), F32(0.36)), (F32(1.78), F32(0.2)))
 
-  set_aspect(edit world, aspect, covered: covered)
+  world.set_window(Window { aspect, covered })
   world.apply(:choose(:dance))
   run(edit world, 2)
   press_in_window(edit world, 0.5, covered + 0.02)
@@ -116,7 +117,7 @@ test "the whole bear stays below the page's words, and the drag that spins it is
     }
 
     world.step()
-    words = world.camera.from_window(vec2(0, covered)).y
+    words = world.camera().from_window(vec2(0, covered)).y
     for id, stalk in world.bear.stalks {
       expect world.bear.costume.seats[id] is none or straw.stroke_of(stalk, 1).from.y > words
     }
@@ -136,7 +137,7 @@ test "in each window, wherever the bear stands, all twelve loops are clear and c
     (vec2(1100, 640), 54, 96),
   )
 
-  set_window_pixels(edit world, size, header, footer)
+  world.set_window(window_of(size, header, footer))
   cross_street(edit world, each(F32(1), 0, -1))
   world.apply(:choose(:untie))
   run(edit world, 3)
@@ -172,7 +173,7 @@ test "in any window, even the lowest and slackest loop is clear of the hint and 
   var rng = random.new(each(0..12)), world = World()
   (least_width, least_height) = if rng.below(2) == 0 { (480, 320) } else { (320, 480) }
   size = vec2(F32(least_width + rng.below(400)), F32(least_height + rng.below(200)))
-  set_window_pixels(edit world, size, F32(rng.between(40, 150)), F32(rng.between(90, 130)))
+  world.set_window(window_of(size, F32(rng.between(40, 150)), F32(rng.between(90, 130))))
 
   // A loop round an overfull ankle hangs down to the snow once its straw has gone.
   heap_directly(edit world, :left_shin, 440, 280)
@@ -187,9 +188,9 @@ test "in any window, even the lowest and slackest loop is clear of the hint and 
 
 test "the room that the tools need makes no difference to a dance, even one that's begun at once" {
   var world = World()
-  set_window_pixels(edit world, vec2(700, 340), 44, 0)
+  world.set_window(window_of(vec2(700, 340), 44, 0))
   var cramped = copy world
-  set_window_pixels(edit cramped, vec2(700, 340), 44, 106)
+  cramped.set_window(window_of(vec2(700, 340), 44, 106))
   for tool in [Tool.untie, :dance] {
     for input in [Input.choose(tool), :point(vec2(0.65, 0.5)), :press] {
       world.apply(input)

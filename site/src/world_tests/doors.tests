@@ -1,13 +1,14 @@
 // The figures at the doors and the purse, danced by the player and by the villagers.
 import shading { vec2 }
+import ../camera { Window }
 import ../play/parade { Verdict }
 import ../report { Report }
 import ../rules/door { Door }
 import ../street
 import ../world {
-  World, belt_directly, dance_at, dance_until, desktop, heap_by_hand, lead_to, point_in_picture,
-  press_in_window, run, set_aspect, spinning, stroll_to, tighten_directly, untie_directly, walk_in,
-  walking, watch_to_bonfire,
+  World, belt_directly, dance_at, dance_until, heap_by_hand, lead_to, on_desktop, point_in_picture,
+  press_in_window, run, spinning, stroll_to, tighten_directly, untie_directly, walk_in, walking,
+  watch_to_bonfire,
 }
 
 fn firm_stamps(world: World) -> Int {
@@ -57,8 +58,7 @@ test "the first door counts firm stamps, pays at the eighth, and never again" {
 
 test "each door's progress counts up by ones from 0, and nothing is paid until it's all danced" {
   set_time_limit(5m)
-  var world = World()
-  set_aspect(edit world, desktop.x / desktop.y)
+  var world = on_desktop()
   (x, move, asked) = each<(F32, door.Move, Int)>(
     (5, :stamp, 8),
     (11, :spin, 3),
@@ -160,13 +160,13 @@ test "held just below the tally, the bear makes three spins on the spot in five 
   set_time_limit(5m)
   var world = World()
   (aspect, below_tally) = each((F32(1100.0 / 640.0), F32(0.11)), (F32(360.0 / 700.0), F32(0.17)))
-  set_aspect(edit world, aspect)
+  world.set_window(Window { aspect })
 
   // It's still coasting, and the camera hasn't caught up with it.
   lead_to(edit world, 10.8, 0.66)
   point_in_picture(
     edit world,
-    vec2(world.bear.dancer.at.x, world.camera.from_window(vec2(0, below_tally)).y),
+    vec2(world.bear.dancer.at.x, world.camera().from_window(vec2(0, below_tally)).y),
   )
   world.apply(:press)
   for step in 0..5 * 60 {
@@ -187,8 +187,7 @@ test "left alone, the villagers stop and dance all five figures, and set no best
 
 test "the villagers' first parade earns 102p, down to the straw and the penny" {
   set_time_limit(5m)
-  var world = World()
-  set_aspect(edit world, desktop.x / desktop.y)
+  var world = on_desktop()
   run(edit world, 53)
   report = Report(world)
   expect report.gifts == [35, 23, 16, 10, 4] and report.purse == 102

@@ -1,10 +1,11 @@
 // Leading the bear with Dance, and that a look along the street makes no difference to a drag.
 import shading { vec2 }
+import ../camera { Window }
 import ../play/hand { Tool }
 import ../report { Report }
 import ../street
 import ../world {
-  World, desktop, hold_at_pixel, inputs_for, press_in_window, run, set_aspect, stroll_to,
+  World, desktop, hold_at_pixel, inputs_for, on_desktop, press_in_window, run, stroll_to,
   watch_to_bonfire,
 }
 
@@ -19,12 +20,12 @@ test "a touch takes the bear over, and it follows the pointer until it's let go"
   world.apply(:release)
   run(edit world, 3)
   expect world.bear.dancer.vigor < 0.01
-  expect world.camera.x.is_near(world.bear.dancer.at.x, 0.01)
+  expect world.camera().shot.x.is_near(world.bear.dancer.at.x, 0.01)
 }
 
 test "the bear can be made to spin in a phone's narrow window" {
   var world = World()
-  set_aspect(edit world, 0.45)
+  world.set_window(Window { aspect: 0.45 })
   press_in_window(edit world, 0.98, 0.6)
   run(edit world, 3)
   expect world.bear.dancer.spin > 8
@@ -49,8 +50,7 @@ test "during any drag, the map makes no difference to the bear" (tool: Tool, x: 
 
 test "just after a look along the map, dancing on the spot still finishes the door's figure" {
   set_time_limit(5m)
-  var world = World()
-  set_aspect(edit world, desktop.x / desktop.y)
+  var world = on_desktop()
   stroll_to(edit world, 5.4)
   press_in_window(edit world, 0.5, 200 / desktop.y)
   while Report(world).doorstep != "5 of 8 stamps" { world.step() }
@@ -99,7 +99,7 @@ test "while the villagers look back along the trail, a drag above the bear dance
   _ = watch_to_bonfire(edit world)
   run(edit world, 10)
   x = world.bear.dancer.at.x
-  expect not world.camera.can_see(x)
+  expect not world.camera().can_see(x)
 
   press_in_window(edit world, 0.5, 0.3)
   run(edit world, 3)

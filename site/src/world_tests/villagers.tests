@@ -20,7 +20,7 @@ test "left alone, the villagers parade a bear, look back along its trail, and dr
   expect verdict.counted == 3720 and 5 < verdict.percent() < 20
 
   run(edit world, 12)
-  expect world.camera.x < 10 and world.bear.dancer.at.x > street.length
+  expect world.camera().shot.x < 10 and world.bear.dancer.at.x > street.length
 
   run(edit world, 16)
   expect world.show.act is :dancing and world.parade.verdict is none
@@ -145,11 +145,12 @@ test "the villagers keep a bear that the player dressed, with its trail, score a
   run(edit world, 61)
   arrived = Report(world)
   expect arrived.verdict is not none and arrived.lanterns > 0 and arrived.trail.sum() > 0
-  expect world.camera.x < 25 and arrived.hint == "The trail shows where the costume gave way."
+  expect world.camera().shot.x < 25
+    and arrived.hint == "The trail shows where the costume gave way."
 
   run(edit world, 75)
   expect Report(world) == Report { ..arrived, hint: "Take a new bale to start another bear." }
-  expect world.camera.x.is_near(world.bear.dancer.at.x, 0.01) and world.darkness == 0
+  expect world.camera().shot.x.is_near(world.bear.dancer.at.x, 0.01) and world.darkness == 0
 
   world.apply(:want_bale)
   expect not world.take_question()
@@ -182,7 +183,7 @@ test "whatever made a bear the player's, the villagers never replace it" {
   world.apply(:choose(:watch))
   run(edit world, 76)
   expect bale_number(world) == before and world.parade.verdict is not none
-  expect world.camera.can_see(world.bear.dancer.at.x)
+  expect world.camera().can_see(world.bear.dancer.at.x)
 }
 
 test "a new bale brings back all of the straw and twine, and a fresh crowd" {
