@@ -1,5 +1,6 @@
 // The helpers that the tests in world_tests/ share. One that only suits a single subject is at the
 // top of that subject's file.
+import shading { vec2 }
 import ./report { Report }
 import ./rules/body { Along, Limb }
 
