@@ -53,16 +53,12 @@ pub fn World.apply(edit self, input: Input) {
     :want_bale | :new_bale => opens_bale
   }
 
-  // Undo takes back the latest change that it can, unless there's a drag or a question under way.
+  // Undo goes back by one change or snap, unless there's a drag or a question under way.
+  spec remembered = old @player.hand.history
   claim if input is :undo {
     if not (old @player.hand.is_down or old @player.must_ask)
-        and (old @player.hand.history).can_undo(old @bear.costume.twine) {
-      history.went_back(
-        old @player.hand.history,
-        old @bear.costume.twine,
-        @player.hand.history,
-        @bear.costume,
-      )
+        and remembered.can_go_back(old @bear.costume.twine) {
+      history.went_back(remembered, old @bear.costume.twine, @player.hand.history, @bear.costume)
     } else {
       identical(self, old self)
     }
@@ -79,7 +75,7 @@ pub fn World.apply(edit self, input: Input) {
 
   // The Undo that meets a snap changes nothing on the bear, and no other says anything.
   claim if input is :undo and (old @player).can_undo(old @bear) {
-    if (old @player.hand.history.changes)[@player.hand.history.changes.size].deed is :snapped {
+    if remembered.entries[@player.hand.history.entries.size] is :snap {
       identical(@bear, old @bear) and @player.mishaps == old @player.mishaps + [:snap_stays]
     } else {
       @player.mishaps == old @player.mishaps
@@ -88,9 +84,9 @@ pub fn World.apply(edit self, input: Input) {
 
   // Watch and a new bale leave nothing to take back, and the map and the other tools lose nothing.
   claim if opens_bale or input is :choose(:watch) {
-    @player.hand.history.changes.is_empty()
+    @player.hand.history.entries.is_empty()
   } else {
-    input is :press | :release | :undo or @player.hand.history == old @player.hand.history
+    input is :press | :release | :undo or @player.hand.history == remembered
   }
 
   // Any change to the straw or the twine makes the bear the player's, and it stays theirs.

@@ -86,9 +86,9 @@ pub fn Hand.release(edit self) { (@grasp, @is_down) = (:open, false) }
 pub fn Hand.forget(edit self) { @history = History() }
 
 pub fn Hand.undo(edit self, edit bear: Bear) -> Mishap? {
-  proved require not @is_down and @history.can_undo(bear.costume.twine)
+  proved require not @is_down and @history.can_go_back(bear.costume.twine)
 
-  if @history.undo(edit bear) is :snapped { :snap_stays } else { none }
+  if @history.go_back(edit bear) is :snap { :snap_stays } else { none }
 }
 
 // Taking hold of a loop again goes on from the tightness that it has.
@@ -141,12 +141,11 @@ pub fn Hand.step(edit self, edit bear: Bear) -> Mishap? {
   // Leading the bear or heaping any straw leaves nothing to take back. A drag with twine is
   // remembered when it ties a loop, first shortens one or snaps one, and nothing else is.
   claim match old @grasp {
-    :leading => @history.changes.is_empty()
-    :heaping if bear.costume.worn > old bear.costume.worn => @history.changes.is_empty()
+    :leading => @history.entries.is_empty()
+    :heaping if bear.costume.worn > old bear.costume.worn => @history.entries.is_empty()
     :drawing(_) if @grasp is :hauling(haul) => haul.is_noted
       and has_noted(old @history, @history, :tied, bear.costume.twine.loops[haul.index])
-    :hauling(held) if result == :snapped =>
-      has_noted(old @history, @history, :snapped, loops[held.index])
+    :hauling(_) if result == :snapped => @history.entries == old @history.entries + [:snap]
     :hauling(held) if @grasp is :hauling(haul) => {
       is_first = not held.is_noted and bear.costume.twine.loops != loops
       haul.is_noted == (held.is_noted or is_first)
@@ -200,7 +199,7 @@ fn Hand.pull_twine(edit self, haul: Haul, edit bear: Bear) -> Mishap? {
   wanted = if effort < snapping_effort { min(effort, 1) } else { effort }
   cord = bear.costume.twine.loops[haul.index]
   if bear.tighten(haul.index, wanted) is :snapped {
-    @history.note(:snapped, cord)
+    @history.note_snap()
     return :snapped
   }
 

@@ -21,7 +21,7 @@ pub type Player {
   // The villagers and the player never have their hands on the bear at once.
   claim @tool is not :watch or @hand.grasp is :open
   // There's only anything to take back on a bear that the player has worked on, and still has.
-  claim @hand.history.changes.is_empty() or (@has_dressed and @tool is not :watch)
+  claim @hand.history.entries.is_empty() or (@has_dressed and @tool is not :watch)
 
 pub fn Player.new() -> Player { Player {} }
 
@@ -106,8 +106,9 @@ pub fn Player.tug(self, bear: Bear, camera: Camera) -> Vec2 {
 
 // ## Undo
 
+// Whether Undo can be pressed, even if it would only meet a snap.
 pub fn Player.can_undo(self, bear: Bear) -> Bool {
-  not (@hand.is_down or @must_ask) and @hand.history.can_undo(bear.costume.twine)
+  not (@hand.is_down or @must_ask) and @hand.history.can_go_back(bear.costume.twine)
 }
 
 pub fn Player.undo(edit self, edit bear: Bear) {
