@@ -95,7 +95,7 @@ pub fn World.step(edit self) {
     purse.keeps_payments(old @parade.purse, @parade.purse)
       and purse.pays_for_no_fallen_straw(old @parade.purse, @bear.costume, @parade.purse)
       and (old @parade.verdict is not none or parade.has_followers_gift(@parade, @crowd.following))
-      and judges_best(old self, self)
+      and judges_best(old @contest, old @parade.verdict is none, old @bear.dancer.at.x, self)
   }
 
   // The villagers never set the best, and once they've had a bear at 4 meters, nor does the player.
@@ -108,21 +108,8 @@ pub fn World.step(edit self) {
 
   (was_open, was_at) = (@parade.verdict is none, @bear.dancer.at.x)
   @move_parade()
-  if @player.tool is :watch { @contest.note_help(was_at, @bear.dancer.at.x) }
-  if was_open and @parade.verdict is not none { @contest.judge(@parade.purse.total()) }
+  @judge_parade(was_open, was_at)
   @cameras.follow(@bear, @player, @show)
-}
-
-// The best goes up just when a larger purse is closed, unless the villagers have helped.
-spec fn judges_best(before: World, after: World) -> Bool {
-  is_helped =
-    after.player.tool is :watch and (before.bear.dancer.at.x >= 4 or after.bear.dancer.at.x >= 4)
-  is_closed = before.parade.verdict is none and after.parade.verdict is not none
-  (was, now, pence) = (before.contest, after.contest, after.parade.purse.total())
-  is_beaten = is_closed and not now.was_helped and pence > was.best
-  now.was_helped == (was.was_helped or is_helped)
-    and now.has_set_best == (was.has_set_best or is_beaten)
-    and now.best == if is_beaten { pence } else { was.best }
 }
 
 // The bear takes a step, the crowd answers it, and the record takes in both.
@@ -133,6 +120,9 @@ fn World.move_parade(edit self) {
     @parade.score.fates[id] == score.fate_after(before, is_led_in, is_worn)
   }
 
+  claim identical(self, World { ..old self, bear: @bear, crowd: @crowd, parade: @parade })
+  claim old @parade.verdict is none or @parade.verdict == old @parade.verdict
+  claim @crowd.following >= old @crowd.following
   claim bear.keeps_fallen_straw(old @bear, @bear)
   claim purse.keeps_payments(old @parade.purse, @parade.purse)
   claim purse.pays_for_no_fallen_straw(old @parade.purse, @bear.costume, @parade.purse)
@@ -142,6 +132,26 @@ fn World.move_parade(edit self) {
   stamp = @bear.step(@tug())
   @crowd.step(@bear)
   @parade.note(@bear, stamp, @crowd.following)
+}
+
+// Before this step, the purse `was_open` or not, and the bear `was_at` a place along the street.
+fn World.judge_parade(edit self, was_open: Bool, was_at: F32) {
+  claim identical(self, World { ..old self, contest: @contest })
+  claim judges_best(old @contest, was_open, was_at, self)
+
+  if @player.tool is :watch { @contest.note_help(was_at, @bear.dancer.at.x) }
+  if was_open and @parade.verdict is not none { @contest.judge(@parade.purse.total()) }
+}
+
+// The best goes up just when a larger purse is closed, unless the villagers have helped.
+spec fn judges_best(was: Contest, was_open: Bool, was_at: F32, after: World) -> Bool {
+  (now, pence) = (after.contest, after.parade.purse.total())
+  is_helped = after.player.tool is :watch and (was_at >= 4 or after.bear.dancer.at.x >= 4)
+  is_closed = was_open and after.parade.verdict is not none
+  is_beaten = is_closed and not now.was_helped and pence > was.best
+  now.was_helped == (was.was_helped or is_helped)
+    and now.has_set_best == (was.has_set_best or is_beaten)
+    and now.best == if is_beaten { pence } else { was.best }
 }
 
 fn World.run_show(edit self) {
