@@ -81,6 +81,9 @@ pub fn Stalk.new(id: StrawId) -> Stalk {
 
 pub fn Stalk.half_length(self) -> F32 { meters(@grain.length) / 2 }
 
+// Which way the straw faces, from the middle of the limb that wears it.
+pub fn Stalk.outward(self, bone: Bone) -> Vec3 { bone.direction(Vec3.of(@grain.around, 0)) }
+
 // A straw that has never been picked up. Any other that's lying in the street is part of the trail.
 pub fn Stalk.is_in_heap(self) -> Bool { @is_lying and @arrival == 0 }
 

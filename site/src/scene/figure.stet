@@ -56,7 +56,7 @@ fn add_straws(edit layers: Layers, bear: Bear, is_painted: [Bool]) {
   for id, stalk in bear.stalks {
     if is_painted[id] { continue }
     if bear.costume.seats[id] is some(seat) {
-      outward = bones[Int(seat.limb)].direction(Vec3.of(stalk.grain.around, 0))
+      outward = stalk.outward(bones[Int(seat.limb)])
       depth = depths[Int(seat.limb)] + depth_in_bundle(outward, stalk.grain.layer)
       light = straw.light_in_bundle(stalk, outward, stalk.grain.layer)
       layers.add(depth, straw.stroke_of(stalk, light))
@@ -129,7 +129,7 @@ fn add_loop(edit layers: Layers, bear: Bear, cord: Loop) {
 
 // At the same depth as the loop, the straw covers it, and is covered by any that's added later.
 fn add_over_loop(edit layers: Layers, bear: Bear, cord: Loop, lying: Stalk) {
-  outward = bear.bone(cord.limb).direction(Vec3.of(lying.grain.around, 0))
+  outward = lying.outward(bear.bone(cord.limb))
   depth = depth_of(bear, cord.limb) + depth_in_bundle(outward, loop_layer)
   layers.add(depth, straw.stroke_of(lying, straw.light_in_bundle(lying, outward, 1)))
 }
