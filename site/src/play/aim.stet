@@ -6,6 +6,7 @@ import ../motion/bundle
 import ../rules/body { Along, Limb }
 import ../rules/twine { Loop }
 import ../scene/figure
+import ../scene/layers { Slot }
 import ../scene/stroke { Stroke }
 import ../street { project }
 
@@ -77,43 +78,49 @@ pub fn spot_crossed(bear: Bear, from: Vec2, to: Vec2) -> Spot? {
 pub fn loop_near(bear: Bear, point: Vec2) -> Size? {
   claim if result is some(index) { index < bear.costume.twine.loops.size }
 
-  nearby = bear.costume.twine.loops.map(cord => pieces_near(bear, cord, point))
+  loops = bear.costume.twine.loops
+  rings = loops.map(cord => bundle.ring(cord, bear.bone(cord.limb)))
+  nearby = List.filled_by(loops.size, index => pieces_near(bear, loops[index], rings[index], point))
   if nearby.all(pieces => pieces.is_empty()) { return none }
 
-  painted = figure.strokes(bear).filter(it => it.gap_to(point) < glance)
+  painting = figure.paint(bear)
+  covers = painting.layers.select(it => it.finish is not :twine and it.gap_to(point) < glance)
   var nearest: Size? = none, least_gap = loop_margin
   for index, pieces in nearby {
-    gap = gap_to_shown(pieces, painted, point) else continue
+    // A loop that lies exactly on an earlier one can't be told from it, so it shows just as much.
+    first = rings[..index].find(rings[index]) else index
+    gap = gap_to_shown(pieces, painting.loop_slots[first], covers, point) else continue
     if gap < least_gap { (nearest, least_gap) = (index, gap) }
   }
 
   nearest
 }
 
-// The ends, in the picture, of each piece of a loop that comes within a glance of the point.
-fn pieces_near(bear: Bear, cord: Loop, point: Vec2) -> List<(Vec2, Vec2)> {
+// A piece of twine in the picture, which starts at the place with this `index` on its loop's ring.
+data Piece { index: Size, from: Vec2, to: Vec2 }
+
+// The pieces of a loop that come within a glance of the point.
+fn pieces_near(bear: Bear, cord: Loop, ring: [Vec3], point: Vec2) -> List<Piece> {
   bone = bear.bone(cord.limb)
-  ring = bundle.ring(cord, bone)
-  var pieces = List<(Vec2, Vec2)>()
+  var pieces = List<Piece>()
   for k, start in ring {
     end = ring[(k + 1) % ring.size]
     if is_behind_bundle(start.mix(end, 0.5), cord, bone) { continue }
 
     (from, to) = (project(start), project(end))
     gap = (point - from.mix(to, share_along(from, to, point))).length()
-    if gap < glance { pieces.push((from, to)) }
+    if gap < glance { pieces.push(Piece { index: k, from, to }) }
   }
 
   pieces
 }
 
 // How far it is to the nearest twine that isn't painted over, if there's enough of that to see.
-fn gap_to_shown(pieces: [(Vec2, Vec2)], painted: [Stroke], point: Vec2) -> F32? {
+// `slots` has one for each piece of the whole loop, and a piece is under the covers in higher ones.
+fn gap_to_shown(pieces: [Piece], slots: [Slot], covers: [(Slot, Stroke)], point: Vec2) -> F32? {
   var least_gap = glance, shown: F32 = 0, whole: F32 = 0
-  for (from, to) in pieces {
-    position = painted.find_where(it => it.finish is :twine and (it.from, it.to) == (from, to))
-      else panic("each piece of a loop should be painted")
-    covers = painted[position..].filter(it => it.finish is not :twine)
+  for Piece { index, from, to } in pieces {
+    over = covers.filter_map(((slot, cover)) => if slot > slots[index] { cover } else { none })
     count = ((to - from).length() / speck).ceil().to_int_clamped()
     length = (to - from).length() / F32(count)
     for step in 0..count {
@@ -122,9 +129,7 @@ fn gap_to_shown(pieces: [(Vec2, Vec2)], painted: [Stroke], point: Vec2) -> F32? 
       if gap >= glance { continue }
 
       whole += length
-      if share_shown(at, covers) > 0.5 {
-        (least_gap, shown) = (min(least_gap, gap), shown + length)
-      }
+      if share_shown(at, over) > 0.5 { (least_gap, shown) = (min(least_gap, gap), shown + length) }
     }
   }
 

@@ -146,3 +146,21 @@ test "a loop of any size that's buried in its own limb's straw can still be touc
   specks = eye.specks(bear, 0).filter(it => it.is_in_front)
   expect specks.size > 0 and specks.all(it => loop_near(bear, it.at) == 0)
 }
+
+test "of two loops that lie exactly on each other, a touch takes the first" {
+  var bear = Bear()
+  for _ in 0..600 { expect bear.heap(:trunk, 280) }
+  expect bear.tie(:trunk, 280)
+  while bear.tighten(0, 0.3) is :pulling {}
+
+  // This straw is painted over the first loop, and under the second.
+  for _ in 0..40 { expect bear.heap(:trunk, 280) }
+  expect bear.tie(:trunk, 280)
+  [first, second] = copy bear.costume.twine.loops else panic("there should be two loops")
+  while bear.tighten(1, bundle.tightness(Loop { ..second, length: first.length })) is :pulling {}
+  bear.settle()
+  expect bear.costume.twine.loops[1].length == first.length
+
+  specks = eye.specks(bear, 1).filter(it => it.is_in_front)
+  expect specks.size > 0 and specks.all(it => loop_near(bear, it.at) == 0)
+}

@@ -8,7 +8,7 @@ import ../rules/bale
 import ../rules/body { Limb }
 import ../rules/twine { Loop }
 import ../street { project, up }
-import ./layers { Layers }
+import ./layers { Layers, Slot }
 import ./mask
 import ./straw
 import ./stroke { Stroke }
@@ -24,8 +24,16 @@ const taut_twine = srgb(0xe01820)
 // Twine is painted just outside a bundle's outermost layer, which is 1.
 const loop_layer: F32 = 1.1
 
-// The bear, and the straws that are in the air around it.
+// The bear, and the straws that are in the air around it. `loop_slots` says where each loop's
+// twine is among the `layers`, so that the hand can tell what's painted over it.
+pub data Painting { layers: Layers, loop_slots: List<List<Slot>> }
+
 pub fn strokes(bear: Bear) -> List<Stroke> {
+  Painting { layers, .. } = take paint(bear)
+  layers.far_to_near()
+}
+
+pub fn paint(bear: Bear) -> Painting {
   var layers = Layers(bear.dancer.at.z + 0.7)
   for limb in Limb.all {
     for part in clothes(bear, limb) { layers.add(depth_of(bear, limb), part) }
@@ -36,10 +44,10 @@ pub fn strokes(bear: Bear) -> List<Stroke> {
     depth_of(bear, :head) + depth_in_bundle(bear.bone(:head).front + vec3(0, 0, 0.25), 1.2)
   for part in mask.strokes(bear) { layers.add(face_depth, part) }
 
-  var is_painted = List.filled(bale.size, false)
+  var is_painted = List.filled(bale.size, false), loop_slots = List<List<Slot>>()
   for index, straws in veil.veils(bear) {
     cord = bear.costume.twine.loops[index]
-    add_loop(edit layers, bear, cord)
+    loop_slots.push(add_loop(edit layers, bear, cord))
     for id in straws {
       add_over_loop(edit layers, bear, cord, bear.stalks[id])
       is_painted[id] = true
@@ -47,7 +55,7 @@ pub fn strokes(bear: Bear) -> List<Stroke> {
   }
 
   add_straws(edit layers, bear, is_painted)
-  layers.far_to_near()
+  Painting { layers, loop_slots }
 }
 
 fn add_straws(edit layers: Layers, bear: Bear, is_painted: [Bool]) {
@@ -116,15 +124,16 @@ pub fn twine_color(cord: Loop) -> Rgb {
   slack_twine.mix(taut_twine, smoothstep(0, 0.75, bundle.tightness(cord)).sqrt())
 }
 
-fn add_loop(edit layers: Layers, bear: Bear, cord: Loop) {
+// Returns a slot for each place on the loop's ring, which has the piece of twine that starts there.
+fn add_loop(edit layers: Layers, bear: Bear, cord: Loop) -> List<Slot> {
   ring = bundle.ring(cord, bear.bone(cord.limb))
-  for k, from in ring {
-    to = ring[(k + 1) % ring.size]
+  List.filled_by(ring.size, k => {
+    (from, to) = (ring[k], ring[(k + 1) % ring.size])
     outward = (from.mix(to, 0.5) - ring[(k + ring.size / 2) % ring.size]).normalize_or_zero()
     color = twine_color(cord) * (0.5 + 0.5 * saturate(outward.z))
     depth = depth_of(bear, cord.limb) + depth_in_bundle(outward, loop_layer)
-    layers.add(depth, stroke.line(project(from), project(to), 0.013, color, :twine))
-  }
+    layers.place(depth, stroke.line(project(from), project(to), 0.013, color, :twine))
+  })
 }
 
 // At the same depth as the loop, the straw covers it, and is covered by any that's added later.
