@@ -36,7 +36,8 @@ fn ends(bear: Bear, limb: Limb) -> (Vec2, Vec2) {
   (project(bone.origin), project(bone.along(meters(limb.length))))
 }
 
-// How far along a line its nearest place to the point is, from 0 to 1.
+// How far along a line its nearest place to the point is, from 0 to 1. A stroke's own sum for this
+// rounds differently, which would now and then move a spot by a millimeter.
 fn share_along(from: Vec2, to: Vec2, point: Vec2) -> F32 {
   saturate((point - from).dot(to - from) / (to - from).length_squared())
 }

@@ -28,6 +28,12 @@ const straw_shadow: F32 = 0.007
 
 fn Stroke.heading(self) -> Vec2 { (@to - @from).normalize() else vec2(0, 1) }
 
+// This is never 0, even for a dot.
+fn Stroke.length(self) -> F32 { max((@to - @from).length(), 0.0001) }
+
+// How far along the stroke its nearest place to a point is, from 0 to 1.
+fn Stroke.share_along(self, at: Vec2) -> F32 { saturate((at - @from).dot(@heading()) / @length()) }
+
 pub fn Stroke.quad(self, pixel_size: F32) -> Quad {
   margin = max(@radius, @end_radius) + straw_shadow * 2 + pixel_size
   Quad {
@@ -39,13 +45,12 @@ pub fn Stroke.quad(self, pixel_size: F32) -> Quad {
 
 // How far a place is outside the stroke's edge. Inside, that's negative.
 pub fn Stroke.gap_to(self, at: Vec2) -> F32 {
-  along = saturate((at - @from).dot(@heading()) / max((@to - @from).length(), 0.0001))
+  along = @share_along(at)
   (at - @from.mix(@to, along)).length() - mix(@radius, @end_radius, along)
 }
 
 pub fn Stroke.color_at(self, at: Vec2, pixel_size: F32) -> Rgba {
-  length = max((@to - @from).length(), 0.0001)
-  along = saturate((at - @from).dot(@heading()) / length)
+  (length, along) = (@length(), @share_along(at))
   offset = at - @from.mix(@to, along)
   radius = mix(@radius, @end_radius, along)
     + (if @finish is :ear { ear_bulge((1 - along) * length) } else { 0 })
