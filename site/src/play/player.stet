@@ -89,9 +89,9 @@ fn Player.use_hand(edit self, edit bear: Bear, camera: Camera) {
 
 // The hand takes no straw off, so the count tells whether its `work` has moved any.
 fn changes_outfit(edit bear: Bear, work: fn(edit Bear)) -> Bool {
-  before = (bear.costume.worn, bear.costume.twine)
+  (worn, twine) = (bear.costume.worn, bear.costume.twine)
   work(edit bear)
-  (bear.costume.worn, bear.costume.twine) != before
+  bear.costume.worn != worn or bear.costume.twine != twine
 }
 
 pub spec fn is_dressed_differently(before: Bear, after: Bear) -> Bool {
