@@ -127,11 +127,12 @@ pub fn twine_color(cord: Loop) -> Rgb {
 // Returns a slot for each place on the loop's ring, which has the piece of twine that starts there.
 fn add_loop(edit layers: Layers, bear: Bear, cord: Loop) -> List<Slot> {
   ring = bundle.ring(cord, bear.bone(cord.limb))
+  (tint, limb_depth) = (twine_color(cord), depth_of(bear, cord.limb))
   List.filled_by(ring.size, k => {
     (from, to) = (ring[k], ring[(k + 1) % ring.size])
     outward = (from.mix(to, 0.5) - ring[(k + ring.size / 2) % ring.size]).normalize_or_zero()
-    color = twine_color(cord) * (0.5 + 0.5 * saturate(outward.z))
-    depth = depth_of(bear, cord.limb) + depth_in_bundle(outward, loop_layer)
+    color = tint * (0.5 + 0.5 * saturate(outward.z))
+    depth = limb_depth + depth_in_bundle(outward, loop_layer)
     layers.place(depth, stroke.line(project(from), project(to), 0.013, color, :twine))
   })
 }
