@@ -11,7 +11,7 @@ const turning_speed: F32 = 3
 const hip_height: F32 = 0.9
 const hip_spread: F32 = 0.13
 const foot_spread: F32 = 0.24
-pub const ankle_height: F32 = 0.07
+const ankle_height: F32 = 0.07
 
 table Side | sign: F32 {
   left     | 1

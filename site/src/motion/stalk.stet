@@ -6,7 +6,7 @@ import ../rules/grip { Roughness, StrawLength }
 import ../street { step_seconds, up }
 import ./bone { Bone, meters }
 
-pub const heap_at: Vec3 = vec3(-1.75, 0, -0.25)
+const heap_at: Vec3 = vec3(-1.75, 0, -0.25)
 const heap_size: Vec3 = vec3(0.62, 0.8, 0.62)
 pub const flight_steps = 32
 

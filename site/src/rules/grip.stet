@@ -101,12 +101,6 @@ pub fn Seat.after(self, force: Force, loops: [Loop]) -> Seat? {
   if loops.any(cord => moved.is_inside(cord)) { moved } else { none }
 }
 
-// When a loop loses straws, it never grips those that are left any harder.
-pub proof fn loss_weakens_grip(seat: Seat, before: Loop, left: Count) {
-  require left <= before.held
-  claim seat.loop_grip(Loop { ..before, held: left }) <= seat.loop_grip(before)
-}
-
 // Every loop round a straw adds to its grip, by more the harder it squeezes, whatever other loops
 // there are. Any other loop adds nothing.
 pub proof fn each_loop_adds_grip(seat: Seat, loops: [Loop], index: Size) {

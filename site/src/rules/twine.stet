@@ -5,7 +5,7 @@ import ./body { Along, Limb }
 pub const given = 16_000
 
 // A bundle with this squeeze would spring out to twice its area if its loop were untied.
-pub const full_squeeze = 10_000
+const full_squeeze = 10_000
 pub const breaking_squeeze = 6_000
 
 // Each straw adds the same area to a bundle, and so adds this much to the square of its girth.

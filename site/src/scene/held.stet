@@ -23,7 +23,7 @@ pub fn strokes(hand: Hand, bear: Bear, time: F32) -> List<Stroke> {
 }
 
 // The ribbon comes out from the side of the bear's waist.
-pub fn lead(bear: Bear, to: Vec2) -> List<Stroke> {
+fn lead(bear: Bear, to: Vec2) -> List<Stroke> {
   waist = project(bear.waist())
   from = waist + vec2((to - waist).normalize_or_zero().x * bear.bundle(:trunk).radius() * 0.8, 0)
   rope(from, to, 0.3 * (1.1 - bear.dancer.vigor), ribbon)
