@@ -5,9 +5,11 @@ import widgets/toasts
 import ../play/crowd
 import ../rules/bale
 import ../rules/door { Door }
+import ../rules/purse
 
 // No parade can earn more than this, so a larger best is nonsense, and could never be beaten.
-const fullest_purse = Door.all.size * (bale.size / 100) + crowd.size * bale.size / 1000
+const fullest_purse =
+  Door.all.size * purse.gift_for(bale.size) + purse.collection_for(crowd.size, bale.size)
 
 expect fullest_purse == 360
 

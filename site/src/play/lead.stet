@@ -6,9 +6,12 @@ import ../street
 pub const stamping: F32 = 0.55
 pub const spinning: F32 = 1
 
+// A standing bear's waist is this many meters above the snow.
+const waist_height: F32 = 1.04
+
 // The height in the picture of the waist of a bear that has come as near the houses as it can. A
 // drag toward them is measured from there, so that it doesn't weaken as the bear walks over.
-const far_waist: F32 = 1.04 + street.half_width * street.foreshortening
+const far_waist: F32 = waist_height + street.half_width * street.foreshortening
 
 // `hand` and `waist` are places in the picture, and `window_width` is in meters.
 pub fn tug(hand: Vec2, waist: Vec2, window_width: F32) -> Vec2 {

@@ -1,4 +1,5 @@
 import ../camera { Camera, Shot, Window }
+import ../motion/bear { Bear }
 import ../motion/dancer { Dancer }
 
 // The least spin that there was, the most, and the weakest stamp.
@@ -49,3 +50,5 @@ test "a longer one spins on the spot, all one way, well short of the tally" {
 // Well to one side, or below the far side's waist, the tug is just toward the hand.
 expect tug(vec2(2.2, -3.2), vec2(0, -1), 8) == vec2(1, -1)
 expect tug(vec2(0, 1.2), vec2(0, -1), 8) == vec2(0, 1)
+
+expect Bear().waist().y.is_near(waist_height, 0.001)

@@ -6,6 +6,18 @@ import ./door { Door }
 // Dancing is measured in millionths of a move, since a step only spins the bear a little way.
 pub const whole_move = 1_000_000
 
+// It takes this many straws to earn a penny from a door, and from a follower with a lantern.
+const straws_for_door_penny = 100
+const straws_for_lantern_penny = 1000
+
+// What a door pays for the straws that stayed on throughout its figure.
+pub fn gift_for(straws: Size) -> Size { straws / straws_for_door_penny }
+
+// What the followers pay for the straws that never fell.
+pub fn collection_for(lanterns: Size, kept: Count) -> Size {
+  lanterns * kept / straws_for_lantern_penny
+}
+
 // One step of the dance: the door whose doorstep it ended on, and how far the bear was `spun`.
 pub data Step { doorstep: Door?, is_firm_stamp: Bool = false, spun: Size = 0 }
 
@@ -139,7 +151,7 @@ pub fn Purse.note(edit self, step: Step, costume: Costume) -> Door? {
   @danced += if door.move is :spin { step.spun } else { Int(step.is_firm_stamp) * whole_move }
   if @danced < door.asked * whole_move { return none }
 
-  @gifts[Int(door)] = @stayed.count(it => it) / 100
+  @gifts[Int(door)] = gift_for(@stayed.count(it => it))
   @danced = 0
   door
 }
@@ -155,7 +167,7 @@ pub fn Purse.close(edit self, lanterns: Size, kept: Count) {
   claim identical(self, Purse { ..old self, collection: @collection, danced: 0 })
 
   if @collection is none {
-    @collection = Collection { lanterns, pence: lanterns * kept / 1000 }
+    @collection = Collection { lanterns, pence: collection_for(lanterns, kept) }
   }
 
   @danced = 0
