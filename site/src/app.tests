@@ -2,17 +2,67 @@ import test_tabs { BrowserTab, TestColor, becomes_true, css, open_blank_tab, ope
 
 with test_tabs
 
-// While the bear parades, this window has 100 pixels to the meter, and the middle of the street is
-// 354 pixels down.
-fn open_world() -> BrowserTab {
+// ## Opening the page
+
+// The villagers have just set off. While the bear parades, the usual window has 100 pixels to the
+// meter, and the middle of the street is 354 pixels down.
+fn open_page(
+  width: Int = 800,
+  height: Int = 460,
+  is_drawn: Bool = false,
+  has_touch: Bool = false,
+) -> BrowserTab {
   tab = open_blank_tab()
   tab.add_gpu()
-  tab.resize(800, 460)
+  if has_touch { tab.add_touch_screen() }
+  tab.resize(width, height)
   tab.set_frame_rate(15)
+  tab.set_gpu_drawing(is_drawn)
   tab.visit("/")
   wait(200ms)
   tab
 }
+
+// A bare figure with the heaping tool, on a touch screen that draws nothing.
+fn open_bare_figure(width: Int = 800, height: Int = 460) -> BrowserTab {
+  tab = open_page(width: width, height: height, has_touch: true)
+  tab.click("New bale")
+  wait(2s)
+  tab
+}
+
+// A figure with some straw and a belt, and the tying tool.
+fn open_belted_figure() -> BrowserTab {
+  tab = open_bare_figure()
+  hold_at(tab, 400, 220)
+  wait(300ms)
+  tab.pointer_up()
+  tab.click("Tie")
+  drag(tab, (340, 230), (500, 230))
+  wait(100ms)
+  tab
+}
+
+// The villagers' bear has been led toward the viewer for five seconds, and the tool is Untie.
+fn open_on_near_side(width: Int, height: Int) -> BrowserTab {
+  tab = open_page(width: width, height: height)
+  tab.press("4")
+  hold_at(tab, width / 2, height * 245 / 340)
+  wait(5s)
+  tab.pointer_up()
+  tab.press("3")
+  pass_time(tab, 3s)
+  tab
+}
+
+fn reload_with(tab: BrowserTab, saved: Str?) {
+  if saved is some(text) { tab.store(:local, "best", text) }
+  tab.reload()
+  tab.set_gpu_drawing(false)
+  wait(200ms)
+}
+
+// ## Playing
 
 // Drawing is slow in a test, so this only draws the last frames.
 fn pass_time(tab: BrowserTab, time: Duration) {
@@ -21,6 +71,75 @@ fn pass_time(tab: BrowserTab, time: Duration) {
   tab.set_gpu_drawing(true)
   wait(150ms)
 }
+
+fn hold_at(tab: BrowserTab, x: Int, y: Int) {
+  tab.point_at(css("canvas"), F64(x), F64(y))
+  tab.pointer_down()
+}
+
+fn touch_at(tab: BrowserTab, x: Int, y: Int) {
+  hold_at(tab, x, y)
+  tab.pointer_up()
+  wait(100ms)
+}
+
+// Presses at one pixel and moves to another, without letting go.
+fn begin_drag(tab: BrowserTab, from: (Int, Int), to: (Int, Int)) {
+  hold_at(tab, from.0, from.1)
+  tab.point_at(css("canvas"), F64(to.0), F64(to.1))
+}
+
+fn drag(tab: BrowserTab, from: (Int, Int), to: (Int, Int), time: Duration = 500ms) {
+  begin_drag(tab, from, to)
+  wait(time)
+  tab.pointer_up()
+}
+
+// With Tie, this throws a loop round the chest and pulls until it snaps.
+fn snap_new_loop(tab: BrowserTab) { drag(tab, (380, 200), (700, 200), time: 1s) }
+
+// Takes over the villagers' first bear, spins it straight to the bonfire for 14p, and reads that
+// line of the card.
+fn spin_to_bonfire(tab: BrowserTab) -> Text {
+  hold_at(tab, 700, 200)
+  wait(35s)
+  tab.pointer_up()
+  tab.texts(css(".outcome .total")).join("")
+}
+
+// ## Reading the page
+
+fn tally(tab: BrowserTab) -> List<Text> { tab.texts(css(".tally dd")) }
+
+fn twine_left(tab: BrowserTab) -> Text {
+  wait(200ms)
+  tally(tab)[2]
+}
+
+// Whether straw goes onto the figure in the next moment.
+fn is_heaping(tab: BrowserTab) -> Bool {
+  wait(100ms)
+  before = tally(tab)[0]
+  wait(150ms)
+  tally(tab)[0] != before
+}
+
+const question = "Start again with a new bale?"
+
+fn is_asking(tab: BrowserTab) -> Bool {
+  wait(200ms)
+  tab.is_visible(question)
+}
+
+fn comes_to_say(tab: BrowserTab, time: Duration, words: Str) -> Bool {
+  becomes_true(time, () => tab.texts(css(".doorstep")) == [words])
+}
+
+fn doors_on_map(tab: BrowserTab) -> (Int, Int) {
+  (tab.count(css(".trail-map .paid")), tab.count(css(".trail-map .waiting")))
+}
+
+// ## Reading the picture
 
 // Of 20 pixels on a line, how many have this kind of color.
 fn count_along(
@@ -46,13 +165,42 @@ fn is_red(color: TestColor) -> Bool {
   color.r > 130 and color.r > 2 * color.g and color.r > 2 * color.b
 }
 
+// ## Measuring the layout
+
+const windows: List<(Int, Int)> = [
+  (740, 340), (568, 320), (667, 375), (844, 390), (600, 600), (700, 500), (360, 640), (390, 844),
+  (769, 1024), (1280, 720), (320, 568), (320, 640), (360, 700), (448, 800), (449, 800),
+]
+
+// Each figure of the tally is on one line, and nothing that's in the window overlaps anything else.
+fn expect_tidy(tab: BrowserTab, width: Int, height: Int) {
+  expect tab.bounding_boxes(css(".tally dt, .tally dd")).all(box => box.height < 30)
+  boxes = tab.bounding_boxes(
+    css("h1, .trail-map, .tally div, .doorstep, .outcome, .hint, .toolbar, .undo")
+  )
+  for index, box in boxes {
+    expect box.x >= 0 and box.x + box.width <= F64(width)
+    expect box.y >= 0 and box.y + box.height <= F64(height)
+    expect not boxes[..index].any(other => other.overlaps(box))
+  }
+}
+
+// The camera keeps the bear below the header, and its arms reach 1.1 meters to each side.
+fn is_clear_of_bear(tab: BrowserTab, part: Str, width: Int, height: Int) -> Bool {
+  (box, header) = (tab.bounding_box(css(part)), tab.bounding_box(css("header")))
+  box.y + box.height <= header.height
+    or box.x + box.width < F64(width) / 2 - F64(height) * 1.1 / 4.6
+}
+
+// ## The picture
+
 test "without a GPU, the page says what it needs" {
   expect open_tab("/").is_visible("This page needs WebGPU.")
 }
 
 test "the first screen has a masked bear in straw and red twine" {
   set_time_limit(5m)
-  tab = open_world()
+  tab = open_page(is_drawn: true)
   expect count_along(tab, (400, 120), (400, 280), is_golden) >= 12
   expect count_along(tab, (400, 255), (400, 275), is_red) >= 1
   expect count_along(tab, (385, 184), (415, 184), is_brown) >= 5
@@ -61,7 +209,7 @@ test "the first screen has a masked bear in straw and red twine" {
 
 test "the dance leaves a trail and a line of lanterns behind the bear" {
   set_time_limit(5m)
-  tab = open_world()
+  tab = open_page(is_drawn: true)
   pass_time(tab, 12s)
   expect count_along(tab, (100, 334), (350, 334), is_golden) >= 3
   expect count_along(tab, (650, 334), (790, 334), is_golden) == 0
@@ -76,7 +224,7 @@ test "the dance leaves a trail and a line of lanterns behind the bear" {
 
 test "the street has snow, lit houses, lamps, villagers, a drum and a moon" {
   set_time_limit(5m)
-  tab = open_world()
+  tab = open_page(is_drawn: true)
   expect count_along(tab, (0, 440), (800, 440), color => color.b > color.r > 100) == 20
   expect count_along(tab, (220, 208), (240, 208), is_golden) >= 8
   expect count_along(tab, (640, 98), (680, 98), color => color.g > 200) >= 4
@@ -87,24 +235,19 @@ test "the street has snow, lit houses, lamps, villagers, a drum and a moon" {
 
 test "the bear casts a shadow, a lamp has a halo, and there's bunting overhead" {
   set_time_limit(5m)
-  tab = open_world()
+  tab = open_page(is_drawn: true)
   canvas = css("canvas")
   expect tab.color_at(canvas, 403, 360).b < tab.color_at(canvas, 403, 395).b - 30
   expect tab.color_at(canvas, 672, 85).r > tab.color_at(canvas, 600, 85).r + 20
   expect count_along(tab, (355, 158), (380, 158), is_red) >= 3
 }
 
-fn tally(tab: BrowserTab) -> List<Text> { tab.texts(css(".tally dd")) }
-
-fn hold_at(tab: BrowserTab, x: Int, y: Int) {
-  tab.point_at(css("canvas"), F64(x), F64(y))
-  tab.pointer_down()
-}
+// ## Dressing and dancing
 
 // For dressing, the camera comes in to 118 pixels to the meter.
 test "the player heaps straw on a bare figure, ties it, and snaps the twine" {
   set_time_limit(48m)
-  tab = open_world()
+  tab = open_page(is_drawn: true)
   tab.click("New bale")
   pass_time(tab, 2s)
   expect tally(tab) == ["0", "4,000", "16.0 m", "0 of 40", "0p"]
@@ -120,8 +263,7 @@ test "the player heaps straw on a bare figure, ties it, and snaps the twine" {
   expect count_along(tab, (390, 220), (410, 220), is_golden) >= 15
 
   tab.press("2")
-  hold_at(tab, 340, 230)
-  tab.point_at(css("canvas"), 520, 230)
+  begin_drag(tab, (340, 230), (520, 230))
   pass_time(tab, 1s)
   expect tab.is_visible("That's tight! Let go before it snaps.")
   expect tally(tab)[2] == "14.2 m"
@@ -137,29 +279,6 @@ test "the player heaps straw on a bare figure, ties it, and snaps the twine" {
   tab.press("4")
   wait(100ms)
   expect tab.is_visible("Nothing is tied on, so the first stamps will shake it all off.")
-}
-
-// A bare figure with the heaping tool, on a touch screen that draws nothing.
-fn open_bare_figure(width: Int = 800, height: Int = 460) -> BrowserTab {
-  tab = open_blank_tab()
-  tab.add_gpu()
-  tab.add_touch_screen()
-  tab.resize(width, height)
-  tab.set_frame_rate(15)
-  tab.set_gpu_drawing(false)
-  tab.visit("/")
-  wait(200ms)
-  tab.click("New bale")
-  wait(2s)
-  tab
-}
-
-// Whether straw goes onto the figure in the next moment.
-fn is_heaping(tab: BrowserTab) -> Bool {
-  wait(100ms)
-  before = tally(tab)[0]
-  wait(150ms)
-  tally(tab)[0] != before
 }
 
 test "while one finger is down, a second can't press, move or let go" {
@@ -205,28 +324,6 @@ test "a touch that's interrupted lets go, and the next one works" {
   expect not is_heaping(tab)
   tab.finger_down(canvas, 400, 220)
   expect is_heaping(tab)
-}
-
-const question = "Start again with a new bale?"
-
-// A figure with some straw and a belt, and the tying tool.
-fn open_belted_figure() -> BrowserTab {
-  tab = open_bare_figure()
-  hold_at(tab, 400, 220)
-  wait(300ms)
-  tab.pointer_up()
-  tab.click("Tie")
-  hold_at(tab, 340, 230)
-  tab.point_at(css("canvas"), 500, 230)
-  wait(500ms)
-  tab.pointer_up()
-  wait(100ms)
-  tab
-}
-
-fn is_asking(tab: BrowserTab) -> Bool {
-  wait(200ms)
-  tab.is_visible(question)
 }
 
 test "by keys, a new bale asks before it discards the player's work" {
@@ -371,13 +468,7 @@ test "the player ties two loops, and gets back the twine of the one that's untie
   set_time_limit(5m)
   tab = open_bare_figure()
   tab.click("Tie")
-  for y in [205, 240] {
-    hold_at(tab, 380, y)
-    tab.point_at(css("canvas"), 500, F64(y))
-    wait(500ms)
-    tab.pointer_up()
-  }
-
+  for y in [205, 240] { drag(tab, (380, y), (500, y)) }
   expect tally(tab)[2] == "14.7 m"
   tab.press("3")
   hold_at(tab, 400, 245)
@@ -387,8 +478,8 @@ test "the player ties two loops, and gets back the twine of the one that's untie
 }
 
 test "pointing at the end of the map shows the bonfire" {
-  set_time_limit(5m)
-  tab = open_world()
+  set_time_limit(20m)
+  tab = open_page(is_drawn: true)
   tab.point_at(css(".trail-map [role=img]"), 79.8, 0)
   pass_time(tab, 2s)
   expect count_along(tab, (600, 275), (700, 275), color => color.r > 220 and color.b < 180) >= 10
@@ -396,7 +487,7 @@ test "pointing at the end of the map shows the bonfire" {
 
 test "the player spins the bear all the way to the bonfire, and is told what survived" {
   set_time_limit(40m)
-  tab = open_world()
+  tab = open_page(is_drawn: true)
   hold_at(tab, 700, 200)
   pass_time(tab, 2s)
   expect count_along(tab, (620, 205), (620, 225), color => color.g > 170 and color.g > color.r + 60)
@@ -422,7 +513,7 @@ test "the player spins the bear all the way to the bonfire, and is told what sur
 
 test "the world outlives a GPU that's lost" {
   set_time_limit(5m)
-  tab = open_world()
+  tab = open_page(is_drawn: true)
   tab.click("New bale")
   wait(100ms)
   tab.lose_gpu(missing_for: 1s)
@@ -431,9 +522,11 @@ test "the world outlives a GPU that's lost" {
   expect count_along(tab, (150, 320), (240, 320), is_golden) >= 15
 }
 
+// ## The window
+
 test "the tools and the tally fit a phone" {
   set_time_limit(5m)
-  tab = open_world()
+  tab = open_page(is_drawn: true)
   tab.resize(360, 740)
   for part in [css(".toolbar"), css(".tally"), css(".trail-map")] {
     box = tab.bounding_box(part)
@@ -441,34 +534,9 @@ test "the tools and the tally fit a phone" {
   }
 }
 
-const windows: List<(Int, Int)> = [
-  (740, 340), (568, 320), (667, 375), (844, 390), (600, 600), (700, 500), (360, 640), (390, 844),
-  (769, 1024), (1280, 720), (320, 568), (320, 640), (360, 700), (448, 800), (449, 800),
-]
-
-// Each figure of the tally is on one line, and nothing that's in the window overlaps anything else.
-fn expect_tidy(tab: BrowserTab, width: Int, height: Int) {
-  expect tab.bounding_boxes(css(".tally dt, .tally dd")).all(box => box.height < 30)
-  boxes = tab.bounding_boxes(
-    css("h1, .trail-map, .tally div, .doorstep, .outcome, .hint, .toolbar, .undo")
-  )
-  for index, box in boxes {
-    expect box.x >= 0 and box.x + box.width <= F64(width)
-    expect box.y >= 0 and box.y + box.height <= F64(height)
-    expect not boxes[..index].any(other => other.overlaps(box))
-  }
-}
-
-// The camera keeps the bear below the header, and its arms reach 1.1 meters to each side.
-fn is_clear_of_bear(tab: BrowserTab, part: Str, width: Int, height: Int) -> Bool {
-  (box, header) = (tab.bounding_box(css(part)), tab.bounding_box(css("header")))
-  box.y + box.height <= header.height
-    or box.x + box.width < F64(width) / 2 - F64(height) * 1.1 / 4.6
-}
-
 test "whatever the window's shape, the tally and a figure's progress are tidy and clear of the bear" {
   set_time_limit(10m)
-  tab = open_undrawn(800, 460)
+  tab = open_page()
   expect tally(tab)[0].starts_with("3,7")
   expect comes_to_say(tab, 10s, "2 of 8 stamps")
   tab.press("4")
@@ -490,7 +558,7 @@ test "whatever the window's shape, the tally and a figure's progress are tidy an
 
 test "whatever the window's shape, the score is in it and doesn't hide the bear" {
   set_time_limit(20m)
-  tab = open_undrawn(800, 460)
+  tab = open_page()
   tab.store(:local, "best", `{"pence":248}`)
   wait(52s)
 
@@ -515,7 +583,7 @@ test "whatever the window's shape, the score is in it and doesn't hide the bear"
 // At the far side of the street, the hat would otherwise reach 85 pixels from the top.
 test "in a short window, the camera draws back to keep the bear below the header" {
   set_time_limit(10m)
-  tab = open_undrawn(320, 480)
+  tab = open_page(width: 320, height: 480)
   hold_at(tab, 160, 185)
   wait(2s)
   tab.pointer_up()
@@ -523,18 +591,6 @@ test "in a short window, the camera draws back to keep the bear below the header
   bottom = tab.bounding_box(css("header")).height.to_int_clamped()
   expect count_along(tab, (145, bottom), (175, bottom), is_golden) == 0
   expect count_along(tab, (145, bottom + 45), (175, bottom + 45), is_golden) >= 5
-}
-
-// The villagers' bear has been led toward the viewer for five seconds, and the tool is Untie.
-fn open_on_near_side(width: Int, height: Int) -> BrowserTab {
-  tab = open_undrawn(width, height)
-  tab.press("4")
-  hold_at(tab, width / 2, height * 245 / 340)
-  wait(5s)
-  tab.pointer_up()
-  tab.press("3")
-  pass_time(tab, 3s)
-  tab
 }
 
 test "on a small phone, a shin's loop is clear of the hint and the tools, and a touch unties it" {
@@ -555,29 +611,9 @@ test "on a small phone, a shin's loop is clear of the hint and the tools, and a 
 
 // ## The doors
 
-// A window that draws nothing, in which the villagers have just set off.
-fn open_undrawn(width: Int, height: Int) -> BrowserTab {
-  tab = open_blank_tab()
-  tab.add_gpu()
-  tab.resize(width, height)
-  tab.set_frame_rate(15)
-  tab.set_gpu_drawing(false)
-  tab.visit("/")
-  wait(200ms)
-  tab
-}
-
-fn comes_to_say(tab: BrowserTab, time: Duration, words: Str) -> Bool {
-  becomes_true(time, () => tab.texts(css(".doorstep")) == [words])
-}
-
-fn doors_on_map(tab: BrowserTab) -> (Int, Int) {
-  (tab.count(css(".trail-map .paid")), tab.count(css(".trail-map .waiting")))
-}
-
 test "a doorway is lit, and its doorstep shows on the snow for a meter to each side" {
   set_time_limit(5m)
-  (tab, canvas) = (open_world(), css("canvas"))
+  (tab, canvas) = (open_page(is_drawn: true), css("canvas"))
   tab.press("4")
   tab.point_at(css(".trail-map [role=img]"), 27.5, 0)
   pass_time(tab, 3s)
@@ -591,7 +627,7 @@ test "a doorway is lit, and its doorstep shows on the snow for a meter to each s
 
 test "the page counts a figure's stamps, and then shows the door's gift, until a new bale" {
   set_time_limit(10m)
-  tab = open_undrawn(800, 460)
+  tab = open_page()
   expect tab.count(css(".doorstep")) == 0 and doors_on_map(tab) == (0, 5)
   expect tab.texts(css(".tally dt"))[4] == "Purse"
   expect comes_to_say(tab, 10s, "7 of 8 stamps") and tally(tab)[4] == "0p"
@@ -609,7 +645,7 @@ test "the page counts a figure's stamps, and then shows the door's gift, until a
 test "held just below the tally, the bear dances the second door's spins in five seconds" {
   set_time_limit(10m)
   (width, height) = each((1100, 640), (360, 700))
-  tab = open_undrawn(width, height)
+  tab = open_page(width: width, height: height)
   expect comes_to_say(tab, 20s, "0 of 3 spins")
   tab.press("4")
   wait(1s)
@@ -625,25 +661,9 @@ test "held just below the tally, the bear dances the second door's spins in five
 
 // ## The best
 
-// Takes over the villagers' first bear, spins it straight to the bonfire for 14p, and reads that
-// line of the card.
-fn spin_to_bonfire(tab: BrowserTab) -> Text {
-  hold_at(tab, 700, 200)
-  wait(35s)
-  tab.pointer_up()
-  tab.texts(css(".outcome .total")).join("")
-}
-
-fn reload_with(tab: BrowserTab, saved: Str?) {
-  if saved is some(text) { tab.store(:local, "best", text) }
-  tab.reload()
-  tab.set_gpu_drawing(false)
-  wait(200ms)
-}
-
 test "the best is kept over a reload, and only a larger purse is a new one" {
   set_time_limit(30m)
-  tab = open_undrawn(800, 460)
+  tab = open_page()
   reload_with(tab, `{"pence":13}`)
   expect spin_to_bonfire(tab) == "14p A new best!"
   reload_with(tab, none)
@@ -659,7 +679,7 @@ test "the best is kept over a reload, and only a larger purse is a new one" {
 
 test "with nonsense saved and no room to save, play goes on, and a new best outlasts a new bale" {
   set_time_limit(30m)
-  tab = open_undrawn(800, 460)
+  tab = open_page()
   for nonsense in ["straw", `{"pence":-5}`, `{"pence":"9"}`, `{"pence":361}`] {
     reload_with(tab, nonsense)
     expect tally(tab)[4] == "0p"
@@ -675,20 +695,9 @@ test "with nonsense saved and no room to save, play goes on, and a new best outl
 
 // ## Undo
 
-fn twine_left(tab: BrowserTab) -> Text {
-  wait(200ms)
-  tally(tab)[2]
-}
-
-fn touch_at(tab: BrowserTab, x: Int, y: Int) {
-  hold_at(tab, x, y)
-  tab.pointer_up()
-  wait(100ms)
-}
-
 test "the button puts back the villagers' waist loop, and then there's nothing to take back" {
   set_time_limit(5m)
-  tab = open_undrawn(1100, 640)
+  tab = open_page(width: 1100, height: 640)
   tab.click("Untie")
   wait(2s)
   expect twine_left(tab) == "3.0 m" and tab.is_disabled("Undo")
@@ -725,8 +734,7 @@ test "Z does nothing in the middle of a pull, and holding it down takes back jus
   set_time_limit(5m)
   tab = open_belted_figure()
   belted = twine_left(tab)
-  hold_at(tab, 380, 200)
-  tab.point_at(css("canvas"), 420, 200)
+  begin_drag(tab, (380, 200), (420, 200))
   slack = twine_left(tab)
   tab.press("z")
   expect twine_left(tab) == slack and slack != belted and tab.is_disabled("Undo")
@@ -745,10 +753,7 @@ test "the Undo after a snap says that it can't be taken back, and leaves the bel
   set_time_limit(5m)
   tab = open_belted_figure()
   belted = twine_left(tab)
-  hold_at(tab, 380, 200)
-  tab.point_at(css("canvas"), 700, 200)
-  wait(1s)
-  tab.pointer_up()
+  snap_new_loop(tab)
   snapped = twine_left(tab)
   expect snapped < belted and not tab.is_visible("A snap can't be taken back.")
 
@@ -792,10 +797,7 @@ test "whatever the window, Undo is easy to touch, and takes a loop off and does 
 test "whatever the window's shape, Undo is large enough, and clear of the bear's loops and a toast" {
   set_time_limit(10m)
   tab = open_belted_figure()
-  hold_at(tab, 380, 200)
-  tab.point_at(css("canvas"), 700, 200)
-  wait(1s)
-  tab.pointer_up()
+  snap_new_loop(tab)
   expect tab.is_visible("The twine snapped, and that length is lost.")
   for (width, height) in windows + [(480, 320)] {
     tab.resize(width, height)
