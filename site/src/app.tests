@@ -1,4 +1,8 @@
+import shading { Vec2 }
 import test_tabs { BrowserTab, TestColor, becomes_true, css, open_blank_tab, open_tab, wait }
+import ./camera { Camera, Shot, Window }
+import ./play/cameras
+import ./world { World, cross_street, run }
 
 with test_tabs
 
@@ -185,11 +189,40 @@ fn expect_tidy(tab: BrowserTab, width: Int, height: Int) {
   }
 }
 
+fn window_of(tab: BrowserTab) -> Window {
+  canvas = tab.bounding_box(css("canvas"))
+  Window {
+    aspect: F32(canvas.width / canvas.height),
+    covered: F32(tab.bounding_box(css("header")).height / canvas.height),
+    covered_below: F32(tab.bounding_box(css("footer")).height / canvas.height),
+  }
+}
+
+// A parade's camera at the start of the street, before it has drawn back at all.
+fn closest_parade_camera(tab: BrowserTab) -> Camera {
+  Camera { window: window_of(tab), shot: Shot { height: cameras.parade_view } }
+}
+
+// Where a world's camera comes to rest in the tab's window.
+fn settled_camera(tab: BrowserTab, world: World) -> Camera {
+  var settled = copy world
+  settled.set_window(window_of(tab))
+  run(edit settled, 3)
+  settled.camera()
+}
+
+// The pixel at which a camera shows a place in the picture.
+fn pixel_of(tab: BrowserTab, camera: Camera, place: Vec2) -> (F64, F64) {
+  (canvas, view) = (tab.bounding_box(css("canvas")), camera.view())
+  share = (place - view.top_left) / view.size
+  (F64(share.x) * canvas.width, F64(share.y) * canvas.height)
+}
+
 // The camera keeps the bear below the header, and its arms reach 1.1 meters to each side.
-fn is_clear_of_bear(tab: BrowserTab, part: Str, width: Int, height: Int) -> Bool {
+fn is_clear_of_bear(tab: BrowserTab, part: Str) -> Bool {
   (box, header) = (tab.bounding_box(css(part)), tab.bounding_box(css("header")))
-  box.y + box.height <= header.height
-    or box.x + box.width < F64(width) / 2 - F64(height) * 1.1 / 4.6
+  (arm_x, _) = pixel_of(tab, closest_parade_camera(tab), vec2(-1.1, 0))
+  box.y + box.height <= header.height or box.x + box.width < arm_x
 }
 
 // ## The picture
@@ -544,7 +577,7 @@ test "whatever the window's shape, the tally and a figure's progress are tidy an
   for (width, height) in windows {
     tab.resize(width, height)
     expect_tidy(tab, width, height)
-    expect [".tally", ".doorstep"].all(part => is_clear_of_bear(tab, part, width, height))
+    expect [".tally", ".doorstep"].all(part => is_clear_of_bear(tab, part))
   }
 
   tab.press("n")
@@ -568,15 +601,13 @@ test "whatever the window's shape, the score is in it and doesn't hide the bear"
   for (width, height) in windows {
     tab.resize(width, height)
     expect_tidy(tab, width, height)
-    expect is_clear_of_bear(tab, ".outcome", width, height)
+    expect is_clear_of_bear(tab, ".outcome")
 
     // Even before the camera draws back, the bear's body and mask are clear. The body is about 90
     // centimeters wide, and the mask is under 2 meters up.
     box = tab.bounding_box(css(".outcome"))
-    meter = min(F64(height), F64(width) / 0.7) / 4.6
-    is_beside = box.x + box.width < F64(width) / 2 - 0.45 * meter
-    is_above = box.y + box.height < F64(height) * 0.77 - 2 * meter
-    expect is_beside or is_above
+    (body_x, mask_y) = pixel_of(tab, closest_parade_camera(tab), vec2(-0.45, -2))
+    expect box.x + box.width < body_x or box.y + box.height < mask_y
   }
 }
 
@@ -767,16 +798,19 @@ test "whatever the window, Undo is easy to touch, and takes a loop off and does 
   set_time_limit(10m)
   (width, height) = each((320, 640), (700, 340), (1100, 640))
   (tab, canvas) = (open_bare_figure(width: width, height: height), css("canvas"))
-  meter = min(F64(height), F64(width) / 0.7) / 3.9
-  (middle, belly) = (F64(width) / 2, F64(height) * 0.77 - 1.05 * meter)
-  tab.finger_down(canvas, middle, belly)
+  var bare = World()
+  bare.apply(:new_bale)
+  camera = settled_camera(tab, bare)
+  (left, belly) = pixel_of(tab, camera, vec2(-0.5, -1.05))
+  (right, _) = pixel_of(tab, camera, vec2(0.5, -1.05))
+  tab.finger_down(canvas, (left + right) / 2, belly)
   wait(300ms)
   tab.finger_up()
   tab.tap("Tie")
   wait(100ms)
   before = tally(tab)
-  tab.finger_down(canvas, middle - 0.5 * meter, belly)
-  tab.finger_move(canvas, middle + 0.5 * meter, belly)
+  tab.finger_down(canvas, left, belly)
+  tab.finger_move(canvas, right, belly)
   wait(500ms)
   tab.finger_up()
   expect twine_left(tab) != "16.0 m" and before[0] != "0"
@@ -796,6 +830,16 @@ test "whatever the window, Undo is easy to touch, and takes a loop off and does 
 
 test "whatever the window's shape, Undo is large enough, and clear of the bear's loops and a toast" {
   set_time_limit(10m)
+
+  // The view for Tie depends on which side of the street the bear is on.
+  worlds = [F32(1), 0, -1].map(side => {
+    var world = World()
+    cross_street(edit world, side)
+    world.apply(:choose(:tie))
+    run(edit world, 2)
+    world
+  })
+
   tab = open_belted_figure()
   snap_new_loop(tab)
   expect tab.is_visible("The twine snapped, and that length is lost.")
@@ -807,9 +851,11 @@ test "whatever the window's shape, Undo is large enough, and clear of the bear's
 
     // The legs' loops reach about half a meter to the side. The arms' reach twice as far, but are
     // well above the ground, even on the near side of the street.
-    meter = min(F64(height), F64(width) / 0.7) / 3.9
-    beside = (box.x - F64(width) / 2) / meter
-    above = (F64(height) * 0.77 - box.y) / meter
-    expect beside > 1.1 or (beside > 0.6 and above < 0.3)
+    corner = vec2(F32(box.x) / F32(width), F32(box.y) / F32(height))
+    for world in worlds {
+      place = settled_camera(tab, world).from_window(corner)
+      (beside, above) = (place.x - world.bear.dancer.at.x, -place.y)
+      expect beside > 1.1 or (beside > 0.6 and above < 0.3)
+    }
   }
 }

@@ -156,6 +156,20 @@ pub fn stroll_to(edit world: World, x: F32) {
   run(edit world, 1)
 }
 
+// Leads the bear across the street for five seconds. A `side` of 1 is toward the viewer.
+pub fn cross_street(edit world: World, side: F32) {
+  world.apply(:choose(:dance))
+  if side == 0 { return }
+
+  world.apply(:press)
+  for _ in 0..5 * 60 {
+    point_in_picture(edit world, street.project(world.bear.waist()) + vec2(0, side * 0.5))
+    world.step()
+  }
+
+  world.apply(:release)
+}
+
 // A hard tug toward the houses spins the bear where it is.
 pub fn spin_until_bare(edit world: World) {
   world.apply(:choose(:dance))

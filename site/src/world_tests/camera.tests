@@ -8,8 +8,8 @@ import ../scene/figure
 import ../scene/straw
 import ../street
 import ../world {
-  Input, World, heap_by_hand, heap_directly, loops, point_in_picture, press_in_picture,
-  press_in_window, run, tie_directly, twine_left,
+  Input, World, cross_street, heap_by_hand, heap_directly, loops, press_in_picture, press_in_window,
+  run, tie_directly, twine_left,
 }
 
 // A padded trunk, with the tying tool, once the camera has come to rest.
@@ -25,20 +25,6 @@ fn ready_to_tie() -> World {
 // The window's size, and the heights of its header and its footer, in pixels.
 fn window_of(size: Vec2, header: F32, footer: F32) -> Window {
   Window { aspect: size.x / size.y, covered: header / size.y, covered_below: footer / size.y }
-}
-
-// Leads the bear across the street for five seconds. A `side` of 1 is toward the viewer.
-fn cross_street(edit world: World, side: F32) {
-  world.apply(:choose(:dance))
-  if side == 0 { return }
-
-  world.apply(:press)
-  for _ in 0..5 * 60 {
-    point_in_picture(edit world, street.project(world.bear.waist()) + vec2(0, side * 0.5))
-    world.step()
-  }
-
-  world.apply(:release)
 }
 
 // No twine is under the footer, and no straw that's worn is under the header.
