@@ -544,6 +544,39 @@ test "the player spins the bear all the way to the bonfire, and is told what sur
   expect count_along(tab, (400, 220), (400, 240), is_red) == 0
 }
 
+test "README.md's first parade goes as it says" {
+  set_time_limit(20m)
+  tab = open_page(width: 1100, height: 640)
+  tab.press("n")
+  wait(3s)
+  drag(tab, (550, 320), (550, 320), time: 1s)
+  wait(1s)
+  expect tally(tab)[..3] == ["1,020", "2,980", "16.0 m"]
+
+  tab.press("2")
+  begin_drag(tab, (440, 320), (720, 320))
+  wait(1s)
+  expect tab.is_visible("That's tight! Let go before it snaps.")
+  tab.pointer_up()
+  expect twine_left(tab) == "14.2 m"
+
+  tab.press("4")
+  hold_at(tab, 750, 330)
+  expect comes_to_say(tab, 10s, "0 of 8 stamps")
+  tab.point_at(css("canvas"), 550, 200)
+  expect comes_to_say(tab, 10s, "Paid 9p")
+
+  tab.point_at(css("canvas"), 750, 330)
+  expect becomes_true(60s, () => tab.count(css(".outcome")) == 1)
+  expect tab.texts(css(".outcome > *")) == [
+    "79% survived the dance",
+    "807 of 1,020 straws never fell.",
+    "80 stamps and 0 spins",
+    "9p A new best!",
+    "9p from 1 door and 0p from 1 lantern.",
+  ]
+}
+
 test "the world outlives a GPU that's lost" {
   set_time_limit(5m)
   tab = open_page(is_drawn: true)
@@ -597,7 +630,14 @@ test "whatever the window's shape, the score is in it and doesn't hide the bear"
 
   // These are as wide as the figures get.
   expect tally(tab)[3..] == ["36 of 40", "102p"]
-  expect tab.texts(css(".outcome .total")) == ["102p Best 248p"]
+  expect tab.texts(css(".outcome > *")) == [
+    "10% survived the dance",
+    "403 of 3,720 straws never fell.",
+    "107 stamps and 34 spins",
+    "102p Best 248p",
+    "88p from 5 doors and 14p from 36 lanterns.",
+  ]
+
   for (width, height) in windows {
     tab.resize(width, height)
     expect_tidy(tab, width, height)
@@ -706,6 +746,13 @@ test "the best is kept over a reload, and only a larger purse is a new one" {
     wait(200ms)
     expect tab.texts(css(".outcome .total")) == ["14p Best 192p"]
   }
+}
+
+test "a saved best of 360p, the most that a parade can earn, is still read" {
+  set_time_limit(20m)
+  tab = open_page()
+  reload_with(tab, `{"pence":360}`)
+  expect spin_to_bonfire(tab) == "14p Best 360p"
 }
 
 test "with nonsense saved and no room to save, play goes on, and a new best outlasts a new bale" {
