@@ -36,7 +36,9 @@ pub type World {
 }
   claim hand.holds_real_loop(@player.hand, @bear)
   // The villagers only ever dress a bear of their own.
-  claim not (@player.tool is :watch and @show.act is :dressing(_) and @player.owns_bear())
+  claim if @player.tool is :watch and @show.act is :dressing(_) {
+    not (@player.has_dressed or @player.has_led)
+  }
   // A straw that's off the bear never counts as having survived.
   claim every id, fate in @parade.score.fates {
     fate is not :kept or @bear.costume.seats[id] is not none
