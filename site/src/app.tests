@@ -1,7 +1,7 @@
 import shading { Vec2 }
 import test_tabs { BrowserTab, TestColor, becomes_true, css, open_blank_tab, open_tab, wait }
-import ./camera { Camera, Shot, Window }
-import ./play/cameras
+import ./camera { Camera, Window }
+import ./play/cameras { Cameras }
 import ./world { World, cross_street, run }
 
 with test_tabs
@@ -200,7 +200,9 @@ fn window_of(tab: BrowserTab) -> Window {
 
 // A parade's camera at the start of the street, before it has drawn back at all.
 fn closest_parade_camera(tab: BrowserTab) -> Camera {
-  Camera { window: window_of(tab), shot: Shot { height: cameras.parade_view } }
+  var fresh = Cameras()
+  fresh.window = window_of(tab)
+  fresh.main()
 }
 
 // Where a world's camera comes to rest in the tab's window.

@@ -7,7 +7,7 @@ import ./player { Player }
 import ./show { Show }
 
 // The window shows this many meters from top to bottom.
-pub const parade_view: F32 = 4.6
+const parade_view: F32 = 4.6
 const dressing_view: F32 = 3.9
 
 // The straw on the bear's hat reaches this high, at the top of a hop.
